@@ -1,0 +1,40 @@
+# Notes
+
+## Open questions
+- **Who is "anyone"?** We took it to mean anyone who has signed in, whatever their role. A visitor sees nothing of the book.
+- **Who may join?** Anyone who confirms an email address becomes a member. To admit people by invitation only, set `anyone_may_join` to false in share/joining.stet.
+- **Should anyone be able to remove the pattern of someone who has left?** The brief says that only its contributor can change a pattern, so nobody can, and it stays in the book under her name.
+- **Is 32 beats enough?** The brief gives no limit. That fits a twelve-beat compás written in half beats, but not two of them.
+- **Should the screens be in Spanish?** They're in English, as the brief is.
+
+## Rules that always hold
+Who may do what:
+- A visitor can only join, sign in or reset a password.
+- A member can read the whole book, add patterns, change or remove her own, and lay any two together.
+- The musical director can also link matching patterns, keep them apart, take a decision back, and invite or disable members.
+- An admin can do all that the director can, and gives out the roles.
+- Only the director and admins see email addresses.
+
+Patterns:
+- Every beat is silent, soft or accented, and every pattern credits a teacher.
+- A pattern is always in the name of the member who wrote it down.
+- Only its contributor can change or remove a pattern. Not even the director or an admin can.
+
+Matches:
+- Two patterns match only when they have the same length, and shifting the start makes every beat agree. A soft clap doesn't agree with an accent.
+- Only the director links patterns or keeps them apart. The app finds matches, and never links one by itself.
+- Only patterns that match are ever linked.
+- No two patterns are both linked and kept apart.
+- A decision changes nobody's pattern, so each contributor keeps her own count and credit.
+- The director never decides on something that she hasn't seen. If it has changed meanwhile, she's shown it again.
+
+Laying two together:
+- A shared accent is a beat that both patterns accent, and a gap is a beat on which both are silent.
+- Laying patterns together changes neither.
+
+## Other rules that you'd notice
+- A pattern has 2 to 32 beats, and at least one clap. It's numbered from 1, at the beat where its contributor starts.
+- Variants form a family: a pattern that's linked with one of them is linked with all, and is kept apart from the cycle's other families.
+- A new match waits for the director, even if she has already decided on the others with that cycle.
+- A contributor who changes her words, or starts her count somewhere else, keeps the director's decision. If she changes the cycle itself, the decision about her pattern lapses, and the others' stay.
+- Patterns of different lengths can be laid together. Both repeat until they come round together, and the figures are for that whole span.
