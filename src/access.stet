@@ -1,5 +1,6 @@
 // Who may see and do what. Queries and mutations get their rows from these functions, and don't
 // test the user themselves.
+import calls
 import server/backend { User }
 import ./account
 import ./state { Pattern, State }
@@ -8,6 +9,12 @@ import ../share/entry { Entry }
 // Everyone who is signed in may read the whole book. The oldest entry is first.
 pub fn entries(db: State, user: User) -> List<Entry> {
   db.patterns.all().map(row => shown(db, user, row.key(), row.value()))
+}
+
+pub fn entry(db: State, user: User, id: Str) -> Entry { shown(db, user, id, pattern(db, id)) }
+
+fn pattern(db: State, id: Str) -> Pattern {
+  db.patterns.get(id) else fail calls.not_found("That pattern isn't in the book any more.")
 }
 
 fn shown(db: State, user: User, id: Str, saved: Pattern) -> Entry {

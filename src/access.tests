@@ -14,6 +14,7 @@ test "each route keeps users apart" with scenarios {
     :shared("/_calls/account/join"),
     :shared("/_calls/reset/*"),
     :shared("/_calls/patterns/list"),
+    :shared("/_calls/patterns/one"),
   ])
 }
 
@@ -45,7 +46,7 @@ fn set_up_users(name: Str) -> Customer {
   (user, signed_out, admin) = (joined(name), joined("old-{name}"), signed_in("admin"))
   expect signed_out.post("/_calls/sign_out", "").status() == 204
   ((clerk, _), (leaver, leaver_id)) =
-    (invited("clerk-{name}", :staff), invited("left-{name}", :staff))
+    (invited("clerk-{name}", :director), invited("left-{name}", :director))
   for member in [copy user, copy leaver] { _ = write_down(member, "{name}'s tangos", ".XXX") }
   Customer {
     people: [user],

@@ -7,6 +7,8 @@ import ./state { Pattern, State }
 
 export query list(user: User, db: State) -> List<Entry> { access.entries(db, user) }
 
+export query one(user: User, db: State, id: Text) -> Entry { access.entry(db, user, id) }
+
 // Returns the new pattern's id.
 export mutation add(user: User, edit db: State, edit tx: Tx, details: Details) -> Text {
   id = tx.new_id()

@@ -1,15 +1,28 @@
 // The book: every pattern that the troupe has written down.
 import ../../src/patterns
-import ./layout { Layout }
+import ./dial { Dial }
+import ./entry_row { EntryRow }
+import ./layout { Shell }
+import ./strip { Legend }
 
-view BookScreen() at "/" in Layout {
+view BookScreen() at "/" in Shell {
   live entries = await Server.patterns.list()
 
   <header>
-    <h1>"The book"</h1>
-    <button on.click={Server.sign_out("/")}>"Sign out"</button>
+    <hgroup>
+      <h1>"The book"</h1>
+      <p>{@entries.size.with_noun("pattern", "patterns")}</p>
+    </hgroup>
   </header>
-  <ul class="list">
-    for entry in @entries { <li>"{entry.details.name}, by {entry.contributor}"</li> }
-  </ul>
+  if @entries.is_empty() {
+    <p class="empty">"The book is empty. Write down the first pattern that you were taught."</p>
+  } else {
+    <Legend/>
+  }
+  for entry in @entries {
+    <article class="card">
+      <Dial beats={entry.details.beats}/>
+      <EntryRow entry={entry}/>
+    </article>
+  }
 }

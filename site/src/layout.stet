@@ -1,18 +1,60 @@
 // What the screens share.
+import avatar { Avatar }
+import icons { Icon }
+import router
+import ../../src/account
 import ./sign_in { SignInAgain }
 
-// Goes around every screen.
+// Goes around every screen, including the sign-in form.
 pub view Layout(children: view()) {
   <title>"The Clapping Book"</title>
   if Server.session_ended { <SignInAgain/> }
 
-  // Put any header in here too. An invisible screen keeps its typing and its scroll position.
-  <div class.signed-out={Server.session_ended}>
-    <main class="flow narrow">children()</main>
-  </div>
+  // An invisible screen keeps its typing and its scroll position.
+  <div class.signed-out={Server.session_ended}>children()</div>
 
   // The last title wins, and the screen's may be private.
   if Server.session_ended { <title>"Sign in again"</title> }
+}
+
+// Goes around a short form that needs no account.
+pub view Narrow(children: view()) in Layout { <main class="flow narrow">children()</main> }
+
+// Goes around the screens that need an account.
+pub view Shell(children: view()) in Layout {
+  live name = await Server.account.my_name()
+  live is_staff = await Server.account.is_staff()
+
+  // Shows what the rest of the troupe has done meanwhile.
+  task live { await Server.follow_changes() }
+
+  <div class="shell">
+    <header>
+      <a class="brand" href="/"><span class="lunares"></span>"The Clapping Book"</a>
+      <nav>
+        <a href="/" aria-current={current_if_in(["", "patterns"])}>
+          <Icon name={icons.book_open}/>
+          "Book"
+        </a>
+        if @is_staff {
+          <a href="/people" aria-current={current_if_in(["people"])}>
+            <Icon name={icons.users}/>
+            "People"
+          </a>
+        }
+      </nav>
+      <a class="row me" href="/account" aria-label="Your account">
+        <Avatar name={@name}/>
+        <span class="wide-only">{@name}</span>
+      </a>
+    </header>
+    <main class="flow">children()</main>
+  </div>
+}
+
+// A link's `aria-current`, given the first segments of the addresses that it stands for.
+fn current_if_in(segments: [Str]) -> Literal? {
+  if segments.has(router.segments().first() else "") { "page" } else { none }
 }
 
 // An input and its label. If what's typed is refused, Stet puts the reason after the label, inside

@@ -1,0 +1,16 @@
+.dial { display: block; width: 100%; height: auto }
+.track { fill: none; stroke: var(--border); stroke-width: 1.5 }
+polygon {
+  fill: var(--voice);
+  fill-opacity: 0.1;
+  stroke: var(--voice);
+  stroke-opacity: 0.5;
+  stroke-linejoin: round;
+}
+.dot.accented { fill: var(--voice) }
+.dot.soft { fill: var(--card); stroke: var(--voice); stroke-width: 1.6 }
+.dot.silent { fill: var(--input) }
+.counts { fill: var(--muted-foreground); font-size: 10px }
+.counts.crowded { font-size: 7.5px }
+text { text-anchor: middle; dominant-baseline: central }
+.start { fill: var(--foreground); font-weight: 700 }

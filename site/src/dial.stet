@@ -1,0 +1,63 @@
+// A cycle drawn as a flamenco clock, with its last beat at the top as 12 is on a clock's face.
+import math { tau }
+import ../../share/cycle { Beat }
+
+data Point { x: F64, y: F64 }
+
+// The drawing's center is at (0, 0), and `position` counts from 0.
+fn point_of(position: Int, size: Int, radius: F64) -> Point {
+  angle = tau * F64(position + 1) / F64(size)
+  Point { x: radius * angle.sin(), y: -radius * angle.cos() }
+}
+
+pub view Dial(beats: [Beat]) {
+  <svg class="dial" viewBox="-100 -100 200 200" aria-hidden="true">
+    <Ring beats={beats} radius={70.0}/>
+    <Counts size={beats.size}/>
+  </svg>
+}
+
+// The accents are joined into a shape, which is the same wherever the count starts, only turned.
+view Ring(beats: [Beat], radius: F64) {
+  live largest_dot = min(9.0, 2.6 * radius / F64(beats.size))
+
+  <g class="ring">
+    <circle class="track" r={radius}/>
+    <polygon points={accent_corners(beats, radius)}/>
+    for position, beat in beats key position {
+      center = point_of(position, beats.size, radius)
+      <circle
+        class="dot {beat.name}"
+        cx={center.x.to_fixed(1)}
+        cy={center.y.to_fixed(1)}
+        r={@largest_dot * dot_scale(beat)}
+      />
+    }
+  </g>
+}
+
+table dot_scale(beat: Beat) -> F64 {
+  :accented => 1.0
+  :soft     => 0.6
+  :silent   => 0.22
+}
+
+fn accent_corners(beats: [Beat], radius: F64) -> Text {
+  var corners = List<Text>()
+  for position, beat in beats {
+    if beat != :accented { continue }
+    corner = point_of(position, beats.size, radius)
+    corners.push("{corner.x.to_fixed(1)},{corner.y.to_fixed(1)}")
+  }
+
+  corners.join(" ")
+}
+
+view Counts(size: Int) {
+  <g class="counts" class.crowded={size > 16}>
+    for position in 0..size {
+      spot = point_of(position, size, 90.0)
+      <text x={spot.x} y={spot.y} class.start={position == 0}>"{position + 1}"</text>
+    }
+  </g>
+}

@@ -1,0 +1,41 @@
+// One pattern, in its contributor's own count.
+import locale
+import ../../share/entry { Entry }
+import ../../src/patterns
+import ./dial { Dial }
+import ./layout { Shell }
+import ./strip { Legend, Strip }
+
+view PatternScreen(id: Text) at "/patterns/{id}" in Shell {
+  live entry = await Server.patterns.one(id)
+  live details = @entry.details
+
+  <title>{@details.name}</title>
+  <header>
+    <hgroup>
+      <h1>{@details.name}</h1>
+      <p>"{@details.palo.label} · {@details.beats.size} beats"</p>
+    </hgroup>
+  </header>
+  <article class="card stage">
+    <Dial beats={@details.beats}/>
+    <div class="stack">
+      <Strip beats={@details.beats} label="The beats of {@details.name}"/>
+      <Legend/>
+      <Credits entry={@entry}/>
+      if not @details.notes.is_blank() {
+        <p class="notes">{@details.notes}</p>
+      }
+    </div>
+  </article>
+}
+
+view Credits(entry: Entry) {
+  <dl class="credits">
+    <div><dt>"Taught by"</dt><dd>{entry.details.teacher}</dd></div>
+    <div><dt>"Written down by"</dt><dd>{entry.contributor}</dd></div>
+    if locale.local_date(entry.added_at) is some(day) {
+      <div><dt>"In the book since"</dt><dd>{locale.date(day)}</dd></div>
+    }
+  </dl>
+}
