@@ -1,0 +1,87 @@
+// Recognizing the same cycle when it's counted from a different beat.
+import ./cycle { Beat }
+
+// The brief's rule. The two have the same length, and if `theirs` starts `shift` beats into `mine`,
+// every beat agrees.
+pub spec fn agree_at(mine: [Beat], theirs: [Beat], shift: Int) -> Bool {
+  mine.size == theirs.size
+    and 0 <= shift < mine.size
+    and every i in 0..mine.size { theirs[i] == mine[around(i + shift, mine.size)] }
+}
+
+// A position that's past the end of a cycle is in its second turn.
+spec fn around(position: Int, size: Int) -> Int {
+  if position < size { position } else { position - size }
+}
+
+// Returns how many beats into `mine` the other pattern starts, or none if they don't match. A cycle
+// that repeats within itself agrees at several shifts, and this gives the smallest.
+pub fn shift_between(mine: [Beat], theirs: [Beat]) -> Int? {
+  claim if result is some(found) {
+    agree_at(mine, theirs, found) and every shift in 0..found { not agree_at(mine, theirs, shift) }
+  } else {
+    every shift: Int { not agree_at(mine, theirs, shift) }
+  }
+
+  if mine.size != theirs.size { return none }
+  for shift in 0..mine.size {
+    if is_started_at(mine, theirs, shift) { return shift }
+  }
+
+  none
+}
+
+pub fn matches(mine: [Beat], theirs: [Beat]) -> Bool {
+  claim result == any shift: Int { agree_at(mine, theirs, shift) }
+
+  shift_between(mine, theirs) is not none
+}
+
+// This compares two pairs of slices, so that searching the book builds no lists.
+fn is_started_at(mine: [Beat], theirs: [Beat], shift: Int) -> Bool {
+  proved require mine.size == theirs.size and 0 <= shift < mine.size
+  claim result == agree_at(mine, theirs, shift)
+
+  rest = mine.size - shift
+  mine[shift..] == theirs[..rest] and mine[..shift] == theirs[rest..]
+}
+
+// Returns the same cycle, counted from `shift` beats further on.
+pub fn started_at(beats: [Beat], shift: Int) -> List<Beat> {
+  require 0 <= shift < beats.size
+  claim agree_at(beats, result, shift)
+
+  beats[shift..] + beats[..shift]
+}
+
+// ## What follows from the rule
+
+// It makes no difference which of the two is looked at first.
+pub proof fn matching_is_mutual(a: [Beat], b: [Beat]) {
+  claim if matches(a, b) { matches(b, a) }
+
+  if shift_between(a, b) is some(shift) {
+    prove agree_at(b, a, if shift == 0 { 0 } else { a.size - shift })
+  }
+}
+
+// So the book falls into cycles, and comparing a pattern with one entry of each is enough.
+pub proof fn matching_carries_over(a: [Beat], b: [Beat], c: [Beat]) {
+  claim if matches(a, b) and matches(b, c) { matches(a, c) }
+
+  if shift_between(a, b) is some(first) and shift_between(b, c) is some(second) {
+    prove agree_at(a, c, around(first + second, a.size))
+  }
+}
+
+// A match never passes off one kind of beat as another, or loses a clap.
+pub proof fn a_match_has_the_same_claps(a: [Beat], b: [Beat], kind: Beat) {
+  claim if matches(a, b) {
+    a.count(beat => beat == kind) == b.count(beat => beat == kind)
+  }
+
+  if shift_between(a, b) is some(shift) {
+    prove b == a[shift..] + a[..shift]
+    prove a == a[..shift] + a[shift..]
+  }
+}
