@@ -42,6 +42,8 @@ h2 { font-size: 1.35rem }
   .stage > .dial { max-width: 14rem; margin-inline: auto }
 }
 
+.stepper { display: flex; align-items: center; gap: 0.75rem }
+
 .short-form { max-width: 28rem }
 .sign-in { width: 100%; max-width: 24rem; margin-inline: auto }
 .signed-out { visibility: hidden }

@@ -32,7 +32,7 @@ pub view Shell(children: view()) in Layout {
     <header>
       <a class="brand" href="/"><span class="lunares"></span>"The Clapping Book"</a>
       <nav>
-        <a href="/" aria-current={current_if_in(["", "patterns"])}>
+        <a href="/" aria-current={current_if_in(["", "patterns", "new"])}>
           <Icon name={icons.book_open}/>
           "Book"
         </a>

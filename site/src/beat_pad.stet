@@ -1,0 +1,87 @@
+// The part of the form where a member marks her beats.
+import editing { Draft }
+import icons { Icon }
+import ../../share/cycle { Beat, Beats, max_beats, min_beats }
+import ../../share/matching
+import ./strip { Legend, Mark }
+
+// The beats so far, which may still be all silent.
+pub fn marked(draft: Draft<Beats>) -> List<Beat> { draft.map(beat => beat.value() else :silent) }
+
+table after_tap(beat: Beat) -> Beat {
+  :silent   => :soft
+  :soft     => :accented
+  :accented => :silent
+}
+
+pub view BeatPad(edit draft: Draft<Beats>) {
+  live beats = marked(@draft)
+
+  <div class="pad" role="group" aria-label="Beats" tabindex="-1" form-part={edit @draft}>
+    for position, beat in @beats key position {
+      <button
+        type="button"
+        class="plain {beat.name}"
+        aria-label="Beat {position + 1}, {beat.label}"
+        on.click={@draft[position].set(after_tap(beat))}
+      >
+        <Mark beat={beat}/>
+        <span class="count">"{position + 1}"</span>
+      </button>
+    }
+  </div>
+  <div class="row">
+    <Legend/>
+    <small class="muted">"Tap a beat to change it."</small>
+  </div>
+  <div class="row tools">
+    <Length draft={edit @draft}/>
+    <Start draft={edit @draft}/>
+  </div>
+}
+
+view Length(edit draft: Draft<Beats>) {
+  <div class="stepper">
+    <button
+      type="button"
+      class="icon"
+      aria-label="One beat fewer"
+      disabled={@draft.size <= min_beats}
+      on.click={_ = @draft.remove(@draft.size - 1)}
+    >
+      <Icon name={icons.minus}/>
+    </button>
+    <output>"{@draft.size} beats"</output>
+    <button
+      type="button"
+      class="icon"
+      aria-label="One beat more"
+      disabled={@draft.size >= max_beats}
+      on.click={@draft.add().set(:silent)}
+    >
+      <Icon name={icons.plus}/>
+    </button>
+  </div>
+}
+
+// Moves the start of the count, and leaves the cycle as it is.
+view Start(edit draft: Draft<Beats>) {
+  fn start_at(shift: Int) {
+    for position, beat in matching.started_at(marked(@draft), shift) { @draft[position].set(beat) }
+  }
+
+  <div class="stepper">
+    <button
+      type="button"
+      class="icon"
+      aria-label="Start one beat earlier"
+      on.click={start_at(@draft.size - 1)}
+    >
+      <Icon name={icons.chevron_left}/>
+    </button>
+    <span>"Move the start"</span>
+    <button type="button" class="icon" aria-label="Start one beat later" on.click={start_at(1)}>
+      <Icon name={icons.chevron_right}/>
+    </button>
+  </div>
+}

@@ -1,0 +1,7 @@
+.fields { display: grid; grid-template-columns: 1fr 1fr; align-items: start; gap: 1rem 1.5rem }
+.whole-row { grid-column: 1 / -1 }
+label[for] { margin-bottom: 0.4rem }
+.fields :global(input) { width: 100% }
+@media (max-width: 36rem) {
+  .fields { grid-template-columns: minmax(0, 1fr) }
+}

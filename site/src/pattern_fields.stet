@@ -1,0 +1,72 @@
+// The fields that adding a pattern and changing one have in common.
+import editing { Draft }
+import text_search
+import widgets/combobox { Combobox }
+import ../../share/details { Details, Palo }
+import ../../share/entry { Entry }
+import ./beat_pad { BeatPad, marked }
+import ./dial { Dial }
+import ./layout { Field }
+
+// `others` is the rest of the book.
+pub view PatternFields(edit draft: Draft<Details>, others: [Entry]) {
+  live beats = marked(@draft.beats)
+
+  <div class="card stage">
+    <Dial beats={@beats}/>
+    <div class="stack"><BeatPad draft={edit @draft.beats}/></div>
+  </div>
+  <div class="card fields">
+    <Field label="Name" value={edit @draft.name} placeholder="What you call it"/>
+    <TeacherField draft={edit @draft} others={others}/>
+    <label>
+      "Palo"
+      <select value={edit @draft.palo}>
+        for palo in Palo.all key palo {
+          <option value={palo}>{palo.label}</option>
+        }
+      </select>
+    </label>
+    <Field label="Beats a minute" inputmode="numeric" value={edit @draft.tempo}/>
+    <div class="whole-row">
+      <label>
+        "Notes"
+        <textarea
+          value={edit @draft.notes}
+          placeholder="Where it's used, or how you count it aloud"
+        ></textarea>
+      </label>
+    </div>
+  </div>
+}
+
+// This suggests the teachers who are credited already, so that each keeps one spelling.
+view TeacherField(edit draft: Draft<Details>, others: [Entry]) {
+  live typed = Text(@draft.teacher.text())
+
+  <div>
+    <label for="teacher">"Who taught you?"</label>
+    <Combobox
+      id="teacher"
+      text={@typed}
+      options={teachers_like(@typed, others)}
+      no_options=""
+      form-part={edit @draft.teacher}
+      on.input={editing.enter(edit @draft.teacher, value)}
+      on.pick={editing.enter(edit @draft.teacher, value)}
+    >
+      view row(teacher) { {teacher} }
+    </Combobox>
+  </div>
+}
+
+fn teachers_like(typed: Str, entries: [Entry]) -> List<Text> {
+  var teachers = List<Text>()
+  for entry in entries {
+    teacher = entry.details.teacher
+    if text_search.contains(teacher, typed) and not teachers.has(teacher) { teachers.push(teacher) }
+  }
+
+  teachers.truncate(8)
+  teachers
+}

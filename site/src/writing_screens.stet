@@ -1,0 +1,60 @@
+// Where a member writes down a pattern.
+import editing { Draft }
+import router
+import ../../share/cycle
+import ../../share/details { Details }
+import ../../src/patterns
+import ./layout { Shell }
+import ./pattern_fields { PatternFields }
+import ./traditional { Compas }
+
+view NewPatternScreen() at "/new" in Shell {
+  live entries = await Server.patterns.list()
+  var draft = Draft<Details>.blank().preset((edit new) => {
+    new.palo.set(:other)
+    for _ in 0..12 { new.beats.add().set(:silent) }
+  })
+
+  fn start_from(compas: Compas) {
+    @draft.beats.set(cycle.of(compas.marks))
+    @draft.palo.set(compas.palo)
+    @draft.tempo.set(compas.tempo)
+  }
+
+  <title>"Write down a pattern"</title>
+  <hgroup>
+    <h1>"Write down a pattern"</h1>
+    <p>"Begin on the beat where you start counting. The book will find the others' counts."</p>
+  </hgroup>
+  <form
+    edits={edit @draft}
+    key={1}
+    on.submit={
+      id = await Server.patterns.add(form)
+      form.reset()
+      router.push("/patterns/{id}")
+    }
+  >
+    <div class="row" role="group" aria-label="Start from a traditional pattern">
+      <span class="muted">"Start from"</span>
+      for compas in Compas.all key compas {
+        <button type="button" class="small" on.click={start_from(compas)}>
+          {compas.palo.label}
+        </button>
+      }
+    </div>
+    <PatternFields draft={edit @draft} others={@entries}/>
+    <footer>
+      <button class="primary">"Add to the book"</button>
+      <button
+        type="button"
+        on.click={
+          form.reset()
+          router.push("/")
+        }
+      >
+        "Cancel"
+      </button>
+    </footer>
+  </form>
+}

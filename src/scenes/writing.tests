@@ -1,0 +1,96 @@
+import test_tabs { BrowserTab, css, role }
+import server/scenarios { wait }
+import ../../share/cycle
+import ../account { joined }
+import ../main { play }
+import ../patterns { write_down }
+
+with scenarios, test_tabs
+
+fn fill_in(tab: BrowserTab, name: Str) {
+  tab.type("Name", name)
+  tab.type("Who taught you?", "La Tati")
+}
+
+test "a member taps out a pattern, and it's saved as she marked it" {
+  play(() => {
+    lola = joined("lola")
+    tab = lola.open_tab("/")
+    expect tab.has_text(css(".empty"), "The book is empty.")
+    tab.click("Write down a pattern")
+    for _ in 0..8 { tab.click("One beat fewer") }
+    tab.click("One beat more")
+    for tap in ["1, silent", "1, soft", "2, silent", "4, silent", "4, soft", "4, accented"] {
+      tab.click("Beat {tap}")
+    }
+
+    fill_in(tab, "Five")
+    tab.type("Palo", "tientos")
+    tab.type("Beats a minute", "90")
+    tab.type("Notes", "Slowly.")
+    tab.click("Add to the book")
+
+    [entry] = lola.send(Server.patterns.list()) else never
+    expect tab.address() == "/patterns/{entry.id}" and tab.is_visible("Slowly.")
+    expect entry.details.beats == cycle.of("Xo...")
+    expect (entry.details.teacher, entry.details.palo, entry.details.tempo)
+      == ("La Tati", :tientos, 90)
+  })
+}
+
+test "she starts from a traditional pattern, and moves the start of its count" {
+  play(() => {
+    lola = joined("lola")
+    tab = lola.open_tab("/new")
+    tab.click("Soleá")
+    expect tab.texts(css(".pad .accented .count")) == ["3", "6", "8", "10", "12"]
+    tab.click("Start one beat earlier")
+    expect tab.texts(css(".pad .accented .count")) == ["1", "4", "7", "9", "11"]
+    for _ in 0..3 { tab.click("Start one beat later") }
+    fill_in(tab, "From the three")
+    tab.click("Add to the book")
+    expect lola.send(Server.patterns.list())[0].details.beats == cycle.of("XooXoXoXoXoo")
+  })
+}
+
+test "silence and a missing teacher are explained, and what she marked stays" {
+  play(() => {
+    lola = joined("lola")
+    tab = lola.open_tab("/new")
+    fill_in(tab, "Nothing yet")
+    tab.click("Add to the book")
+    expect tab.is_visible("A pattern has 2 to 32 beats, and at least one of them is clapped.")
+
+    tab.click("Beat 3, silent")
+    tab.type("Who taught you?", " ")
+    tab.click("Add to the book")
+    expect tab.is_visible("Say who taught you, in up to 80 characters.")
+    expect tab.texts(css(".pad .soft .count")) == ["3"]
+    expect lola.send(Server.patterns.list()).is_empty()
+  })
+}
+
+test "a teacher who is already credited is suggested, once" {
+  play(() => {
+    lola = joined("lola")
+    for name in ["One", "Two"] { _ = write_down(lola, name, "Xo") }
+    tab = lola.open_tab("/new")
+    tab.type("Who taught you?", "manu")
+    tab.click(role(:option, "Manuela"))
+    expect tab.value("Who taught you?") == "Manuela"
+  })
+}
+
+test "a pattern is added once, whatever the network does" {
+  play(() => {
+    lola = joined("lola")
+    tab = lola.open_tab("/new")
+    tab.click("Tangos")
+    fill_in(tab, "Tangos de Triana")
+    tab.set_network(each(:lost_request(1), :lost_reply(1), :repeat(5s)))
+    tab.click("Add to the book")
+    wait(45s)
+    expect lola.send(Server.patterns.list()).size == 1
+    expect tab.texts(css("h1")) == ["Tangos de Triana"]
+  })
+}
