@@ -14,6 +14,7 @@
 
 h1 { font-size: clamp(1.7rem, 4vw, 2.2rem); overflow-wrap: anywhere }
 h2 { font-size: 1.35rem }
+h2, h3 { font-family: var(--font-heading) }
 .brand { font-family: var(--font-heading); font-size: 1.2rem }
 .me { color: inherit; text-decoration: none; flex-wrap: nowrap }
 
@@ -45,6 +46,7 @@ h2 { font-size: 1.35rem }
 .stepper { display: flex; align-items: center; gap: 0.75rem }
 
 .short-form { max-width: 28rem }
+.wide-form { max-width: none }
 .sign-in { width: 100%; max-width: 24rem; margin-inline: auto }
 .signed-out { visibility: hidden }
 .sign-in-again { width: 26rem; border: 0; background: none; box-shadow: none }

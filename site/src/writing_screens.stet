@@ -27,6 +27,7 @@ view NewPatternScreen() at "/new" in Shell {
     <p>"Begin on the beat where you start counting. The book will find the others' counts."</p>
   </hgroup>
   <form
+    class="wide-form"
     edits={edit @draft}
     key={1}
     on.submit={
