@@ -13,6 +13,18 @@ pub fn entries(db: State, user: User) -> List<Entry> {
 
 pub fn entry(db: State, user: User, id: Str) -> Entry { shown(db, user, id, pattern(db, id)) }
 
+// Returns a pattern that's about to be changed or removed. No role lets anyone past this.
+pub fn own_pattern(db: State, user: User, id: Str) -> Pattern {
+  claim succeeds == (db.patterns.row(id) is some(row) and row.contributor_id == user.id)
+
+  saved = pattern(db, id)
+  if saved.contributor_id != user.id {
+    fail calls.forbidden("Only the member who wrote this pattern down can change it.")
+  }
+
+  saved
+}
+
 fn pattern(db: State, id: Str) -> Pattern {
   db.patterns.get(id) else fail calls.not_found("That pattern isn't in the book any more.")
 }

@@ -1,8 +1,9 @@
 // These call the server directly, as anyone could.
 import server/scenarios { Reply, TestClient, anonymous, kill, start }
 import ../share/cycle
-import ./account { joined }
+import ./account { joined, signed_in }
 import ./main { play }
+import ./people { invited }
 
 pub fn details_of(name: Str, marks: Str, teacher: Str = "Manuela") -> Details {
   Details { name, palo: :solea, teacher, beats: cycle.of(marks) }
@@ -11,6 +12,16 @@ pub fn details_of(name: Str, marks: Str, teacher: Str = "Manuela") -> Details {
 // Adds a pattern, and returns its id.
 pub fn write_down(member: TestClient, name: Str, marks: Str) -> Text {
   member.send(Server.patterns.add(details_of(name, marks)))
+}
+
+pub fn change_beats(member: TestClient, id: Str, marks: Str) {
+  saved = member.send(Server.patterns.one(id)).details
+  changed = Details { ..saved, beats: cycle.of(marks) }
+  _ = member.send(Server.patterns.update(id, Edit.of(saved, changed)))
+}
+
+pub fn take_out(member: TestClient, id: Str) {
+  member.send(Server.patterns.remove(id, Seen.of(member.send(Server.patterns.one(id)).details)))
 }
 
 test "every member reads a pattern with its credits, and a visitor doesn't" with scenarios {
@@ -52,5 +63,38 @@ test "a request that's written by hand can't skip the form's checks" with scenar
     expect post_by_hand(lola, "Manuela", `["soft"]`).contains("2 to 32 beats")
     expect lola.send(Server.patterns.list()).is_empty()
     expect post_by_hand(lola, "Manuela", `["soft","silent"]`).status() == 200
+  })
+}
+
+test "no member, director or admin can change or remove another's pattern" with scenarios {
+  play(() => {
+    lola = joined("lola")
+    id = write_down(lola, "Tangos", ".XXX")
+    for other in [joined("rocio"), invited("pilar", :director).0, signed_in("admin")] {
+      expect change_beats(other, id, "Xo") fails e
+        and e.message == "Only the member who wrote this pattern down can change it."
+      expect take_out(other, id) fails e and e.kind is :forbidden
+      expect other.send(Server.patterns.own(id)) fails e and e.kind is :forbidden
+    }
+
+    expect lola.send(Server.patterns.own(id)) == details_of("Tangos", ".XXX")
+  })
+}
+
+test "a screen that's behind can't overwrite or remove a newer pattern" with scenarios {
+  play(() => {
+    lola = joined("lola")
+    (id, as_it_was) = (write_down(lola, "Tangos", ".XXX"), details_of("Tangos", ".XXX"))
+    change_beats(lola, id, ".oXo")
+
+    late_edit = Edit.of(as_it_was, details_of("Tangos", "Xo"))
+    expect lola.send(Server.patterns.update(id, late_edit)) fails e
+      and e.code == "changed_elsewhere"
+    expect lola.send(Server.patterns.remove(id, Seen.of(as_it_was))) fails e
+      and e.code == "changed_elsewhere"
+
+    take_out(lola, id)
+    expect lola.send(Server.patterns.update(id, late_edit)) fails e and e.kind is :not_found
+    expect lola.send(Server.patterns.list()).is_empty()
   })
 }

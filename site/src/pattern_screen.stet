@@ -1,5 +1,10 @@
 // One pattern, in its contributor's own count.
+import calls
+import icons { Icon }
 import locale
+import router
+import widgets/dialog
+import widgets/toasts
 import ../../share/entry { Entry }
 import ../../src/patterns
 import ./dial { Dial }
@@ -16,6 +21,7 @@ view PatternScreen(id: Text) at "/patterns/{id}" in Shell {
       <h1>{@details.name}</h1>
       <p>"{@details.palo.label} · {@details.beats.size} beats"</p>
     </hgroup>
+    if @entry.is_mine { <OwnerButtons entry={@entry}/> }
   </header>
   <article class="card stage">
     <Dial beats={@details.beats}/>
@@ -28,6 +34,28 @@ view PatternScreen(id: Text) at "/patterns/{id}" in Shell {
       }
     </div>
   </article>
+}
+
+view OwnerButtons(entry: Entry) {
+  live decision = calls.deciding_on(entry.details)
+
+  fn remove() {
+    name = entry.details.name
+    is_sure = await dialog.confirm(
+      "Remove “{name}” from the book?",
+      detail: "This can't be undone. Nobody else's pattern will change.",
+      accept: "Remove it",
+      is_destructive: true,
+    )
+    if not is_sure { return }
+
+    await Server.patterns.remove(entry.id, @decision.seen)
+    toasts.show("“{name}” has been removed.")
+    router.replace("/")
+  }
+
+  <a class="button ghost" href="/patterns/{entry.id}/edit"><Icon name={icons.pencil}/>"Change"</a>
+  <button class="ghost" on.click={await remove()}><Icon name={icons.trash_2}/>"Remove"</button>
 }
 
 view Credits(entry: Entry) {

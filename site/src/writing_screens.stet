@@ -1,4 +1,4 @@
-// Where a member writes down a pattern.
+// Where a member writes down a pattern, or changes one of hers.
 import editing { Draft }
 import router
 import ../../share/cycle
@@ -47,15 +47,31 @@ view NewPatternScreen() at "/new" in Shell {
     <PatternFields draft={edit @draft} others={@entries}/>
     <footer>
       <button class="primary">"Add to the book"</button>
-      <button
-        type="button"
-        on.click={
-          form.reset()
-          router.push("/")
-        }
-      >
-        "Cancel"
-      </button>
+      <button type="button" on.click={router.push("/")}>"Cancel"</button>
+    </footer>
+  </form>
+}
+
+view EditPatternScreen(id: Text) at "/patterns/{id}/edit" in Shell {
+  live saved = await Server.patterns.own(id)
+  live entries = await Server.patterns.list()
+  var draft = Draft.of(@saved)
+
+  <title>"Change {@saved.name}"</title>
+  <h1>"Change {@saved.name}"</h1>
+  <form
+    class="wide-form"
+    edits={edit @draft}
+    key={id}
+    on.submit={
+      await Server.patterns.update(id, form)
+      router.push("/patterns/{id}")
+    }
+  >
+    <PatternFields draft={edit @draft} others={@entries.filter(entry => entry.id != id)}/>
+    <footer>
+      <button class="primary">"Save"</button>
+      <button type="button" on.click={router.push("/patterns/{id}")}>"Cancel"</button>
     </footer>
   </form>
 }

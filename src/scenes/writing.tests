@@ -94,3 +94,51 @@ test "a pattern is added once, whatever the network does" {
     expect tab.texts(css("h1")) == ["Tangos de Triana"]
   })
 }
+
+test "a member changes her pattern, and removes it once she's sure" {
+  play(() => {
+    lola = joined("lola")
+    tab = lola.open_tab("/patterns/{write_down(lola, "Tangos", ".oXo")}")
+    tab.click("Change")
+    tab.click("Beat 4, soft")
+    tab.click("Save")
+    expect tab.texts(css(".strip .accented .count")) == ["3", "4"]
+
+    tab.click("Remove")
+    tab.click("Cancel")
+    expect lola.send(Server.patterns.list()).size == 1
+    tab.click("Remove")
+    tab.click("Remove it")
+    expect tab.address() == "/" and tab.is_visible("“Tangos” has been removed.")
+    expect lola.send(Server.patterns.list()).is_empty()
+  })
+}
+
+test "another member isn't offered the form, even at its address" {
+  play(() => {
+    id = write_down(joined("lola"), "Tangos", ".oXo")
+    tab = joined("rocio").open_tab("/patterns/{id}")
+    expect not tab.is_visible("Change") and not tab.is_visible("Remove")
+    tab.visit("/patterns/{id}/edit")
+    expect tab.is_visible("Only the member who wrote this pattern down can change it.")
+  })
+}
+
+test "beats that are changed on two devices aren't mixed, and she chooses which to keep" {
+  play(() => {
+    lola = joined("lola")
+    id = write_down(lola, "Tangos", ".oXo")
+    laptop = lola.open_tab("/patterns/{id}/edit")
+    phone = lola.open_tab("/patterns/{id}/edit", browser: "phone")
+    laptop.click("Beat 1, silent")
+    phone.click("Beat 4, soft")
+    laptop.click("Save")
+    phone.click("Save")
+    expect lola.send(Server.patterns.own(id)).beats == cycle.of("ooXo")
+    expect phone.has_text(css("form"), "This changed while you were editing.")
+
+    phone.click("Keep mine")
+    phone.click("Save")
+    expect lola.send(Server.patterns.own(id)).beats == cycle.of(".oXX")
+  })
+}
