@@ -33,6 +33,7 @@ pub fn shift_between(mine: [Beat], theirs: [Beat]) -> Int? {
 
 pub fn matches(mine: [Beat], theirs: [Beat]) -> Bool {
   claim result == any shift: Int { agree_at(mine, theirs, shift) }
+  claim if mine == theirs and not mine.is_empty() { result }
 
   shift_between(mine, theirs) is not none
 }
