@@ -1,10 +1,12 @@
 // Who may see and do what. Queries and mutations get their rows from these functions, and don't
 // test the user themselves.
 import calls
-import server/backend { User }
+import server/backend { Tx, User }
+import ../share/cycles { Cycle }
 import ./account
+import ./roles { Role }
 import ./state { Pattern, State }
-import ../share/entry { Entry }
+import ../share/entry { Decision, Entry }
 
 // Everyone who is signed in may read the whole book. The oldest entry is first.
 pub fn entries(db: State, user: User) -> List<Entry> {
@@ -25,16 +27,46 @@ pub fn own_pattern(db: State, user: User, id: Str) -> Pattern {
   saved
 }
 
-fn pattern(db: State, id: Str) -> Pattern {
+pub fn may_decide(rank: Int) -> Bool { rank >= Role.director.rank() }
+
+// Returns the cycle that a pattern is in, for the director to decide on.
+pub fn cycle_to_decide(db: State, user: User, tx: Tx, id: Str) -> Cycle {
+  claim if succeeds { tx.role >= Role.director.rank() }
+
+  if not may_decide(tx.role) {
+    fail calls.forbidden("Only the musical director can link patterns or keep them apart.")
+  }
+
+  cycle_of(db, user, id)
+}
+
+pub fn cycle_of(db: State, user: User, id: Str) -> Cycle {
+  cycles.find(entries(db, user), pattern(db, id).details.beats) else panic("it matches itself")
+}
+
+pub fn pattern(db: State, id: Str) -> Pattern {
   db.patterns.get(id) else fail calls.not_found("That pattern isn't in the book any more.")
 }
 
 fn shown(db: State, user: User, id: Str, saved: Pattern) -> Entry {
+  placing = db.placings.get(id)
   Entry {
     id,
     details: saved.details,
     contributor: account.name_of(db, saved.contributor_id),
     added_at: saved.added_at,
     is_mine: saved.contributor_id == user.id,
+    family_id: placing?.family.id,
+    decision: placing?.decision.map(decision => shown_decision(db, decision)),
+  }
+}
+
+fn shown_decision(db: State, saved: state.Decision) -> Decision {
+  Decision {
+    verdict: saved.verdict,
+    other_ids: saved.other_ids,
+    reason: saved.reason,
+    director: account.name_of(db, saved.director_id),
+    made_at: saved.made_at,
   }
 }

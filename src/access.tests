@@ -2,6 +2,7 @@ import server/access_test { Customer }
 import server/scenarios { anonymous }
 import server/two_worlds
 import ./account { joined, signed_in }
+import ./decisions { link_with, reopen, set_apart }
 import ./main { play }
 import ./patterns { write_down }
 import ./people { invited }
@@ -13,6 +14,7 @@ test "each route keeps users apart" with scenarios {
   access_test.run(play, set_up_users, [
     :shared("/_calls/account/join"),
     :shared("/_calls/reset/*"),
+    :shared("/_calls/decisions/list"),
     :shared("/_calls/patterns/list"),
     :shared("/_calls/patterns/one"),
   ])
@@ -24,7 +26,9 @@ test "only staff can tell what a member's email address is" with scenarios {
   set_time_limit(5m)
   two_worlds.run(play, worlds => {
     (admin, (bo, _)) = (signed_in("admin"), invited("bo"))
-    _ = write_down(bo, "Tangos", ".XXX")
+    (first, second) = (write_down(bo, "Tangos", ".XXX"), write_down(bo, "Tientos", "XXX."))
+    expect link_with(bo, second, first) fails _
+    expect set_apart(bo, second) fails _ and reopen(bo, second) fails _
     _ = worlds.secretly_either(
       owner: admin,
       outsiders: [bo, anonymous()],
@@ -47,11 +51,16 @@ fn set_up_users(name: Str) -> Customer {
   expect signed_out.post("/_calls/sign_out", "").status() == 204
   ((clerk, _), (leaver, leaver_id)) =
     (invited("clerk-{name}", :director), invited("left-{name}", :director))
-  for member in [copy user, copy leaver] { _ = write_down(member, "{name}'s tangos", ".XXX") }
+  marks = if name == access_test.names[0] { ".XXX" } else { ".oXo" }
+  first = write_down(user, "{name}'s tangos", marks)
+  second = write_down(leaver, "{name}'s tientos", marks)
+  set_apart(clerk, second)
+  reopen(clerk, second)
+  link_with(clerk, second, first)
   Customer {
     people: [user],
     staff: [copy admin, copy clerk],  // They may see every user's data.
-    staff_only: ["/_calls/people/*"],
+    staff_only: ["/_calls/people/*", "/_calls/decisions/* except /_calls/decisions/list"],
     refused: [(signed_out, "/_calls/account/my_name"), (clerk, only_for_admins)],
     leavers: [(leaver, admin.new_call(Server.people.set_disabled(leaver_id, true)))],
   }

@@ -27,6 +27,7 @@ export mutation update(user: User, edit db: State, id: Text, change: Edit<Detail
   saved = access.own_pattern(db, user, id)
   details = change.over(saved.details)
   db.patterns.put(id, Pattern { ..saved, details })
+  drop_lapsed_placing(edit db, id)
   details
 }
 
@@ -34,4 +35,12 @@ export mutation remove(user: User, edit db: State, id: Text, seen: Seen<Details>
   if not db.patterns.has(id) { return }
   seen.check_unchanged(access.own_pattern(db, user, id).details)
   db.patterns.remove(id)
+  drop_lapsed_placing(edit db, id)
+}
+
+// The director decided about a cycle, so a pattern keeps its place for as long as it is that cycle,
+// wherever its count starts.
+fn drop_lapsed_placing(edit db: State, id: Str) {
+  placing = db.placings.get(id) else return
+  if not placing.fits(db.patterns.get(id)) { db.placings.remove(id) }
 }

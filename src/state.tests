@@ -7,11 +7,19 @@ fn pattern(contributor_id: Str, marks: Str) -> Pattern {
   Pattern { contributor_id, added_at: Moment.epoch(), details }
 }
 
+fn placed_in(marks: Str) -> Placing {
+  Placing { family: Family { id: "f", cycle: cycle.of(marks) } }
+}
+
+const director = Role.director.rank()
+
 // Returns whether the rules let `user_id` make this edit, starting from a State in which Ann has
-// one pattern.
+// two patterns that match, and the director has placed the first.
 fn is_allowed(user_id: Str, role: Int = 0, make_edit: fn(edit State)) -> Bool {
   var before = State {}
   before.patterns.insert("1", pattern("ann", "X.o."))
+  before.patterns.insert("3", pattern("ann", "o.X."))
+  before.placings.insert("1", placed_in("X.o."))
   var after = copy before, tx = saved_state.fake_tx(user_id, Moment.epoch(), role)
   make_edit(edit after)
   saved_state.run_rules(before, after, edit tx)
@@ -31,11 +39,43 @@ test "nobody puts a pattern in someone else's name" {
 }
 
 test "only its contributor can change or remove a pattern, whatever anyone's role" {
-  expect is_allowed("ann", current => current.patterns.put("1", pattern("ann", "Xo")))
-  expect is_allowed("ann", current => current.patterns.remove("1"))
+  expect is_allowed("ann", current => current.patterns.put("3", pattern("ann", "Xo")))
+  expect is_allowed("ann", current => current.patterns.remove("3"))
 
   rank = each(Role.all).rank()
   changed = pattern(each("ann", "bo"), "Xo")
-  expect not is_allowed("bo", rank, current => current.patterns.put("1", changed))
-  expect not is_allowed("bo", rank, current => current.patterns.remove("1"))
+  expect not is_allowed("bo", rank, current => current.patterns.put("3", changed))
+  expect not is_allowed("bo", rank, current => current.patterns.remove("3"))
+}
+
+test "only the director links patterns or keeps them apart" {
+  expect is_allowed("pilar", director, current => current.placings.put("3", placed_in("X.o.")))
+  expect is_allowed("pilar", director, current => current.placings.remove("1"))
+  expect not is_allowed("ann", current => current.placings.put("3", placed_in("X.o.")))
+  expect not is_allowed("ann", current => current.placings.remove("1"))
+}
+
+test "a decision changes nobody's pattern, not even the director's own" {
+  expect not is_allowed("ann", director, current => {
+    current.placings.put("3", placed_in("X.o."))
+    current.patterns.put("3", pattern("ann", "X.o."))
+  })
+}
+
+test "a pattern only joins a family that it matches" {
+  misfit = placed_in(each("X.X.", "X.o.X.o."))
+  expect not is_allowed("pilar", director, current => current.placings.put("3", misfit))
+  expect not is_allowed("pilar", director, current => current.placings.put("2", placed_in("X.o.")))
+}
+
+test "a pattern leaves a family when it no longer matches, and only then" {
+  expect is_allowed("ann", current => current.patterns.put("1", pattern("ann", ".X.o")))
+  expect not is_allowed("ann", current => current.patterns.put("1", pattern("ann", "X.X.")))
+  expect not is_allowed("ann", current => current.patterns.remove("1"))
+
+  (marks, may_leave) = each(("X.X.", true), (".X.o", false))
+  expect may_leave == is_allowed("ann", current => {
+    current.patterns.put("1", pattern("ann", marks))
+    current.placings.remove("1")
+  })
 }

@@ -1,0 +1,93 @@
+// The matches that the book has found, and what the musical director decides about them. Each
+// decision comes with the whole cycle as she saw it, and is refused if any of that has changed.
+import calls { Seen }
+import server/backend { Tx, User }
+import ../share/cycles { Cycle }
+import ../share/entry { Entry, Reason, Verdict }
+import ./access
+import ./state { Decision, Family, Placing, State }
+
+pub data Matches { cycles: List<Cycle>, may_decide: Bool }
+
+// Gives each cycle that has been written down more than once.
+export query list(user: User, db: State) -> Matches {
+  Matches {
+    cycles: cycles.all(access.entries(db, user)).filter(cycle => cycle.entries().size > 1),
+    may_decide: access.may_decide(user.role),
+  }
+}
+
+// Puts a waiting pattern in one of its cycle's families.
+export mutation link(
+  user: User,
+  edit db: State,
+  edit tx: Tx,
+  id: Text,
+  family_id: Text,
+  seen: Seen<Cycle>,
+  reason: Reason = "",
+) {
+  cycle = cycle_with_waiting(db, user, tx, id, seen)
+  chosen = cycle.families.first_where(family => family.id == family_id)
+    else fail calls.invalid("Only patterns that match can be linked.")
+
+  family = settle(edit db, edit tx, chosen.entries[0].id)
+  place(edit db, id, Placing { family, decision: decision(tx, :linked, chosen.entries, reason) })
+}
+
+// Gives a waiting pattern a family of its own, apart from all the others in its cycle.
+export mutation keep_apart(
+  user: User,
+  edit db: State,
+  edit tx: Tx,
+  id: Text,
+  seen: Seen<Cycle>,
+  reason: Reason = "",
+) {
+  others = cycle_with_waiting(db, user, tx, id, seen).settled()
+  _ = settle(edit db, edit tx, others[0].id)
+  family = new_family(db, edit tx, id)
+  place(edit db, id, Placing { family, decision: decision(tx, :kept_apart, others, reason) })
+}
+
+// Has a pattern wait again. The rest of its family stay linked.
+export mutation take_back(user: User, edit db: State, edit tx: Tx, id: Text, seen: Seen<Cycle>) {
+  seen.check_unchanged(access.cycle_to_decide(db, user, tx, id), message: changed_meanwhile)
+  db.placings.remove(id)
+}
+
+const changed_meanwhile =
+  "These patterns have changed since you saw them. Look again, and then decide."
+
+fn cycle_with_waiting(db: State, user: User, tx: Tx, id: Str, seen: Seen<Cycle>) -> Cycle {
+  cycle = access.cycle_to_decide(db, user, tx, id)
+  seen.check_unchanged(cycle, message: changed_meanwhile)
+  if not cycle.waiting.any(entry => entry.id == id) {
+    fail calls.invalid("That pattern isn't waiting for a decision.")
+  }
+
+  cycle
+}
+
+// Returns the family of the pattern that a decision is measured against. Before a cycle's first
+// decision that has none, so this gives it one.
+fn settle(edit db: State, edit tx: Tx, id: Str) -> Family {
+  if db.placings.get(id) is some(placing) { return placing.family }
+  family = new_family(db, edit tx, id)
+  place(edit db, id, Placing { family })
+  family
+}
+
+fn new_family(db: State, edit tx: Tx, id: Str) -> Family {
+  Family { id: tx.new_id(), cycle: access.pattern(db, id).details.beats }
+}
+
+fn place(edit db: State, id: Str, placing: Placing) {
+  if not placing.fits(db.patterns.get(id)) { panic("a cycle's patterns match all of its families") }
+  db.placings.put(id, placing)
+}
+
+fn decision(tx: Tx, verdict: Verdict, others: [Entry], reason: Reason) -> Decision {
+  other_ids = others.map(other => other.id)
+  Decision { verdict, other_ids, reason, director_id: tx.user_id, made_at: tx.now }
+}
