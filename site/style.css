@@ -38,7 +38,11 @@ h2, h3 { font-family: var(--font-heading) }
   align-items: center;
   gap: 1.5rem 2.5rem;
 }
+/* The same for a card in a list, which has no room for its dial on a phone. */
+.with-dial { display: grid; grid-template-columns: 8.5rem minmax(0, 1fr); gap: 2rem }
 @media (max-width: 50rem) {
+  .with-dial { grid-template-columns: minmax(0, 1fr) }
+  .with-dial > .dial { display: none }
   .stage { --mark: 1.2rem; grid-template-columns: minmax(0, 1fr) }
   .stage > .dial { max-width: 14rem; margin-inline: auto }
 }

@@ -15,6 +15,7 @@ test "each route keeps users apart" with scenarios {
     :shared("/_calls/account/join"),
     :shared("/_calls/reset/*"),
     :shared("/_calls/decisions/list"),
+    :shared("/_calls/decisions/waiting_count"),
     :shared("/_calls/patterns/list"),
     :shared("/_calls/patterns/one"),
   ])
@@ -60,7 +61,10 @@ fn set_up_users(name: Str) -> Customer {
   Customer {
     people: [user],
     staff: [copy admin, copy clerk],  // They may see every user's data.
-    staff_only: ["/_calls/people/*", "/_calls/decisions/* except /_calls/decisions/list"],
+    staff_only: [
+      "/_calls/people/*",
+      "/_calls/decisions/* except /_calls/decisions/list /_calls/decisions/waiting_count",
+    ],
     refused: [(signed_out, "/_calls/account/my_name"), (clerk, only_for_admins)],
     leavers: [(leaver, admin.new_call(Server.people.set_disabled(leaver_id, true)))],
   }

@@ -17,6 +17,10 @@ export query list(user: User, db: State) -> Matches {
   }
 }
 
+export query waiting_count(user: User, db: State) -> Int {
+  cycles.all(access.entries(db, user)).sum(cycle => cycle.waiting.size)
+}
+
 // Puts a waiting pattern in one of its cycle's families.
 export mutation link(
   user: User,

@@ -4,6 +4,7 @@ import site
 import ./layout { Layout }
 import ./account_screen
 import ./book_screen
+import ./matches_screen
 import ./pattern_screen
 import ./people_screen
 import ./reset_screens

@@ -2,7 +2,7 @@
 import icons { Icon }
 import ../../src/patterns
 import ./dial { Dial }
-import ./entry_row { EntryRow }
+import ./entry_row { EntryRow, Reference }
 import ./layout { Shell }
 import ./strip { Legend }
 
@@ -22,9 +22,9 @@ view BookScreen() at "/" in Shell {
     <Legend/>
   }
   for entry in @entries {
-    <article class="card">
+    <article class="card with-dial">
       <Dial beats={entry.details.beats}/>
-      <EntryRow entry={entry}/>
+      <EntryRow entry={entry} reference={Reference.of(entry)}/>
     </article>
   }
 }

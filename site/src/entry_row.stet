@@ -1,15 +1,48 @@
 // An entry's name, its credits and its beats, as lists show them.
-import ../../share/entry { Entry }
+import locale
+import ../../share/cycle { Beat }
+import ../../share/entry { Decision, Entry }
+import ../../share/matching
 import ./strip { Strip }
 
-pub view EntryRow(entry: Entry) {
+// The count that a list's rows are lined up under. `name` finishes "Starts on beat 8 of".
+pub data Reference { entry_id: Text?, name: Text, beats: List<Beat> }
+
+pub fn Reference.of(entry: Entry) -> Reference {
+  Reference { entry_id: entry.id, name: "“{entry.details.name}”", beats: entry.details.beats }
+}
+
+// The entry is drawn so that its beats fall under the reference's, and it keeps its own numbers.
+pub view EntryRow(entry: Entry, reference: Reference, children: view()) {
   live details = entry.details
+  live shift = matching.shift_between(reference.beats, @details.beats)
 
   <div class="entry">
     <div class="words">
       <h3><a href="/patterns/{entry.id}">{@details.name}</a></h3>
       <p class="credit">"{entry.contributor}, taught by {@details.teacher}"</p>
     </div>
-    <Strip beats={@details.beats} label="The beats of {@details.name}"/>
+    <div class="beats">
+      <Strip beats={@details.beats} delay={@shift else 0} label="The beats of {@details.name}"/>
+      if reference.entry_id != entry.id and @shift is some(beats_in) {
+        <p class="shift">
+          if beats_in == 0 {
+            "Starts on the same beat as {reference.name}"
+          } else {
+            "Starts on beat {beats_in + 1} of {reference.name}"
+          }
+        </p>
+      }
+    </div>
+    children()
   </div>
+}
+
+pub view DecisionNote(decision: Decision) {
+  <p class="decision">
+    if decision.verdict == :linked { "Linked" } else { "Kept apart" }
+    " by {decision.director}"
+    if locale.local_date(decision.made_at) is some(day) { " on {locale.date(day)}" }
+    if not decision.reason.is_blank() { ": " <q>{decision.reason}</q> }
+  </p>
 }

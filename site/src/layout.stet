@@ -5,6 +5,7 @@ import router
 import widgets/dialog
 import widgets/toasts
 import ../../src/account
+import ../../src/decisions
 import ./sign_in { SignInAgain }
 
 // Goes around every screen, including the sign-in form.
@@ -26,6 +27,7 @@ pub view Narrow(children: view()) in Layout { <main class="flow narrow">children
 pub view Shell(children: view()) in Layout {
   live name = await Server.account.my_name()
   live is_staff = await Server.account.is_staff()
+  live waiting_count = await Server.decisions.waiting_count()
 
   // Shows what the rest of the troupe has done meanwhile.
   task live { await Server.follow_changes() }
@@ -37,6 +39,18 @@ pub view Shell(children: view()) in Layout {
         <a href="/" aria-current={current_if_in(["", "patterns", "new"])}>
           <Icon name={icons.book_open}/>
           "Book"
+        </a>
+        <a href="/matches" aria-current={current_if_in(["matches"])}>
+          <Icon name={icons.link_2}/>
+          <span>
+            "Matches"
+            if @is_staff and @waiting_count > 0 {
+              " "
+              <span class="badge warning">
+                "{@waiting_count}"<span class="sr-only">" waiting"</span>
+              </span>
+            }
+          </span>
         </a>
         if @is_staff {
           <a href="/people" aria-current={current_if_in(["people"])}>

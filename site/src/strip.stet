@@ -1,9 +1,13 @@
 // A cycle drawn as a row of beats, each with the number that its contributor gives it.
 import ../../share/cycle { Beat }
 
-pub view Strip(beats: [Beat], label: Str) {
+// With a `delay`, its first beat is drawn that many places along, and its last ones come round to
+// the front.
+pub view Strip(beats: [Beat], label: Str, delay: Int = 0) {
   <ol class="strip" aria-label={label} style.--beats={beats.size}>
-    for position, beat in beats key position {
+    for place in 0..beats.size {
+      position = (place - delay).floor_mod(beats.size)
+      beat = beats[position]
       <li class={beat.name} class.start={position == 0}>
         <Mark beat={beat}/>
         <span class="count">"{position + 1}"</span>
