@@ -47,6 +47,9 @@ h2, h3 { font-family: var(--font-heading) }
   .stage > .dial { max-width: 14rem; margin-inline: auto }
 }
 
+.entries { display: grid; grid-template-columns: minmax(0, 1fr); align-content: center; gap: 0.9rem }
+.entries > * + * { padding-top: 0.9rem; border-top: 1px solid var(--border) }
+
 .stepper { display: flex; align-items: center; gap: 0.75rem }
 
 .short-form { max-width: 28rem }

@@ -14,6 +14,7 @@ test "each route keeps users apart" with scenarios {
   access_test.run(play, set_up_users, [
     :shared("/_calls/account/join"),
     :shared("/_calls/reset/*"),
+    :shared("/_calls/decisions/cycle_of"),
     :shared("/_calls/decisions/list"),
     :shared("/_calls/decisions/waiting_count"),
     :shared("/_calls/patterns/list"),
@@ -45,6 +46,11 @@ const only_for_admins = """
   /_calls/people/set_disabled
   """
 
+const only_for_directors = """
+  /_calls/decisions/* except /_calls/decisions/cycle_of /_calls/decisions/list
+  /_calls/decisions/waiting_count
+  """
+
 // This is called for each of two users, on one server. If the test can't make an export work, it
 // prints a line to add here, and a release waits for that.
 fn set_up_users(name: Str) -> Customer {
@@ -61,10 +67,7 @@ fn set_up_users(name: Str) -> Customer {
   Customer {
     people: [user],
     staff: [copy admin, copy clerk],  // They may see every user's data.
-    staff_only: [
-      "/_calls/people/*",
-      "/_calls/decisions/* except /_calls/decisions/list /_calls/decisions/waiting_count",
-    ],
+    staff_only: ["/_calls/people/*", only_for_directors],
     refused: [(signed_out, "/_calls/account/my_name"), (clerk, only_for_admins)],
     leavers: [(leaver, admin.new_call(Server.people.set_disabled(leaver_id, true)))],
   }

@@ -17,6 +17,8 @@ export query list(user: User, db: State) -> Matches {
   }
 }
 
+export query cycle_of(user: User, db: State, id: Text) -> Cycle { access.cycle_of(db, user, id) }
+
 export query waiting_count(user: User, db: State) -> Int {
   cycles.all(access.entries(db, user)).sum(cycle => cycle.waiting.size)
 }

@@ -8,8 +8,7 @@ import ./people { invited }
 with scenarios
 
 pub fn cycle_with(member: TestClient, id: Str) -> Cycle {
-  found = member.send(Server.decisions.list()).cycles
-  found.first_where(cycle => cycle.entries().any(entry => entry.id == id)) else panic("no match")
+  member.send(Server.decisions.cycle_of(id))
 }
 
 pub fn link_with(director: TestClient, id: Str, other_id: Str, reason: Str = "") {

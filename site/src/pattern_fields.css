@@ -5,3 +5,4 @@ label[for] { margin-bottom: 0.4rem }
 @media (max-width: 36rem) {
   .fields { grid-template-columns: minmax(0, 1fr) }
 }
+.known { border-color: var(--warning-mark) }

@@ -2,10 +2,13 @@
 import editing { Draft }
 import text_search
 import widgets/combobox { Combobox }
+import ../../share/cycle { Beat }
+import ../../share/cycles
 import ../../share/details { Details, Palo }
 import ../../share/entry { Entry }
 import ./beat_pad { BeatPad, marked }
 import ./dial { Dial }
+import ./entry_row { EntryRow, Reference }
 import ./layout { Field }
 
 // `others` is the rest of the book.
@@ -16,6 +19,7 @@ pub view PatternFields(edit draft: Draft<Details>, others: [Entry]) {
     <Dial beats={@beats}/>
     <div class="stack"><BeatPad draft={edit @draft.beats}/></div>
   </div>
+  <AlreadyInTheBook beats={@beats} others={others}/>
   <div class="card fields">
     <Field label="Name" value={edit @draft.name} placeholder="What you call it"/>
     <TeacherField draft={edit @draft} others={others}/>
@@ -38,6 +42,21 @@ pub view PatternFields(edit draft: Draft<Details>, others: [Entry]) {
       </label>
     </div>
   </div>
+}
+
+view AlreadyInTheBook(beats: [Beat], others: [Entry]) {
+  live found = cycles.matching_entries(others, beats)
+  live reference = Reference { entry_id: none, name: "your count", beats }
+
+  if not @found.is_empty() {
+    <div class="card entries known">
+      <p role="status">
+        <strong>"This cycle is already in the book."</strong>
+        " Yours is welcome beside it, in your own count."
+      </p>
+      for entry in @found { <EntryRow entry={entry} reference={@reference}/> }
+    </div>
+  }
 }
 
 // This suggests the teachers who are credited already, so that each keeps one spelling.

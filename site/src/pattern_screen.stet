@@ -5,14 +5,18 @@ import locale
 import router
 import widgets/dialog
 import widgets/toasts
+import ../../share/cycles { Cycle, Relation }
 import ../../share/entry { Entry }
+import ../../src/decisions
 import ../../src/patterns
 import ./dial { Dial }
+import ./entry_row { DecisionNote, EntryRow, Reference }
 import ./layout { Shell }
 import ./strip { Legend, Strip }
 
 view PatternScreen(id: Text) at "/patterns/{id}" in Shell {
   live entry = await Server.patterns.one(id)
+  live cycle = await Server.decisions.cycle_of(id)
   live details = @entry.details
 
   <title>{@details.name}</title>
@@ -34,6 +38,7 @@ view PatternScreen(id: Text) at "/patterns/{id}" in Shell {
       }
     </div>
   </article>
+  <OtherCounts entry={@entry} cycle={@cycle}/>
 }
 
 view OwnerButtons(entry: Entry) {
@@ -66,4 +71,41 @@ view Credits(entry: Entry) {
       <div><dt>"In the book since"</dt><dd>{locale.date(day)}</dd></div>
     }
   </dl>
+}
+
+view OtherCounts(entry: Entry, cycle: Cycle) {
+  live reference = Reference { ..Reference.of(entry), name: "this count" }
+  live others = cycle.entries().filter(other => other.id != entry.id)
+
+  <section>
+    <h2>"The same cycle, as others count it"</h2>
+    if @others.is_empty() {
+      <p class="empty">"Nothing else in the book is this cycle, from any beat."</p>
+    } else {
+      <div class="card entries">
+        <EntryRow entry={entry} reference={@reference}>
+          <div class="row">
+            <span class="badge">"This pattern"</span>
+            if cycle.decision_on(entry) is some(decision) { <DecisionNote decision={decision}/> }
+          </div>
+        </EntryRow>
+        for other in @others {
+          <EntryRow entry={other} reference={@reference}>
+            <div class="row">
+              <RelationBadge relation={cycle.relation(entry.id, other.id)}/>
+              if cycle.decision_on(other) is some(decision) { <DecisionNote decision={decision}/> }
+            </div>
+          </EntryRow>
+        }
+      </div>
+    }
+  </section>
+}
+
+view RelationBadge(relation: Relation) {
+  match relation {
+    :linked => <span class="badge primary">"Variant"</span>
+    :kept_apart => <span class="badge">"Kept apart"</span>
+    :undecided => <a class="badge warning" href="/matches">"Waiting for the director"</a>
+  }
 }

@@ -3,7 +3,10 @@ import editing { Draft }
 import router
 import ../../share/cycle
 import ../../share/details { Details }
+import ../../share/matching
+import ../../src/decisions
 import ../../src/patterns
+import ./beat_pad { marked }
 import ./layout { Shell }
 import ./pattern_fields { PatternFields }
 import ./traditional { Compas }
@@ -56,6 +59,8 @@ view EditPatternScreen(id: Text) at "/patterns/{id}/edit" in Shell {
   live saved = await Server.patterns.own(id)
   live entries = await Server.patterns.list()
   var draft = Draft.of(@saved)
+  live cycle = await Server.decisions.cycle_of(id)
+  live is_decided = @cycle.family_of(id) is not none and @cycle.settled().size > 1
 
   <title>"Change {@saved.name}"</title>
   <h1>"Change {@saved.name}"</h1>
@@ -69,6 +74,11 @@ view EditPatternScreen(id: Text) at "/patterns/{id}/edit" in Shell {
     }
   >
     <PatternFields draft={edit @draft} others={@entries.filter(entry => entry.id != id)}/>
+    if @is_decided and not matching.matches(@saved.beats, marked(@draft.beats)) {
+      <p class="alert warning" role="status">
+        "This is now a different cycle. If you save it, the director's decision to link it or keep it apart will end."
+      </p>
+    }
     <footer>
       <button class="primary">"Save"</button>
       <button type="button" on.click={router.push("/patterns/{id}")}>"Cancel"</button>

@@ -1,6 +1,7 @@
 import test_tabs { css }
 import server/scenarios
 import ../account { joined }
+import ../decisions { Troupe, link_with, set_apart, troupe }
 import ../main { play }
 import ../patterns { write_down }
 
@@ -16,6 +17,7 @@ test "a pattern's page shows each beat, and credits its teacher and its contribu
     expect tab.texts(css(".strip li"))
       == ["1 soft", "2 silent", "3 accented", "4 soft", "5 soft", "6 accented"]
     expect tab.texts(css(".strip li:has(.mark.accented) .count")) == ["3", "6"]
+    expect tab.is_visible("Nothing else in the book is this cycle, from any beat.")
   })
 }
 
@@ -33,5 +35,27 @@ test "a link to a pattern that's gone says so" {
   play(() => {
     tab = joined("lola").open_tab("/patterns/gone")
     expect tab.is_visible("That pattern isn't in the book any more.")
+  })
+}
+
+test "a pattern's page lines the other counts up under its own, and says how each stands" {
+  play(() => {
+    Troupe { lola, pilar, a, b, c, .. } = troupe()
+    link_with(pilar, b, a)
+    set_apart(pilar, c, "It's a remate")
+    _ = write_down(lola, "D", "oo.X")
+
+    tab = lola.open_tab("/patterns/{b}")
+    expect tab.texts(css(".entry h3")) == ["B", "A", "C", "D"]
+    expect tab.texts(css(".entry .badge"))
+      == ["This pattern", "Variant", "Kept apart", "Waiting for the director"]
+    expect tab.texts(css(".shift")) == [
+      "Starts on beat 4 of this count",
+      "Starts on beat 3 of this count",
+      "Starts on the same beat as this count",
+    ]
+    expect tab.texts(css(".entry .accented .count")) == ["4", "1", "2", "4"]
+    expect tab.texts(css(".decision"))
+      == ["Linked by pilar on Mar 1, 2027", "Kept apart by pilar on Mar 1, 2027: It's a remate"]
   })
 }

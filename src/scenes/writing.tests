@@ -2,6 +2,7 @@ import test_tabs { BrowserTab, css, role }
 import server/scenarios { wait }
 import ../../share/cycle
 import ../account { joined }
+import ../decisions { Troupe, link_with, outline, troupe }
 import ../main { play }
 import ../patterns { write_down }
 
@@ -140,5 +141,34 @@ test "beats that are changed on two devices aren't mixed, and she chooses which 
     phone.click("Keep mine")
     phone.click("Save")
     expect lola.send(Server.patterns.own(id)).beats == cycle.of(".oXX")
+  })
+}
+
+test "the form says so while her beats are a cycle that's in the book" {
+  play(() => {
+    _ = write_down(joined("lola"), "From the eight", "XoXoXooXooXo")
+    tab = joined("rocio").open_tab("/new")
+    tab.click("Soleá")
+    expect tab.texts(css(".known h3")) == ["From the eight"]
+    expect tab.texts(css(".known .shift")) == ["Starts on beat 8 of your count"]
+    tab.click("Beat 1, soft")
+    expect tab.count(css(".known")) == 0
+  })
+}
+
+test "she's warned before a change ends a link, and not when it only moves her start" {
+  play(() => {
+    Troupe { lola, pilar, a, b, .. } = troupe()
+    link_with(pilar, b, a)
+    tab = lola.open_tab("/patterns/{a}/edit")
+    tab.click("Start one beat later")
+    expect tab.texts(css(".known h3")) == ["B", "C"] and tab.count(css(".alert")) == 0
+    tab.click("Beat 1, soft")
+    expect tab.has_text(
+      css(".alert"),
+      "the director's decision to link it or keep it apart will end",
+    )
+    tab.click("Save")
+    expect outline(lola) == ["B?C"]
   })
 }
