@@ -1,0 +1,73 @@
+import test_tabs { BrowserTab, css }
+import server/scenarios { TestClient, becomes_true }
+import ../../share/details { Details, Palo }
+import ../account { joined }
+import ../decisions { Troupe, link_with, set_apart, troupe }
+import ../main { play }
+import ../patterns { details_of, write_down }
+
+with scenarios, test_tabs
+
+fn add(member: TestClient, name: Str, palo: Palo, teacher: Str, marks: Str) -> Text {
+  member.send(Server.patterns.add(Details { ..details_of(name, marks, teacher), palo }))
+}
+
+fn listed(tab: BrowserTab) -> List<Text> { tab.texts(css("article h3")) }
+
+test "variants share a card, each with her own count and credit, and other matches don't" {
+  play(() => {
+    Troupe { lola, pilar, a, b, c, .. } = troupe()
+    tab = lola.open_tab("/")
+    expect tab.count(css("article")) == 3
+    expect tab.texts(css("article:has(.badge.warning) h3")) == ["B", "C"]
+
+    link_with(pilar, c, a)
+    set_apart(pilar, b)
+    expect becomes_true(15s, () => tab.texts(css("article .badge")) == ["2 variants"])
+    expect listed(tab) == ["A", "C", "B"] and tab.is_visible("3 patterns, each as it was taught")
+    expect tab.texts(css("article:has(.badge) .credit"))
+      == ["lola, taught by Manuela", "rocio, taught by Manuela"]
+    expect tab.texts(css(".accented .count")) == ["1", "2", "4"]
+
+    tab.click("Only mine")
+    expect listed(tab) == ["A", "C"]
+  })
+}
+
+test "the book is in order of name, and can be searched and filtered" {
+  play(() => {
+    (lola, rocio) = (joined("lola"), joined("rocio"))
+    _ = add(lola, "Triana", :tangos, "José Galván", ".oXo")
+    _ = add(rocio, "al golpe", :bulerias, "La Tati", "XooXoo")
+    _ = add(rocio, "Écija", :tangos, "La Tati", ".XXo")
+    tab = lola.open_tab("/")
+    expect listed(tab) == ["al golpe", "Écija", "Triana"]
+    expect tab.texts(css(".kind")) == ["Bulerías · 6 beats", "Tangos · 4 beats", "Tangos · 4 beats"]
+
+    tab.type("Search", "galvan")
+    expect listed(tab) == ["Triana"]
+    tab.type("Search", "tati rocio")
+    expect listed(tab) == ["al golpe", "Écija"]
+    tab.type("Palo", "tangos")
+    tab.reload()
+    expect listed(tab) == ["Écija"]
+    tab.click("Only mine")
+    expect tab.is_visible("Nothing in the book fits that search.")
+  })
+}
+
+test "a long book is shown thirty cards at a time, and searched whole" {
+  play(() => {
+    lola = joined("lola")
+    for size in 2..=32 {
+      _ = write_down(lola, "Size {size.zero_pad(2)}", "X{".".repeat(size - 1)}")
+    }
+
+    tab = lola.open_tab("/?search=32")
+    expect listed(tab) == ["Size 32"]
+    tab.type("Search", "")
+    expect listed(tab).size == 30
+    tab.click("Show more")
+    expect listed(tab).size == 31 and not tab.is_visible("Show more")
+  })
+}
