@@ -1,0 +1,30 @@
+import ./matching
+
+fn laid(first: Str, second: Str, delay: Int = 0) -> Overlay {
+  lay(cycle.of(first), cycle.of(second), delay)
+}
+
+test "each pair of beats meets in its own way" {
+  overlay = laid("XXXooo...", "Xo.Xo.Xo.")
+  expect overlay.beats_with(:shared_accent) == [1]
+  expect overlay.beats_with(:both_clap) == [2, 4, 5]
+  expect overlay.beats_with(:one_claps) == [3, 6, 7, 8]
+  expect overlay.beats_with(:gap) == [9]
+}
+
+test "a delay moves the second pattern later, and its end comes round to the front" {
+  expect laid("X...", "Xo.o", delay: 1).second == cycle.of("oXo.")
+}
+
+test "patterns of different lengths repeat until they come round together" {
+  overlay = laid("X.o.", "X..o.o")
+  expect overlay.first == cycle.of("X.o.X.o.X.o.") and overlay.second == cycle.of("X..o.oX..o.o")
+  expect overlay.beats_with(:shared_accent) == [1] and overlay.beats_with(:gap) == [2, 8]
+  expect laid("X".repeat(31), "o".repeat(32)).size() == 992
+}
+
+test "a match that's delayed by its shift lies exactly on the other" (beats: Beats, start: u8) {
+  recounted = Beats.of(matching.started_at(beats, start % beats.size)) else never
+  overlay = lay(beats, recounted, matching.shift_between(beats, recounted) else never)
+  expect overlay.second == overlay.first
+}
