@@ -52,6 +52,10 @@ fn common_length(first: Int, second: Int) -> Int {
 
 pub fn Overlay.size(self) -> Size { @first.size }
 
+pub fn Overlay.meeting_at(self, position: Int) -> Meeting {
+  meeting(@first[position], @second[position])
+}
+
 // Returns the beats on which the two meet in this way, numbered from 1 and in order.
 pub fn Overlay.beats_with(self, wanted: Meeting) -> List<Int> {
   claim every number: Int {

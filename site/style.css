@@ -10,7 +10,13 @@
 
   /* The color of a pattern's claps. */
   --voice: light-dark(#b3202c, #f2777a);
+
+  /* The yellow of Seville's bullring sand. */
+  --shared-accent: light-dark(#fbe29b, #54420f);
 }
+
+/* A pattern that's laid under another is the blue of Triana's tiles. */
+.second-voice { --voice: light-dark(#17608f, #7cbcea) }
 
 h1 { font-size: clamp(1.7rem, 4vw, 2.2rem); overflow-wrap: anywhere }
 h2 { font-size: 1.35rem }

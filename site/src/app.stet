@@ -8,6 +8,7 @@ import ./matches_screen
 import ./pattern_screen
 import ./people_screen
 import ./reset_screens
+import ./together_screen
 import ./welcome { Welcome }
 import ./writing_screens
 

@@ -14,3 +14,6 @@ polygon {
 .counts.crowded { font-size: 7.5px }
 text { text-anchor: middle; dominant-baseline: central }
 .start { fill: var(--foreground); font-weight: 700 }
+.double polygon { display: none }
+line.shared_accent { stroke: var(--shared-accent); stroke-width: var(--spoke); stroke-linecap: round }
+line.gap { stroke: var(--foreground); stroke-width: 1.2; stroke-dasharray: 3 2.5 }

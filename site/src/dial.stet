@@ -1,6 +1,7 @@
 // A cycle drawn as a flamenco clock, with its last beat at the top as 12 is on a clock's face.
 import math { tau }
 import ../../share/cycle { Beat }
+import ../../share/overlay { Overlay }
 
 data Point { x: F64, y: F64 }
 
@@ -17,9 +18,32 @@ pub view Dial(beats: [Beat]) {
   </svg>
 }
 
+// A spoke runs through each shared accent, and a dashed one through each gap.
+pub view DoubleDial(overlay: Overlay) {
+  <svg class="dial double" viewBox="-100 -100 200 200" aria-hidden="true">
+    for position in 0..overlay.size() {
+      meeting = overlay.meeting_at(position)
+      if meeting is not (:shared_accent | :gap) { continue }
+      inner = point_of(position, overlay.size(), 42.0)
+      outer = point_of(position, overlay.size(), 75.0)
+      <line
+        class={meeting.name}
+        x1={inner.x}
+        y1={inner.y}
+        x2={outer.x}
+        y2={outer.y}
+        style.--spoke="{min(19.0, 260.0 / F64(overlay.size()))}px"
+      />
+    }
+    <Ring beats={overlay.first} radius={70.0}/>
+    <g class="second-voice"><Ring beats={overlay.second} radius={47.0}/></g>
+    <Counts size={overlay.size()}/>
+  </svg>
+}
+
 // The accents are joined into a shape, which is the same wherever the count starts, only turned.
 view Ring(beats: [Beat], radius: F64) {
-  live largest_dot = min(9.0, 2.6 * radius / F64(beats.size))
+  live largest_dot = min(8.0, 2.6 * radius / F64(beats.size))
 
   <g class="ring">
     <circle class="track" r={radius}/>

@@ -52,6 +52,10 @@ pub view Shell(children: view()) in Layout {
             }
           </span>
         </a>
+        <a href="/together" aria-current={current_if_in(["together"])}>
+          <Icon name={icons.blend}/>
+          "Together"
+        </a>
         if @is_staff {
           <a href="/people" aria-current={current_if_in(["people"])}>
             <Icon name={icons.users}/>

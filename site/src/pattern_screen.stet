@@ -26,6 +26,7 @@ view PatternScreen(id: Text) at "/patterns/{id}" in Shell {
       <p>"{@details.palo.label} · {@details.beats.size} beats"</p>
     </hgroup>
     if @entry.is_mine { <OwnerButtons entry={@entry}/> }
+    <a class="button" href="/together?first={id}"><Icon name={icons.blend}/>"Lay with another"</a>
   </header>
   <article class="card stage">
     <Dial beats={@details.beats}/>

@@ -1,0 +1,27 @@
+.score {
+  --mark: min(1.3rem, 85%);
+  display: grid;
+  grid-template-columns: repeat(var(--columns), minmax(0, 3.6rem));
+  gap: 0.75rem 2px;
+  margin: 0;
+  padding: 0;
+  list-style: none;
+}
+li {
+  position: relative;
+  display: grid;
+  gap: 0.5rem;
+  margin: 0;
+  padding-block: 0.35rem;
+  border: 1.5px solid transparent;
+  border-radius: 0.5rem;
+}
+li.shared_accent { background: var(--shared-accent); print-color-adjust: exact }
+li.gap { border: 1.5px dashed var(--input) }
+.first-voice, .second-voice { display: grid; justify-items: center; gap: 0.25rem }
+.count { min-width: 1.2rem; border-radius: 0.3rem; color: var(--voice); font-size: 0.72rem; text-align: center }
+.count.start { background: var(--voice); color: var(--card); font-weight: 700 }
+.place { border-bottom: 1px solid var(--border); font-size: 0.8rem; font-weight: 600; text-align: center }
+@media (max-width: 50rem) {
+  .score { grid-template-columns: repeat(min(var(--columns), 12), minmax(0, 3.6rem)) }
+}

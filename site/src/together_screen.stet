@@ -1,0 +1,119 @@
+// Where anyone lays two patterns together. The choice is in the address, so it can be shared.
+import icons { Icon }
+import ../../share/entry { Entry }
+import ../../share/matching
+import ../../share/overlay { Meeting, Overlay }
+import ../../src/patterns
+import ./dial { DoubleDial }
+import ./layout { Shell }
+import ./pattern_picker { PatternPicker }
+import ./score { Score }
+
+// A dial with more beats than this is too crowded to read.
+const most_beats_on_a_dial = 36
+
+view TogetherScreen(
+  edit first: Text = "",
+  edit second: Text = "",
+  edit delay: Int = 0,
+) at "/together" in Shell {
+  live entries = await Server.patterns.list()
+  live first_entry = @entries.first_where(entry => entry.id == @first)
+  live second_entry = @entries.first_where(entry => entry.id == @second)
+
+  fn choose(first_id: Text, second_id: Text) {
+    (@first, @second, @delay) = (first_id, second_id, 0)
+  }
+
+  <title>"Lay two together"</title>
+  <hgroup>
+    <h1>"Lay two together"</h1>
+    <p>"See which accents two patterns share, and which beats nobody fills."</p>
+  </hgroup>
+  <div class="pickers">
+    <PatternPicker
+      label="First pattern"
+      entries={@entries}
+      chosen={@first_entry}
+      on.pick={choose(value, @second)}
+    />
+    <div class="second-voice">
+      <PatternPicker
+        label="Second pattern"
+        entries={@entries}
+        chosen={@second_entry}
+        on.pick={choose(@first, value)}
+      />
+    </div>
+  </div>
+  if @first_entry is some(above) and @second_entry is some(below) {
+    // The address can hold any number, and the second pattern may have been shortened since.
+    <Together
+      first={above}
+      second={below}
+      delay={@delay.floor_mod(below.details.beats.size)}
+      on.delay={@delay = value.floor_mod(below.details.beats.size)}
+    />
+  } else if (@first != "" and @first_entry is none) or (@second != "" and @second_entry is none) {
+    <p class="empty">"One of those patterns isn't in the book any more. Choose another."</p>
+  } else {
+    <p class="empty">
+      "Choose two patterns, of any lengths, or the same one twice to try a canon."
+    </p>
+  }
+}
+
+view Together(first: Entry, second: Entry, delay: Int, on.delay: Int) {
+  live laid = overlay.lay(first.details.beats, second.details.beats, delay)
+  live sizes = (first.details.beats.size, second.details.beats.size)
+  live has_dial = @laid.size() <= most_beats_on_a_dial
+
+  <article class="card" class.stage={@has_dial}>
+    if @has_dial { <DoubleDial overlay={@laid}/> }
+    <div class="stack">
+      <div class="row controls">
+        <div class="stepper">
+          <button class="icon" aria-label="Come in earlier" on.click={on.delay(delay - 1)}>
+            <Icon name={icons.chevron_left}/>
+          </button>
+          <output>"The second comes in on beat " <strong>"{delay + 1}"</strong></output>
+          <button class="icon" aria-label="Come in later" on.click={on.delay(delay + 1)}>
+            <Icon name={icons.chevron_right}/>
+          </button>
+        </div>
+      </div>
+      if @sizes.0 != @sizes.1 {
+        <p class="muted">
+          "With {@sizes.0} beats against {@sizes.1}, they come round together every {@laid.size()}."
+        </p>
+      }
+      <Score overlay={@laid} first_size={@sizes.0} second_size={@sizes.1} delay={delay}/>
+      <dl class="findings">
+        <Finding overlay={@laid} meeting={:shared_accent} title="Shared accents"/>
+        <Finding overlay={@laid} meeting={:gap} title="Beats that nobody fills"/>
+      </dl>
+    </div>
+  </article>
+  if matching.shift_between(first.details.beats, second.details.beats) is some(shift) {
+    <div class="row same-cycle">
+      if @laid.first == @laid.second {
+        <p>"These are the same cycle, and from here every beat agrees."</p>
+      } else {
+        <p>"These are the same cycle, from a different start."</p>
+        <button class="small" on.click={on.delay(shift)}>"Line them up"</button>
+      }
+    </div>
+  }
+}
+
+view Finding(overlay: Overlay, meeting: Meeting, title: Str) {
+  live numbers = overlay.beats_with(meeting)
+
+  <div class={meeting.name}>
+    <dt>{title}</dt>
+    <dd class="total">"{@numbers.size}"</dd>
+    <dd class="muted">
+      if @numbers.is_empty() { "None" } else { "On {@numbers.map(n => "{n}").join(", ")}" }
+    </dd>
+  </div>
+}

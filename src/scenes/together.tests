@@ -1,0 +1,93 @@
+import test_tabs { BrowserTab, css, role }
+import server/scenarios { becomes_true }
+import ../account { joined }
+import ../main { play }
+import ../patterns { change_beats, take_out, write_down }
+
+with scenarios, test_tabs
+
+// Rocío opens two of Lola's patterns together.
+fn open_together(first: Str, second: Str, delay: Int = 0) -> BrowserTab {
+  lola = joined("lola")
+  (above, below) = (write_down(lola, "Base", first), write_down(lola, "Contra", second))
+  joined("rocio").open_tab("/together?first={above}&second={below}&delay={delay}")
+}
+
+// The number of shared accents and where they are, and then the same for the gaps.
+fn findings(tab: BrowserTab) -> List<Text> { tab.texts(css(".findings dd")) }
+
+test "a member picks two patterns, and sees their shared accents and the gaps" {
+  play(() => {
+    lola = joined("lola")
+    base = write_down(lola, "Base", "X.oX..")
+    _ = write_down(lola, "Contra", "X.X.o.")
+    tab = joined("rocio").open_tab("/patterns/{base}")
+    tab.click("Lay with another")
+    expect tab.value("First pattern") == "Base" and tab.has_text(css(".empty"), "Choose two")
+    tab.type("Second pattern", "con")
+    tab.click(role(:option))
+    expect tab.value("Second pattern") == "Contra"
+
+    expect findings(tab) == ["1", "On 1", "2", "On 2, 6"]
+    expect tab.texts(css(".score .shared_accent .first-voice .count")) == ["1"]
+    expect tab.texts(css(".score .gap .first-voice .count")) == ["2", "6"]
+    expect tab.texts(css(".score .first-voice:has(.accented) .count")) == ["1", "4"]
+    expect tab.texts(css(".score .second-voice:has(.accented) .count")) == ["1", "3"]
+    expect tab.count(css(".dial .shared_accent")) == 1 and tab.count(css(".dial .gap")) == 2
+    expect tab.count(css(".dial .second-voice .silent")) == 3 and tab.count(css(".same-cycle")) == 0
+  })
+}
+
+test "the second pattern can come in on any beat, and the address remembers which" {
+  play(() => {
+    tab = open_together("X.oX..", "X.X.o.")
+    tab.click("Come in later")
+    tab.reload()
+    expect tab.is_visible("The second comes in on beat 2")
+    expect findings(tab) == ["1", "On 4", "1", "On 5"]
+    expect tab.texts(css(".score .second-voice .count")) == ["6", "1", "2", "3", "4", "5"]
+
+    for _ in 0..2 { tab.click("Come in earlier") }
+    expect tab.is_visible("The second comes in on beat 6")
+    expect findings(tab) == ["0", "None", "1", "On 5"]
+  })
+}
+
+test "patterns of different lengths are counted until they come round together" {
+  play(() => {
+    tab = open_together("X.o.", "X..o.o")
+    expect tab.is_visible("With 4 beats against 6, they come round together every 12.")
+    expect findings(tab) == ["1", "On 1", "2", "On 2, 8"]
+    expect tab.texts(css(".score .gap .place")) == ["2", "8"]
+    expect tab.texts(css(".score .gap .first-voice .count")) == ["2", "4"]
+  })
+}
+
+test "two counts of one cycle can be lined up" {
+  play(() => {
+    tab = open_together("ooXooXoXoXoX", "XoXoXooXooXo")
+    tab.click("Line them up")
+    expect tab.is_visible("The second comes in on beat 8")
+    expect findings(tab) == ["5", "On 3, 6, 8, 10, 12", "0", "None"]
+    expect tab.is_visible("These are the same cycle, and from here every beat agrees.")
+  })
+}
+
+test "an address with a delay that's out of range comes round to a beat" {
+  play(() => {
+    tab = open_together("X.o.", "Xo..", delay: each(-1, 7, Int.max_value()))
+    expect tab.is_visible("The second comes in on beat 4")
+  })
+}
+
+test "the figures follow a contributor's change, and a removed pattern is explained" {
+  play(() => {
+    lola = joined("lola")
+    (base, contra) = (write_down(lola, "Base", "X.X."), write_down(lola, "Contra", "o.o.o.o."))
+    tab = joined("rocio").open_tab("/together?first={base}&second={contra}&delay=6")
+    change_beats(lola, contra, "X...")
+    expect becomes_true(15s, () => findings(tab) == ["1", "On 3", "2", "On 2, 4"])
+    take_out(lola, contra)
+    expect becomes_true(15s, () => tab.has_text(css("main"), "isn't in the book any more"))
+  })
+}
