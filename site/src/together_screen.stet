@@ -8,6 +8,7 @@ import ./dial { DoubleDial }
 import ./layout { Shell }
 import ./pattern_picker { PatternPicker }
 import ./score { Score }
+import ./starts_table { StartsTable }
 
 // A dial with more beats than this is too crowded to read.
 const most_beats_on_a_dial = 36
@@ -104,6 +105,12 @@ view Together(first: Entry, second: Entry, delay: Int, on.delay: Int) {
       }
     </div>
   }
+  <StartsTable
+    first={first.details.beats}
+    second={second.details.beats}
+    delay={delay}
+    on.delay={on.delay(value)}
+  />
 }
 
 view Finding(overlay: Overlay, meeting: Meeting, title: Str) {

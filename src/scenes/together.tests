@@ -91,3 +91,30 @@ test "the figures follow a contributor's change, and a removed pattern is explai
     expect becomes_true(15s, () => tab.has_text(css("main"), "isn't in the book any more"))
   })
 }
+
+fn column(tab: BrowserTab, number: Int) -> Text {
+  tab.texts(css(".starts tbody tr > :nth-child({number})")).join(" ")
+}
+
+test "every start is listed with its figures, and can be sorted and tried" {
+  play(() => {
+    tab = open_together("X.o.", "X.X.")
+    expect column(tab, 1) == "Beat 1 Beat 2 Beat 3 Beat 4"
+    expect column(tab, 2) == "1 0 1 0" and column(tab, 3) == "2 0 2 0"
+    expect column(tab, 4) == "0 4 0 4"
+
+    tab.click("Unfilled beats")
+    expect column(tab, 1) == "Beat 2 Beat 4 Beat 1 Beat 3"
+    tab.click("Beat 4")
+    expect findings(tab) == ["0", "None", "0", "None"]
+    expect tab.texts(css(".starts [aria-pressed=true]")) == ["Beat 4"]
+  })
+}
+
+test "all 32 starts of the longest pattern are listed" {
+  play(() => {
+    tab = open_together("X{".".repeat(30)}", "X{".".repeat(31)}")
+    expect findings(tab)[0] == "1" and findings(tab)[2] == "930"
+    expect tab.count(css(".starts tbody button")) == 32
+  })
+}

@@ -1,0 +1,64 @@
+// Every beat on which the second pattern could come in, to help find where two interlock best.
+import fields
+import extra/data_table
+import ../../share/cycle { Beats }
+import ../../share/overlay
+
+data Start { beat: Int, shared_accents: Int, gaps: Int, taking_turns: Int }
+
+Start is fields.Fields
+
+fn starts(first: Beats, second: Beats) -> List<Start> {
+  List.filled_by(second.size, delay => {
+    laid = overlay.lay(first, second, delay)
+    Start {
+      beat: delay + 1,
+      shared_accents: laid.beats_with(:shared_accent).size,
+      gaps: laid.beats_with(:gap).size,
+      taking_turns: laid.beats_with(:one_claps).size,
+    }
+  })
+}
+
+pub view StartsTable(first: Beats, second: Beats, delay: Int, on.delay: Int) {
+  var query = data_table.Query { page_size: 50 }  // One page holds every start.
+  live rows = starts(first, second)
+  live columns = [
+    data_table.column("beat", "Comes in on"),
+    data_table.column("shared_accents", "Shared accents", numeric: true),
+    data_table.column("gaps", "Unfilled beats", numeric: true),
+    data_table.column("taking_turns", "One claps alone", numeric: true),
+  ]
+  live table = data_table.table(
+    @rows,
+    start => "{start.beat}",
+    @columns,
+    @query,
+    default_sort: "beat",
+    on.query: @query = value,
+  )
+
+  <section class="starts">
+    <hgroup>
+      <h2>"Try another start"</h2>
+      <p>
+        "Sort by a column to find where the two lock together, or where they fill each other's silences."
+      </p>
+    </hgroup>
+    <data_table.Table table={@table} label="Every start" cards={false}>
+      view cell(start, field) {
+        if field == "beat" {
+          <button
+            class="small"
+            aria-pressed={start.beat == delay + 1}
+            on.click={on.delay(start.beat - 1)}
+          >
+            "Beat {start.beat}"
+          </button>
+        } else {
+          "{@table.cell_text(start, field)}"
+        }
+      }
+    </data_table.Table>
+  </section>
+}
