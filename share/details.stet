@@ -12,6 +12,8 @@ pub type Notes = Text where it.char_count() <= 1_000, "Keep the notes to 1,000 c
 // In beats a minute.
 pub type Tempo = Int where 40 <= it <= 400, "Choose a tempo from 40 to 400 beats a minute."
 
+pub const usual_tempo = 150
+
 // The flamenco form that a pattern goes with.
 pub table Palo | label: Str {
   alegrias     | "Alegrías"
@@ -34,6 +36,6 @@ pub data Details {
   palo: Palo,
   teacher: Teacher,
   beats: Beats,
-  tempo: Tempo = 150,
+  tempo: Tempo = usual_tempo,
   notes: Notes = "",
 }

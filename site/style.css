@@ -56,6 +56,8 @@ h2, h3 { font-family: var(--font-heading) }
 .entries { display: grid; grid-template-columns: minmax(0, 1fr); align-content: center; gap: 0.9rem }
 .entries > * + * { padding-top: 0.9rem; border-top: 1px solid var(--border) }
 
+.sounding { box-shadow: 0 0 0 2px var(--foreground) }
+.spread { justify-content: space-between; row-gap: 0.75rem }
 .stepper { display: flex; align-items: center; gap: 0.75rem }
 
 .short-form { max-width: 28rem }

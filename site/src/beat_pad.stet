@@ -14,7 +14,8 @@ table after_tap(beat: Beat) -> Beat {
   :accented => :silent
 }
 
-pub view BeatPad(edit draft: Draft<Beats>) {
+// The children go beside the pad's own buttons.
+pub view BeatPad(edit draft: Draft<Beats>, current: Int?, children: view()) {
   live beats = marked(@draft)
 
   <div class="pad" role="group" aria-label="Beats" tabindex="-1" form-part={edit @draft}>
@@ -22,6 +23,7 @@ pub view BeatPad(edit draft: Draft<Beats>) {
       <button
         type="button"
         class="plain {beat.name}"
+        class.sounding={current == position}
         aria-label="Beat {position + 1}, {beat.label}"
         on.click={@draft[position].set(after_tap(beat))}
       >
@@ -37,6 +39,7 @@ pub view BeatPad(edit draft: Draft<Beats>) {
   <div class="row tools">
     <Length draft={edit @draft}/>
     <Start draft={edit @draft}/>
+    children()
   </div>
 }
 

@@ -17,3 +17,5 @@ text { text-anchor: middle; dominant-baseline: central }
 .double polygon { display: none }
 line.shared_accent { stroke: var(--shared-accent); stroke-width: var(--spoke); stroke-linecap: round }
 line.gap { stroke: var(--foreground); stroke-width: 1.2; stroke-dasharray: 3 2.5 }
+.hand { stroke: var(--foreground); stroke-width: 2; stroke-linecap: round }
+.pivot { fill: var(--foreground) }

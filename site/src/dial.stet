@@ -11,15 +11,16 @@ fn point_of(position: Int, size: Int, radius: F64) -> Point {
   Point { x: radius * angle.sin(), y: -radius * angle.cos() }
 }
 
-pub view Dial(beats: [Beat]) {
+pub view Dial(beats: [Beat], current: Int? = none) {
   <svg class="dial" viewBox="-100 -100 200 200" aria-hidden="true">
     <Ring beats={beats} radius={70.0}/>
     <Counts size={beats.size}/>
+    <Hand size={beats.size} current={current}/>
   </svg>
 }
 
 // A spoke runs through each shared accent, and a dashed one through each gap.
-pub view DoubleDial(overlay: Overlay) {
+pub view DoubleDial(overlay: Overlay, current: Int?) {
   <svg class="dial double" viewBox="-100 -100 200 200" aria-hidden="true">
     for position in 0..overlay.size() {
       meeting = overlay.meeting_at(position)
@@ -38,6 +39,7 @@ pub view DoubleDial(overlay: Overlay) {
     <Ring beats={overlay.first} radius={70.0}/>
     <g class="second-voice"><Ring beats={overlay.second} radius={47.0}/></g>
     <Counts size={overlay.size()}/>
+    <Hand size={overlay.size()} current={current}/>
   </svg>
 }
 
@@ -84,4 +86,13 @@ view Counts(size: Int) {
       <text x={spot.x} y={spot.y} class.start={position == 0}>"{position + 1}"</text>
     }
   </g>
+}
+
+// The clock's hand points to the beat that's sounding.
+view Hand(size: Int, current: Int?) {
+  if current is some(position) {
+    tip = point_of(position, size, 60.0)
+    <line class="hand" x2={tip.x} y2={tip.y}/>
+    <circle class="pivot" r="3"/>
+  }
 }

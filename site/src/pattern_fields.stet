@@ -4,20 +4,30 @@ import text_search
 import widgets/combobox { Combobox }
 import ../../share/cycle { Beat }
 import ../../share/cycles
-import ../../share/details { Details, Palo }
+import ../../share/details { Details, Palo, usual_tempo }
 import ../../share/entry { Entry }
 import ./beat_pad { BeatPad, marked }
 import ./dial { Dial }
 import ./entry_row { EntryRow, Reference }
 import ./layout { Field }
+import ./player { PlayButton }
 
 // `others` is the rest of the book.
 pub view PatternFields(edit draft: Draft<Details>, others: [Entry]) {
   live beats = marked(@draft.beats)
+  var current: Int? = none
 
   <div class="card stage">
-    <Dial beats={@beats}/>
-    <div class="stack"><BeatPad draft={edit @draft.beats}/></div>
+    <Dial beats={@beats} current={@current}/>
+    <div class="stack">
+      <BeatPad draft={edit @draft.beats} current={@current}>
+        <PlayButton
+          voices={[@beats]}
+          tempo={@draft.tempo.value() else usual_tempo}
+          current={edit @current}
+        />
+      </BeatPad>
+    </div>
   </div>
   <AlreadyInTheBook beats={@beats} others={others}/>
   <div class="card fields">

@@ -12,12 +12,14 @@ import ../../src/patterns
 import ./dial { Dial }
 import ./entry_row { DecisionNote, EntryRow, Reference }
 import ./layout { Shell }
+import ./player { Player }
 import ./strip { Legend, Strip }
 
 view PatternScreen(id: Text) at "/patterns/{id}" in Shell {
   live entry = await Server.patterns.one(id)
   live cycle = await Server.decisions.cycle_of(id)
   live details = @entry.details
+  var current: Int? = none
 
   <title>{@details.name}</title>
   <header>
@@ -29,10 +31,13 @@ view PatternScreen(id: Text) at "/patterns/{id}" in Shell {
     <a class="button" href="/together?first={id}"><Icon name={icons.blend}/>"Lay with another"</a>
   </header>
   <article class="card stage">
-    <Dial beats={@details.beats}/>
+    <Dial beats={@details.beats} current={@current}/>
     <div class="stack">
-      <Strip beats={@details.beats} label="The beats of {@details.name}"/>
-      <Legend/>
+      <Strip beats={@details.beats} label="The beats of {@details.name}" current={@current}/>
+      <div class="row spread">
+        <Player voices={[@details.beats]} tempo={@details.tempo} current={edit @current}/>
+        <Legend/>
+      </div>
       <Credits entry={@entry}/>
       if not @details.notes.is_blank() {
         <p class="notes">{@details.notes}</p>

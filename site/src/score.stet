@@ -2,7 +2,7 @@
 import ../../share/overlay { Overlay }
 import ./strip { Mark }
 
-pub view Score(overlay: Overlay, first_size: Int, second_size: Int, delay: Int) {
+pub view Score(overlay: Overlay, first_size: Int, second_size: Int, delay: Int, current: Int?) {
   // A line holds whole turns of the first pattern, about a dozen beats in all.
   live columns = min(overlay.size(), first_size * max(1, 12 / first_size))
 
@@ -10,7 +10,7 @@ pub view Score(overlay: Overlay, first_size: Int, second_size: Int, delay: Int) 
     for i, above in overlay.first key i {
       below = overlay.second[i]
       meeting = overlay.meeting_at(i)
-      <li class={meeting.name}>
+      <li class={meeting.name} class.sounding={current == i}>
         // Once the first pattern repeats, its own count no longer says where a beat is.
         if overlay.size() > first_size { <span class="place">"{i + 1}"</span> }
         <span class="first-voice">

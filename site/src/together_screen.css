@@ -1,5 +1,4 @@
 .pickers, .findings { display: grid; grid-template-columns: 1fr 1fr; gap: 0.75rem 1.5rem }
-.controls { justify-content: space-between }
 output strong { display: inline-block; min-width: 2ch }
 
 .findings { gap: 0.75rem }

@@ -7,6 +7,7 @@ import ../../src/patterns
 import ./dial { DoubleDial }
 import ./layout { Shell }
 import ./pattern_picker { PatternPicker }
+import ./player { Player }
 import ./score { Score }
 import ./starts_table { StartsTable }
 
@@ -68,11 +69,12 @@ view Together(first: Entry, second: Entry, delay: Int, on.delay: Int) {
   live laid = overlay.lay(first.details.beats, second.details.beats, delay)
   live sizes = (first.details.beats.size, second.details.beats.size)
   live has_dial = @laid.size() <= most_beats_on_a_dial
+  var current: Int? = none
 
   <article class="card" class.stage={@has_dial}>
-    if @has_dial { <DoubleDial overlay={@laid}/> }
+    if @has_dial { <DoubleDial overlay={@laid} current={@current}/> }
     <div class="stack">
-      <div class="row controls">
+      <div class="row spread">
         <div class="stepper">
           <button class="icon" aria-label="Come in earlier" on.click={on.delay(delay - 1)}>
             <Icon name={icons.chevron_left}/>
@@ -82,13 +84,24 @@ view Together(first: Entry, second: Entry, delay: Int, on.delay: Int) {
             <Icon name={icons.chevron_right}/>
           </button>
         </div>
+        <Player
+          voices={[@laid.first, @laid.second]}
+          tempo={first.details.tempo}
+          current={edit @current}
+        />
       </div>
       if @sizes.0 != @sizes.1 {
         <p class="muted">
           "With {@sizes.0} beats against {@sizes.1}, they come round together every {@laid.size()}."
         </p>
       }
-      <Score overlay={@laid} first_size={@sizes.0} second_size={@sizes.1} delay={delay}/>
+      <Score
+        overlay={@laid}
+        first_size={@sizes.0}
+        second_size={@sizes.1}
+        delay={delay}
+        current={@current}
+      />
       <dl class="findings">
         <Finding overlay={@laid} meeting={:shared_accent} title="Shared accents"/>
         <Finding overlay={@laid} meeting={:gap} title="Beats that nobody fills"/>
