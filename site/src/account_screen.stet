@@ -1,8 +1,11 @@
 // A user's own account.
+import editing { Draft }
+import widgets/toasts
 import ../../src/account
 import ./layout { Field, Shell }
 
 view AccountScreen() at "/account" in Shell {
+  live name = await Server.account.my_name()
   var is_changed = false
 
   <title>"Your account"</title>
@@ -10,6 +13,7 @@ view AccountScreen() at "/account" in Shell {
     <h1>"Your account"</h1>
     <button on.click={Server.sign_out("/")}>"Sign out"</button>
   </header>
+  <NameForm name={@name}/>
   <form
     class="card short-form"
     on.submit={
@@ -33,9 +37,26 @@ view AccountScreen() at "/account" in Shell {
       required
       autocomplete="new-password"
     />
-    <button class="primary">"Change password"</button>
+    <button>"Change password"</button>
     <p role="status">
       if @is_changed { "Your password has been changed." }
     </p>
+  </form>
+}
+
+view NameForm(name: account.UserName) {
+  var draft = Draft.of(name)
+
+  <form
+    class="card short-form"
+    edits={edit @draft}
+    key={1}
+    on.submit={
+      await Server.account.rename(form)
+      toasts.show("Your patterns now carry that name.", kind: :success)
+    }
+  >
+    <Field label="Your name in the book" value={edit @draft} autocomplete="name"/>
+    <button>"Save name"</button>
   </form>
 }

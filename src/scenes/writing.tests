@@ -172,3 +172,18 @@ test "she's warned before a change ends a link, and not when it only moves her s
     expect outline(lola) == ["B?C"]
   })
 }
+
+test "a member's credit follows her name, and taking another's name gives her no rights" {
+  play(() => {
+    (lola, rocio) = (joined("lola"), joined("rocio"))
+    id = write_down(lola, "Tangos", ".oXo")
+    for member in [lola, copy rocio] {
+      tab = member.open_tab("/account")
+      tab.type("Your name in the book", "Lola Vargas")
+      tab.click("Save name")
+    }
+
+    expect rocio.open_tab("/").texts(css(".credit")) == ["Lola Vargas, taught by Manuela"]
+    expect rocio.send(Server.patterns.own(id)) fails e and e.kind is :forbidden
+  })
+}
