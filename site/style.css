@@ -22,34 +22,26 @@ h1 { font-size: clamp(1.7rem, 4vw, 2.2rem); overflow-wrap: anywhere }
 h2 { font-size: 1.35rem }
 h2, h3 { font-family: var(--font-heading) }
 .brand { font-family: var(--font-heading); font-size: 1.2rem }
+a.badge { text-decoration: none }
+.shell > header nav .badge { background: var(--primary); color: var(--primary-foreground) }
 .me { color: inherit; text-decoration: none; flex-wrap: nowrap }
-
-/* The polka dots of a flamenco dress. */
-.lunares {
-  width: 1.7rem;
-  aspect-ratio: 1;
-  border-radius: 50%;
-  background:
-    radial-gradient(circle, #fff 22%, transparent 26%) 0 0 / 50% 50%,
-    radial-gradient(circle, #fff 11%, transparent 13%),
-    #b3202c;
-}
 
 /* A dial, with whatever goes with it at its side, or below it on a phone. */
 .stage {
   --cell: 3.25rem;
-  --mark: 1.4rem;
+  --mark: 22px;
   display: grid;
   grid-template-columns: 17rem minmax(0, 1fr);
   align-items: center;
   gap: 1.5rem 2.5rem;
 }
 /* The same for a card in a list, which has no room for its dial on a phone. */
-.with-dial { display: grid; grid-template-columns: 8.5rem minmax(0, 1fr); gap: 2rem }
+.with-dial { display: grid; grid-template-columns: 7rem minmax(0, 1fr); gap: 2rem }
+.with-dial > .dial { --other-counts: none; --count-size: 17px }
 @media (max-width: 50rem) {
   .with-dial { grid-template-columns: minmax(0, 1fr) }
   .with-dial > .dial { display: none }
-  .stage { --mark: 1.2rem; grid-template-columns: minmax(0, 1fr) }
+  .stage { --mark: 20px; grid-template-columns: minmax(0, 1fr) }
   .stage > .dial { max-width: 14rem; margin-inline: auto }
 }
 

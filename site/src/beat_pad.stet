@@ -32,7 +32,7 @@ pub view BeatPad(edit draft: Draft<Beats>, current: Int?, children: view()) {
       </button>
     }
   </div>
-  <div class="row">
+  <div class="row spread">
     <Legend/>
     <small class="muted">"Tap a beat to change it."</small>
   </div>

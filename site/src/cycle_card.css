@@ -6,6 +6,7 @@
   border-inline-start: 3px solid var(--border);
 }
 h4 {
+  margin: 0;
   color: var(--muted-foreground);
   font-family: var(--font-sans);
   font-size: 0.72rem;
@@ -16,7 +17,8 @@ h4 {
 .linked > h4 { color: var(--primary-text) }
 .waiting { border-color: var(--warning-mark); border-inline-start-style: dotted }
 .waiting > h4 { color: var(--warning) }
-.reconsider { font-size: 0.875rem }
+.group > :global(.entry + .entry) { padding-top: 0.6rem; border-top: 1px solid var(--border) }
+.reconsider { margin-inline-start: auto; font-size: 0.875rem }
 .choices { margin-top: 0.35rem }
 .choices input { flex: 1 1 17rem }
 .choices button { max-width: 100% }

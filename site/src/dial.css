@@ -1,4 +1,4 @@
-.dial { display: block; width: 100%; height: auto }
+.dial { display: block; width: 100%; height: auto; margin-block: 0 }
 .track { fill: none; stroke: var(--border); stroke-width: 1.5 }
 polygon {
   fill: var(--voice);
@@ -10,8 +10,9 @@ polygon {
 .dot.accented { fill: var(--voice) }
 .dot.soft { fill: var(--card); stroke: var(--voice); stroke-width: 1.6 }
 .dot.silent { fill: var(--input) }
-.counts { fill: var(--muted-foreground); font-size: 10px }
-.counts.crowded { font-size: 7.5px }
+.counts { fill: var(--muted-foreground); font-size: var(--count-size, 10px) }
+.counts.crowded { font-size: var(--count-size, 7.5px) }
+text:not(.start) { display: var(--other-counts, inline) }
 text { text-anchor: middle; dominant-baseline: central }
 .start { fill: var(--foreground); font-weight: 700 }
 .double polygon { display: none }

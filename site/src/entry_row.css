@@ -6,7 +6,8 @@
   overflow-wrap: anywhere;
 }
 .entry > :global(:nth-child(n + 3)) { grid-column: 1 / -1 }
-h3 { font-size: 1.15rem }
+h3 { margin: 0; font-size: 1.15rem }
+.credit { margin-top: 0.15rem }
 h3 a { color: inherit; text-decoration: none }
 h3 a:hover { color: var(--primary-text); text-decoration: underline }
 .credit, .shift, .decision { color: var(--muted-foreground); font-size: 0.875rem }

@@ -34,7 +34,9 @@ pub view Shell(children: view()) in Layout {
 
   <div class="shell">
     <header>
-      <a class="brand" href="/"><span class="lunares"></span>"The Clapping Book"</a>
+      <a class="brand" href="/">
+        <img src="/mark.svg" alt="" width="28" height="28"/>"The Clapping Book"
+      </a>
       <nav>
         <a href="/" aria-current={current_if_in(["", "patterns", "new"])}>
           <Icon name={icons.book_open}/>

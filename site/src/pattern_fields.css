@@ -5,4 +5,5 @@ label[for] { margin-bottom: 0.4rem }
 @media (max-width: 36rem) {
   .fields { grid-template-columns: minmax(0, 1fr) }
 }
+.known > p { margin: 0 }
 .known { border-color: var(--warning-mark) }

@@ -21,11 +21,12 @@ pub view PatternPicker(label: Str, entries: [Entry], chosen: Entry?, on.pick: Te
     <label for="picker-{@id}"><Mark beat={:accented}/> {label}</label>
     <Combobox
       id="picker-{@id}"
-      placeholder="Search by name, teacher or member"
+      placeholder={chosen?.details.name else "Search by name, teacher or member"}
       text={@typed else chosen?.details.name else ""}
       options={@options.first_items(most_options)}
       mode={:auto_highlight}
       on.input={@typed = value}
+      on.focus={@typed = ""}
       on.blur={@typed = none}
       on.pick={
         @typed = none

@@ -1,5 +1,5 @@
 .score {
-  --mark: min(1.3rem, 85%);
+  --mark: min(20px, 100%);
   display: grid;
   grid-template-columns: repeat(var(--columns), minmax(0, 3.6rem));
   gap: 0.75rem 2px;

@@ -4,7 +4,7 @@ import extra/data_table
 import ../../share/cycle { Beats }
 import ../../share/overlay
 
-data Start { beat: Int, shared_accents: Int, gaps: Int, taking_turns: Int }
+data Start { beat: Int, shared_accents: Int, gaps: Int }
 
 Start is fields.Fields
 
@@ -15,7 +15,6 @@ fn starts(first: Beats, second: Beats) -> List<Start> {
       beat: delay + 1,
       shared_accents: laid.beats_with(:shared_accent).size,
       gaps: laid.beats_with(:gap).size,
-      taking_turns: laid.beats_with(:one_claps).size,
     }
   })
 }
@@ -27,7 +26,6 @@ pub view StartsTable(first: Beats, second: Beats, delay: Int, on.delay: Int) {
     data_table.column("beat", "Comes in on"),
     data_table.column("shared_accents", "Shared accents", numeric: true),
     data_table.column("gaps", "Unfilled beats", numeric: true),
-    data_table.column("taking_turns", "One claps alone", numeric: true),
   ]
   live table = data_table.table(
     @rows,
@@ -45,7 +43,7 @@ pub view StartsTable(first: Beats, second: Beats, delay: Int, on.delay: Int) {
         "Sort by a column to find where the two lock together, or where they fill each other's silences."
       </p>
     </hgroup>
-    <data_table.Table table={@table} label="Every start" cards={false}>
+    <data_table.Table table={@table} label="Every start" cards={false} style.max-width="34rem">
       view cell(start, field) {
         if field == "beat" {
           <button

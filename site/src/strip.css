@@ -1,6 +1,6 @@
 .strip {
   display: grid;
-  grid-template-columns: repeat(auto-fit, minmax(1.4rem, 1fr));
+  grid-template-columns: repeat(auto-fit, minmax(1.45rem, 1fr));
   row-gap: 0.4rem;
   width: 100%;
   max-width: calc(var(--beats) * var(--cell, 2.5rem));
@@ -20,12 +20,17 @@ li.start { background: var(--secondary) }
 .count { color: var(--muted-foreground); font-size: 0.72rem; font-variant-numeric: tabular-nums }
 .start .count { color: var(--foreground); font-weight: 700 }
 
-.mark { display: inline-grid; place-items: center; width: var(--mark, 1.2rem); aspect-ratio: 1 }
+.mark { display: inline-grid; place-items: center; width: var(--mark, 20px); aspect-ratio: 1 }
 .mark::before { content: ""; box-sizing: border-box; aspect-ratio: 1; border-radius: 50% }
 .mark.accented::before { width: 100%; background: var(--voice) }
-.mark.soft::before { width: 62%; border: 2px solid var(--voice) }
-.mark.silent::before { width: 22%; background: var(--input) }
+.mark.soft::before { width: 12px; border: 2px solid var(--voice) }
+.mark.silent::before { width: 4px; background: var(--input) }
 .mark::before { print-color-adjust: exact }
 
 .legend, .legend > span { display: flex; align-items: center; gap: 0.3rem }
-.legend { --mark: 0.9rem; gap: 1rem; color: var(--muted-foreground); font-size: 0.85rem }
+.legend { --mark: 16px; gap: 1rem; color: var(--muted-foreground); font-size: 0.85rem }
+
+/* A long pattern breaks after twelve beats, where a compás would. */
+@media (max-width: 36rem) {
+  .strip { grid-template-columns: repeat(min(var(--beats), 12), minmax(0, 1fr)) }
+}

@@ -5,11 +5,11 @@ output strong { display: inline-block; min-width: 2ch }
 .findings > div { padding: 0.7rem 1rem; border-radius: var(--radius) }
 .shared_accent { background: var(--shared-accent) }
 .gap { border: 1.5px dashed var(--input) }
-dt { font-size: 0.85rem; font-weight: 600 }
+dt { color: inherit; font-size: 0.85rem; font-weight: 600 }
 dd { margin: 0 }
 dd.muted { color: inherit; font-size: 0.85rem }
 .total { font-family: var(--font-heading); font-size: 2rem; line-height: 1.15 }
 
 @media (max-width: 36rem) {
-  .pickers { grid-template-columns: minmax(0, 1fr) }
+  .pickers, .findings { grid-template-columns: minmax(0, 1fr) }
 }

@@ -62,8 +62,8 @@ view EditPatternScreen(id: Text) at "/patterns/{id}/edit" in Shell {
   live cycle = await Server.decisions.cycle_of(id)
   live is_decided = @cycle.family_of(id) is not none and @cycle.settled().size > 1
 
-  <title>"Change {@saved.name}"</title>
-  <h1>"Change {@saved.name}"</h1>
+  <title>"Change “{@saved.name}”"</title>
+  <h1>"Change “{@saved.name}”"</h1>
   <form
     class="wide-form"
     edits={edit @draft}

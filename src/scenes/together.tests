@@ -101,7 +101,6 @@ test "every start is listed with its figures, and can be sorted and tried" {
     tab = open_together("X.o.", "X.X.")
     expect column(tab, 1) == "Beat 1 Beat 2 Beat 3 Beat 4"
     expect column(tab, 2) == "1 0 1 0" and column(tab, 3) == "2 0 2 0"
-    expect column(tab, 4) == "0 4 0 4"
 
     tab.click("Unfilled beats")
     expect column(tab, 1) == "Beat 2 Beat 4 Beat 1 Beat 3"
