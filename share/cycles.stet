@@ -94,6 +94,17 @@ pub fn Cycle.relation(self, one_id: Str, other_id: Str) -> Relation {
 // would only mislead, so this gives none.
 pub fn Cycle.decision_on(self, entry: Entry) -> Decision? {
   decision = try entry.decision
+  if decision.other_ids.any(id => @still_stands(entry, id)) { decision } else { none }
+}
+
+// Returns the decision that explains how these two stand, whichever of them it was made on.
+pub fn Cycle.decision_between(self, one: Entry, other: Entry) -> Decision? {
+  if @still_stands(one, other.id) { return one.decision }
+  if @still_stands(other, one.id) { other.decision } else { none }
+}
+
+fn Cycle.still_stands(self, entry: Entry, other_id: Str) -> Bool {
+  decision = entry.decision else return false
   decided: Relation = if decision.verdict == :linked { :linked } else { :kept_apart }
-  if decision.other_ids.any(id => @relation(entry.id, id) == decided) { decision } else { none }
+  decision.other_ids.any(id => id == other_id) and @relation(entry.id, other_id) == decided
 }

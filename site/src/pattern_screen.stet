@@ -89,17 +89,14 @@ view OtherCounts(entry: Entry, cycle: Cycle) {
       <p class="empty">"Nothing else in the book is this cycle, from any beat."</p>
     } else {
       <div class="card entries">
-        <EntryRow entry={entry} reference={@reference}>
-          <div class="row">
-            <span class="badge">"This pattern"</span>
-            if cycle.decision_on(entry) is some(decision) { <DecisionNote decision={decision}/> }
-          </div>
-        </EntryRow>
+        <EntryRow entry={entry} reference={@reference}/>
         for other in @others {
           <EntryRow entry={other} reference={@reference}>
             <div class="row">
               <RelationBadge relation={cycle.relation(entry.id, other.id)}/>
-              if cycle.decision_on(other) is some(decision) { <DecisionNote decision={decision}/> }
+              if cycle.decision_between(entry, other) is some(decision) {
+                <DecisionNote decision={decision}/>
+              }
             </div>
           </EntryRow>
         }

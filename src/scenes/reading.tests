@@ -47,8 +47,7 @@ test "a pattern's page lines the other counts up under its own, and says how eac
 
     tab = lola.open_tab("/patterns/{b}")
     expect tab.texts(css(".entry h3")) == ["B", "A", "C", "D"]
-    expect tab.texts(css(".entry .badge"))
-      == ["This pattern", "Variant", "Kept apart", "Waiting for the director"]
+    expect tab.texts(css(".entry .badge")) == ["Variant", "Kept apart", "Waiting for the director"]
     expect tab.texts(css(".shift")) == [
       "Starts on beat 4 of this count",
       "Starts on beat 3 of this count",
@@ -57,5 +56,10 @@ test "a pattern's page lines the other counts up under its own, and says how eac
     expect tab.texts(css(".entry .accented .count")) == ["4", "1", "2", "4"]
     expect tab.texts(css(".decision"))
       == ["Linked by pilar on Mar 1, 2027", "Kept apart by pilar on Mar 1, 2027: It's a remate"]
+
+    // From C's side, the link between A and B explains nothing.
+    tab.visit("/patterns/{c}")
+    expect tab.texts(css(".decision"))
+      == List.filled(2, Text("Kept apart by pilar on Mar 1, 2027: It's a remate"))
   })
 }
