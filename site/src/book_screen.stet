@@ -1,5 +1,6 @@
 // The book: every pattern that the troupe has written down.
 import icons { Icon }
+import extra/data_table/pagination { Pagination }
 import ../../share/details { Palo }
 import ../../src/patterns
 import ./book { Card, Filter }
@@ -8,7 +9,7 @@ import ./entry_row { EntryRow, Reference }
 import ./layout { Shell }
 import ./strip { Legend }
 
-const cards_at_a_time = 30
+const cards_on_a_page = 30
 
 view BookScreen(
   edit search: Text = "",
@@ -21,9 +22,8 @@ view BookScreen(
 
   // A pattern that's found brings its variants with it.
   live cards = @all_cards.filter(card => card.entries.any(entry => @filter.finds(entry)))
-  var limit = cards_at_a_time
 
-  <header>
+  <header id="book-top">
     <hgroup>
       <h1>"The book"</h1>
       <p>"{@entries.size.with_noun("pattern", "patterns")}, each as it was taught"</p>
@@ -49,9 +49,26 @@ view BookScreen(
     </div>
     if @cards.is_empty() { <p class="empty">"Nothing in the book fits that search."</p> }
   }
-  for card in @cards.first_items(@limit) { <BookCard card={card}/> }
-  if @cards.size > @limit {
-    <button on.click={@limit += cards_at_a_time}>"Show more"</button>
+
+  // Another search starts again from its first page.
+  <PagedCards cards={@cards} key="{@search} {@palo?.name else ""} {@mine}"/>
+}
+
+view PagedCards(cards: [Card]) {
+  var chosen_page = 1
+  live page_count = max(1, cards.size.ceil_div(cards_on_a_page))
+  live page = @chosen_page.clamp(1, @page_count)
+
+  for card in cards.chunk_up_to(@page - 1, cards_on_a_page) { <BookCard card={card}/> }
+  if @page_count > 1 {
+    <Pagination
+      page={@page}
+      page_count={@page_count}
+      on.change={
+        @chosen_page = value
+        Window.scroll_to("book-top")
+      }
+    />
   }
 }
 

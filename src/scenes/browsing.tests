@@ -67,7 +67,9 @@ test "a long book is shown thirty cards at a time, and searched whole" {
     expect listed(tab) == ["Size 32"]
     tab.type("Search", "")
     expect listed(tab).size == 30
-    tab.click("Show more")
-    expect listed(tab).size == 31 and not tab.is_visible("Show more")
+    tab.click("Next page")
+    expect listed(tab) == ["Size 32"]
+    tab.type("Search", "size")
+    expect listed(tab).size == 30 and listed(tab)[0] == "Size 02"
   })
 }
