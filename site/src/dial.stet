@@ -29,10 +29,10 @@ pub view DoubleDial(overlay: Overlay, current: Int?) {
       outer = point_of(position, overlay.size(), 75.0)
       <line
         class={meeting.name}
-        x1={inner.x}
-        y1={inner.y}
-        x2={outer.x}
-        y2={outer.y}
+        x1={inner.x.to_fixed(1)}
+        y1={inner.y.to_fixed(1)}
+        x2={outer.x.to_fixed(1)}
+        y2={outer.y.to_fixed(1)}
         style.--spoke="{min(19.0, 260.0 / F64(overlay.size()))}px"
       />
     }

@@ -8,8 +8,15 @@ import ../patterns { details_of, write_down }
 
 with scenarios, test_tabs
 
-fn add(member: TestClient, name: Str, palo: Palo, teacher: Str, marks: Str) -> Text {
-  member.send(Server.patterns.add(Details { ..details_of(name, marks, teacher), palo }))
+fn add(
+  member: TestClient,
+  name: Str,
+  palo: Palo,
+  teacher: Str,
+  marks: Str,
+  notes: Str = "",
+) -> Text {
+  member.send(Server.patterns.add(Details { ..details_of(name, marks, teacher), palo, notes }))
 }
 
 fn listed(tab: BrowserTab) -> List<Text> { tab.texts(css("article h3")) }
@@ -38,7 +45,7 @@ test "the book is in order of name, and can be searched and filtered" {
   play(() => {
     (lola, rocio) = (joined("lola"), joined("rocio"))
     _ = add(lola, "Triana", :tangos, "José Galván", ".oXo")
-    _ = add(rocio, "al golpe", :bulerias, "La Tati", "XooXoo")
+    _ = add(rocio, "al golpe", :bulerias, "La Tati", "XooXoo", notes: "For the llamada.")
     _ = add(rocio, "Écija", :tangos, "La Tati", ".XXo")
     tab = lola.open_tab("/")
     expect listed(tab) == ["al golpe", "Écija", "Triana"]
@@ -46,6 +53,8 @@ test "the book is in order of name, and can be searched and filtered" {
 
     tab.type("Search", "galvan")
     expect listed(tab) == ["Triana"]
+    tab.type("Search", "llamada")
+    expect listed(tab) == ["al golpe"]
     tab.type("Search", "tati rocio")
     expect listed(tab) == ["al golpe", "Écija"]
     tab.type("Palo", "tangos")

@@ -38,6 +38,26 @@ test "a member picks two patterns, and sees their shared accents and the gaps" {
   })
 }
 
+test "the dial has the first pattern outside the second, and a spoke through what they share" {
+  play(() => {
+    tab = open_together("X.oX..", "X.X.o.")
+    expect tab.attribute(css(".dial > .ring polygon"), "points") == "60.6,-35.0 -60.6,35.0"
+    expect tab.attribute(css(".dial .second-voice polygon"), "points") == "40.7,-23.5 0.0,47.0"
+    for (name, at) in [("x1", "36.4"), ("y1", "-21.0"), ("x2", "65.0"), ("y2", "-37.5")] {
+      expect tab.attribute(css(".dial .shared_accent"), name) == at
+    }
+  })
+}
+
+test "a pattern that's newly picked comes in on the first beat" {
+  play(() => {
+    tab = open_together("X.o.", "Xo..", delay: 2)
+    tab.type("Second pattern", "base")
+    tab.click(role(:option))
+    expect tab.is_visible("The second comes in on beat 1")
+  })
+}
+
 test "the second pattern can come in on any beat, and the address remembers which" {
   play(() => {
     tab = open_together("X.oX..", "X.X.o.")
@@ -98,15 +118,15 @@ fn column(tab: BrowserTab, number: Int) -> Text {
 
 test "every start is listed with its figures, and can be sorted and tried" {
   play(() => {
-    tab = open_together("X.o.", "X.X.")
+    tab = open_together("XX..", "Xo..")
     expect column(tab, 1) == "Beat 1 Beat 2 Beat 3 Beat 4"
-    expect column(tab, 2) == "1 0 1 0" and column(tab, 3) == "2 0 2 0"
+    expect column(tab, 2) == "1 1 0 0" and column(tab, 3) == "2 1 0 1"
 
     tab.click("Unfilled beats")
-    expect column(tab, 1) == "Beat 2 Beat 4 Beat 1 Beat 3"
-    tab.click("Beat 4")
+    expect column(tab, 1) == "Beat 3 Beat 2 Beat 4 Beat 1"
+    tab.click("Beat 3")
     expect findings(tab) == ["0", "None", "0", "None"]
-    expect tab.texts(css(".starts [aria-pressed=true]")) == ["Beat 4"]
+    expect tab.texts(css(".starts [aria-pressed=true]")) == ["Beat 3"]
   })
 }
 
