@@ -33,8 +33,14 @@ Laying two together:
 - Laying patterns together changes neither.
 
 ## Other rules that you'd notice
+- A pattern's contributor is shown by her current name, which she sets on her account. Two members may have the same name, and that gives neither any right to the other's patterns.
+- A pattern has a palo, a tempo of 40 to 400 beats a minute, and notes if she wants them.
 - A pattern has 2 to 32 beats, and at least one clap. It's numbered from 1, at the beat where its contributor starts.
 - Variants form a family: a pattern that's linked with one of them is linked with all, and is kept apart from the cycle's other families.
 - A new match waits for the director, even if she has already decided on the others with that cycle.
+- The director may give a reason, which every member can read. It's shown for as long as it's still true of one of the patterns that it was about. Reconsidering a pattern erases its reason, and has it wait again.
+- A search of the book that finds one variant shows its whole family.
 - A contributor who changes her words, or starts her count somewhere else, keeps the director's decision. If she changes the cycle itself, the decision about her pattern lapses, and the others' stay.
 - Patterns of different lengths can be laid together. Both repeat until they come round together, and the figures are for that whole span.
+- A pattern that's another written out twice doesn't match it, since their lengths differ.
+- Two patterns that are laid together go beat for beat, at the first one's tempo.
