@@ -81,8 +81,5 @@ pub proof fn a_match_has_the_same_claps(a: [Beat], b: [Beat], kind: Beat) {
     a.count(beat => beat == kind) == b.count(beat => beat == kind)
   }
 
-  if shift_between(a, b) is some(shift) {
-    prove b == a[shift..] + a[..shift]
-    prove a == a[..shift] + a[shift..]
-  }
+  if shift_between(a, b) is some(shift) { prove b == a[shift..] + a[..shift] }
 }
