@@ -1,7 +1,7 @@
 .score {
   --mark: min(20px, 100%);
   display: grid;
-  grid-template-columns: repeat(var(--columns), minmax(0, 3.6rem));
+  grid-template-columns: repeat(var(--columns), minmax(0, 5.75rem));
   gap: 0.75rem 2px;
   margin: 0;
   padding: 0;
@@ -23,5 +23,5 @@ li.gap { border: 1.5px dashed var(--input) }
 .count.start { background: var(--voice); color: var(--card); font-weight: 700 }
 .place { border-bottom: 1px solid var(--border); font-size: 0.8rem; font-weight: 600; text-align: center }
 @media (max-width: 50rem) {
-  .score { grid-template-columns: repeat(min(var(--columns), 12), minmax(0, 3.6rem)) }
+  .score { grid-template-columns: repeat(min(var(--columns), 12), minmax(0, 5.75rem)) }
 }

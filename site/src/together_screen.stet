@@ -95,6 +95,10 @@ view Together(first: Entry, second: Entry, delay: Int, on.delay: Int) {
           "With {@sizes.0} beats against {@sizes.1}, they come round together every {@laid.size()}."
         </p>
       }
+      <dl class="findings">
+        <Finding overlay={@laid} meeting={:shared_accent} title="Shared accents"/>
+        <Finding overlay={@laid} meeting={:gap} title="Beats that nobody fills"/>
+      </dl>
       <Score
         overlay={@laid}
         first_size={@sizes.0}
@@ -102,10 +106,6 @@ view Together(first: Entry, second: Entry, delay: Int, on.delay: Int) {
         delay={delay}
         current={@current}
       />
-      <dl class="findings">
-        <Finding overlay={@laid} meeting={:shared_accent} title="Shared accents"/>
-        <Finding overlay={@laid} meeting={:gap} title="Beats that nobody fills"/>
-      </dl>
     </div>
   </article>
   if matching.shift_between(first.details.beats, second.details.beats) is some(shift) {
