@@ -23,14 +23,24 @@ pub data Overlay { first: List<Beat>, second: List<Beat> } where first.size == s
 // The second pattern's first beat falls `delay` beats after the first pattern's.
 pub fn lay(first: Beats, second: Beats, delay: Int) -> Overlay {
   require 0 <= delay < second.size
+  claim never panics
+
+  // It ends the first time that both come round together, so no figure is doubled.
   claim result.first.size > 0
   claim result.first.size % first.size == 0 and result.first.size % second.size == 0
+  claim every sooner in 1..result.first.size {
+    sooner % first.size != 0 or sooner % second.size != 0
+  }
+
+  claim if first.size == second.size { result.first == first }
   claim every i in 0..result.first.size {
     result.first[i] == first[i % first.size]
       and result.second[i] == second[(i - delay).floor_mod(second.size)]
   }
 
   size = common_length(first.size, second.size)
+  prove if first.size == second.size { first.size % second.size == 0 and size <= first.size }
+  prove if first.size == second.size { size == first.size }
   Overlay {
     first: List.filled_by(size, i => first[i % first.size]),
     second: List.filled_by(size, i => second[(i - delay).floor_mod(second.size)]),

@@ -28,3 +28,18 @@ test "a match that's delayed by its shift lies exactly on the other" (beats: Bea
   overlay = lay(beats, recounted, matching.shift_between(beats, recounted) else never)
   expect overlay.second == overlay.first
 }
+
+fn greatest_divisor(a: Int, b: Int) -> Int {
+  if b == 0 { a } else { greatest_divisor(b, a % b) }
+}
+
+// Each has one accent, so they can share only one before they come round together.
+test "no figure is doubled, for any two lengths" {
+  for first in 2..=32 {
+    for second in 2..=32 {
+      overlay = laid("X{".".repeat(first - 1)}", "X{".".repeat(second - 1)}")
+      expect overlay.size() == first * second / greatest_divisor(first, second)
+      expect overlay.beats_with(:shared_accent) == [1]
+    }
+  }
+}
