@@ -1,6 +1,8 @@
 // Sorts the book's entries into cycles, and each cycle into the families that the director has
 // made. Entries in one family are linked as variants, and those in different families are kept
 // apart. So no two decisions can contradict each other.
+part proofs/cycles
+
 import ./cycle { Beat, Beats }
 import ./entry { Decision, Entry }
 import ./matching { matches }
@@ -15,16 +17,32 @@ pub type Relation = linked | kept_apart | undecided
 
 // `book` has to be in order, with the oldest entry first, as does what's returned.
 pub fn all(book: [Entry]) -> List<Cycle> {
+  // No cycle is missed, and none is listed twice.
+  claim every entry in book {
+    any cycle in result { matches(cycle.beats, entry.details.beats) }
+  }
+
+  claim every later in 0..result.size {
+    every earlier in 0..later { not matches(result[earlier].beats, result[later].beats) }
+  }
+
+  // Each has every entry that matches it, and no other.
+  claim every cycle in result { cycle.sorts(entries_like(book, cycle.beats)) }
+
   oldest_of_each(book).map(oldest => sort_out(oldest, matching_entries(book, oldest.details.beats)))
 }
 
 // Returns none if nobody has written these beats down, from any start.
 pub fn find(book: [Entry], beats: Beats) -> Cycle? {
+  claim (result is none) == every entry in book { not matches(beats, entry.details.beats) }
+  claim if result is some(cycle) { cycle.sorts(entries_like(book, beats)) }
+
   entries = matching_entries(book, beats)
   sort_out(try entries.first(), entries)
 }
 
 pub fn matching_entries(book: [Entry], beats: [Beat]) -> List<Entry> {
+  claim result == entries_like(book, beats)
   claim every entry in result { matches(beats, entry.details.beats) }
   claim every entry in book {
     if matches(beats, entry.details.beats) { result.has(entry) }
@@ -43,9 +61,24 @@ fn oldest_of_each(book: [Entry]) -> List<Entry> {
     every earlier in 0..later { not is_same_cycle(result[earlier], result[later]) }
   }
 
+  claim every oldest in result {
+    entries_like(book, oldest.details.beats).first() == some(oldest)
+  }
+
   var found = List<Entry>()
-  for entry in book {
-    if not found.any(older => is_same_cycle(older, entry)) { found.push(entry) }
+  for done, entry in book {
+    invariant every seen in book[..done] {
+      any oldest in found { is_same_cycle(oldest, seen) }
+    }
+
+    invariant every oldest in found {
+      entries_like(book, oldest.details.beats).first() == some(oldest)
+    }
+
+    if not found.any(older => is_same_cycle(older, entry)) {
+      proof is_first_of_its_cycle(book, done, found)
+      found.push(entry)
+    }
   }
 
   found
@@ -54,8 +87,16 @@ fn oldest_of_each(book: [Entry]) -> List<Entry> {
 fn is_same_cycle(a: Entry, b: Entry) -> Bool { matches(a.details.beats, b.details.beats) }
 
 fn sort_out(oldest: Entry, entries: [Entry]) -> Cycle {
+  proved require entries.first() == some(oldest)
+  claim result.sorts(entries)
+
   var families = List<Family>(), waiting = List<Entry>()
-  for entry in entries {
+  for done, entry in entries {
+    invariant waiting == placed_in(entries[..done], none)
+    invariant are_families_of(families, entries[..done])
+
+    proof placed_in_grows(entries, done)
+
     id = entry.family_id else {
       waiting.push(entry)
       continue
@@ -107,4 +148,83 @@ fn Cycle.still_stands(self, entry: Entry, other_id: Str) -> Bool {
   decision = entry.decision else return false
   decided: Relation = if decision.verdict == :linked { :linked } else { :kept_apart }
   decision.other_ids.any(id => id == other_id) and @relation(entry.id, other_id) == decided
+}
+
+// ## What the claims mean
+
+// This cycle holds just these entries, which have the oldest first, and shows the director's
+// decisions about them.
+pub spec fn Cycle.sorts(self, entries: [Entry]) -> Bool {
+  oldest = entries.first() else return false
+  @id == oldest.id
+    and @beats == oldest.details.beats
+    and if every entry in entries { entry.family_id is none } {
+      @families.size == 1
+        and @families[0].id == oldest.id
+        and @families[0].entries == entries[..1]
+        and @waiting == entries[1..]
+    } else {
+      are_families_of(@families, entries) and @waiting == placed_in(entries, none)
+    }
+}
+
+// Each family that the director has put one of these entries in is listed once, with all of its own
+// entries and no others.
+pub spec fn are_families_of(families: [Family], entries: [Entry]) -> Bool {
+  (every family in families {
+    family.entries.size > 0 and family.entries == placed_in(entries, some(family.id))
+  })
+    and (every later in 0..families.size {
+      every earlier in 0..later { families[earlier].id != families[later].id }
+    })
+    and every entry in entries {
+      if entry.family_id is some(id) {
+        any family in families { family.id == id }
+      }
+    }
+}
+
+pub spec fn placed_in(entries: [Entry], family_id: Text?) -> [Entry] {
+  entries.filter(entry => entry.family_id == family_id)
+}
+
+pub spec fn entries_like(book: [Entry], beats: [Beat]) -> [Entry] {
+  book.filter(entry => matches(beats, entry.details.beats))
+}
+
+pub spec fn have_distinct_ids(entries: [Entry]) -> Bool {
+  every i, one in entries {
+    every j, other in entries { i == j or one.id != other.id }
+  }
+}
+
+// ## What follows from them
+
+// Sorting a cycle loses no entry, and adds none.
+pub proof fn a_cycle_lists_its_entries(cycle: Cycle, entries: [Entry], entry: Entry) {
+  require cycle.sorts(entries)
+  claim cycle.entries().has(entry) == entries.has(entry)
+}
+
+// No two patterns are both linked and kept apart, which would take one of them in two families. Nor
+// is one both decided and waiting.
+pub proof fn an_entry_is_in_one_place(cycle: Cycle, entries: [Entry], entry: Entry) {
+  require cycle.sorts(entries), have_distinct_ids(entries)
+  claim every i, one in cycle.families {
+    if one.entries.has(entry) {
+      not cycle.waiting.has(entry)
+        and every j, other in cycle.families { i == j or not other.entries.has(entry) }
+    }
+  }
+}
+
+// Two patterns are shown as linked or kept apart just when the director has decided so, whichever
+// of them is looked at first. The book never decides by itself.
+pub proof fn relations_are_the_directors(cycle: Cycle, entries: [Entry], one: Entry, other: Entry) {
+  require cycle.sorts(entries), have_distinct_ids(entries)
+  require entries.has(one), entries.has(other), one != other
+  claim cycle.relation(one.id, other.id) == match (one.family_id, other.family_id) {
+    (some(ones), some(others)) => if ones == others { :linked } else { :kept_apart }
+    else => :undecided
+  }
 }
