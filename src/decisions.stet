@@ -85,7 +85,19 @@ fn settle(edit db: State, edit tx: Tx, id: Str) -> Family {
 }
 
 fn new_family(db: State, edit tx: Tx, id: Str) -> Family {
-  Family { id: tx.new_id(), cycle: access.pattern(db, id).details.beats }
+  claim if succeeds {
+    db.patterns.row(id) is some(pattern) and result.cycle == pattern.details.beats
+  }
+
+  claim if succeeds {
+    every other_id: Text { db.placings.row(other_id)?.family.id != some(result.id) }
+  }
+
+  family = Family { id: tx.new_id(), cycle: access.pattern(db, id).details.beats }
+
+  // A proof doesn't know that the store never gives out an id twice.
+  if db.placings.all().values().any(it => it.family.id == family.id) { panic("that id is new") }
+  family
 }
 
 fn place(edit db: State, id: Str, placing: Placing) {

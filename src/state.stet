@@ -16,7 +16,8 @@ pub type UserName = Text
 pub data Pattern { contributor_id: Text, added_at: Moment, details: Details }
 
 // Patterns are linked when they're placed in the same family. It has its own copy of their cycle,
-// which each of them has to match, so it doesn't depend on any one contributor's pattern.
+// which each of them has to match, so it doesn't depend on any one contributor's pattern. Each
+// placing holds the whole Family, and an invariant has those that share an id agree.
 pub data Family { id: Text, cycle: Beats }
 
 pub data Decision {
@@ -105,9 +106,15 @@ pub State is saved_state.Stored {
     kept_counts =
       tx.keeps_rule("a decision changes nobody's pattern", patterns_are_untouched or only_lapses)
     proved require kept_counts
+
+    // No change can break the invariants below, so their guards are only needed at a start.
+    if not tx.skips_proof {
+      proved require if before.is_valid() { after.is_valid() }
+    }
   }
 
-  // This is one rule in two parts, since either a placing or its pattern could change.
+  // Only patterns that match are ever linked. That takes three rules, since a placing could
+  // disagree with its pattern or with the rest of its family, and a pattern could change.
   fn invariants(before: State, after: State, edit checks: saved_state.Checks) {
     State { patterns, placings, .. } = after
 
@@ -118,7 +125,7 @@ pub State is saved_state.Stored {
     kept_placings = checks.keeps_rule("a pattern only joins a family that it matches", placings_fit)
     proved require kept_placings
 
-    // A pattern that's new can only have a placing that's new too, which the first part covers.
+    // A pattern that's new can only have a placing that's new too, which the first rule covers.
     patterns_fit = patterns.all_changes(before.patterns, (id, old_pattern, new_pattern) => {
       old_pattern is none or (placings.get(id) else return true).fits(new_pattern)
     })
@@ -126,5 +133,70 @@ pub State is saved_state.Stored {
     kept_patterns =
       checks.keeps_rule("a pattern leaves a family that it no longer matches", patterns_fit)
     proved require kept_patterns
+
+    // This only walks the placings at a start, or after a decision, which has read them all anyway.
+    only_removals = before.placings.size() > 0
+      and placings.all_changes(before.placings, (_, _, new_placing) => new_placing is none)
+    families_agree = only_removals or after.has_one_cycle_each()
+    checks.guard_rule("a family has only one cycle", families_agree)
+
+    // So the rows that a build starts on are valid too.
+    proved require if before.is_valid() and checks.have_passed() {
+      families_agree and after.is_valid()
+    }
+  }
+}
+
+fn State.has_one_cycle_each(self) -> Bool {
+  claim result == @families_agree()
+
+  families = @placings.all().values().map(placing => placing.family)
+  cycles = Map.of(families, family => (family.id, family.cycle))
+  prove every id: Text {
+    if @placings.row(id) is some(placing) { families.has(placing.family) }
+  }
+
+  families.all(family => cycles.get(family.id) == family.cycle)
+}
+
+// ## What the invariants add up to
+
+pub spec fn State.is_valid(self) -> Bool { @placings_fit() and @families_agree() }
+
+pub spec fn State.placings_fit(self) -> Bool {
+  every id: Text {
+    if @placings.row(id) is some(placing) { placing.fits(@patterns.row(id)) }
+  }
+}
+
+pub spec fn State.families_agree(self) -> Bool {
+  every one_id: Text {
+    every other_id: Text {
+      if @placings.row(one_id) is some(one) and @placings.row(other_id) is some(other) {
+        one.family.id != other.family.id or one.family.cycle == other.family.cycle
+      }
+    }
+  }
+}
+
+pub spec fn State.are_linked(self, one_id: Str, other_id: Str) -> Bool {
+  @placings.row(one_id) is some(one)
+    and @placings.row(other_id) is some(other)
+    and one.family.id == other.family.id
+}
+
+pub proof fn a_new_book_is_valid() { claim State {}.is_valid() }
+
+pub proof fn only_matches_are_linked(db: State, one_id: Text, other_id: Text) {
+  require db.is_valid(), db.are_linked(one_id, other_id)
+  claim db.patterns.row(one_id) is some(one)
+    and db.patterns.row(other_id) is some(other)
+    and matches(one.details.beats, other.details.beats)
+
+  if db.placings.row(one_id) is some(placing)
+      and db.patterns.row(one_id) is some(one)
+      and db.patterns.row(other_id) is some(other) {
+    matching.matching_is_mutual(placing.family.cycle, one.details.beats)
+    matching.matching_carries_over(one.details.beats, placing.family.cycle, other.details.beats)
   }
 }

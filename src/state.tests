@@ -7,18 +7,19 @@ fn pattern(contributor_id: Str, marks: Str) -> Pattern {
   Pattern { contributor_id, added_at: Moment.epoch(), details }
 }
 
-fn placed_in(marks: Str) -> Placing {
-  Placing { family: Family { id: "f", cycle: cycle.of(marks) } }
+fn placed_in(marks: Str, family_id: Str = "f") -> Placing {
+  Placing { family: Family { id: family_id, cycle: cycle.of(marks) } }
 }
 
 const director = Role.director.rank()
 
 // Returns whether the rules let `user_id` make this edit, starting from a State in which Ann has
-// two patterns that match, and the director has placed the first.
+// two patterns that match and a third that doesn't, and the director has placed the first.
 fn is_allowed(user_id: Str, role: Int = 0, make_edit: fn(edit State)) -> Bool {
   var before = State {}
   before.patterns.insert("1", pattern("ann", "X.o."))
   before.patterns.insert("3", pattern("ann", "o.X."))
+  before.patterns.insert("4", pattern("ann", "XXo"))
   before.placings.insert("1", placed_in("X.o."))
   var after = copy before, tx = saved_state.fake_tx(user_id, Moment.epoch(), role)
   make_edit(edit after)
@@ -66,6 +67,17 @@ test "a pattern only joins a family that it matches" {
   misfit = placed_in(each("X.X.", "X.o.X.o."))
   expect not is_allowed("pilar", director, current => current.placings.put("3", misfit))
   expect not is_allowed("pilar", director, current => current.placings.put("2", placed_in("X.o.")))
+}
+
+test "two cycles can't share a family, though each pattern matches its own copy of it" {
+  expect not is_allowed("pilar", director, current => current.placings.put("4", placed_in("XXo")))
+  expect is_allowed("pilar", director, current => current.placings.put("4", placed_in("XXo", "g")))
+
+  // Nor can both join a new family in one change.
+  expect not is_allowed("pilar", director, current => {
+    current.placings.put("3", placed_in("X.o.", "g"))
+    current.placings.put("4", placed_in("XXo", "g"))
+  })
 }
 
 test "a pattern leaves a family when it no longer matches, and only then" {
