@@ -27,6 +27,14 @@ pub fn own_pattern(db: State, user: User, id: Str) -> Pattern {
   saved
 }
 
+// For staff who are about to set or remove someone's name. The library refuses to invite or
+// withdraw a member who has joined, but her credit shouldn't rest on that alone.
+pub fn check_may_name(db: State, tx: Tx, member_id: Str) {
+  if not db.is_only_invited(tx.members, member_id) {
+    fail calls.forbidden("Only a member can change her own name.")
+  }
+}
+
 pub fn may_decide(rank: Int) -> Bool { rank >= Role.director.rank() }
 
 // Returns the cycle that a pattern is in, for the director to decide on.

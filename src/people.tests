@@ -58,3 +58,26 @@ test "an admin can disable another, even the first, but not themselves" with sce
     expect ann.send(Server.people.set_disabled(ann_id, true)) fails e and e.kind is :forbidden
   })
 }
+
+fn names(staff: TestClient) -> List<Text> { staff.send(Server.people.list()).map(it => it.name) }
+
+test "staff choose a name until the invitation is accepted, and never after" with scenarios {
+  play(() => {
+    (pilar, _) = invited("pilar", :director)
+    staff = each(copy pilar, signed_in("admin"))
+    for name in ["Lolla", "Lola"] {
+      staff.send(Server.people.invite(name, "lola@example.com", :member))
+      expect names(staff) == ["Admin", "pilar", name]
+    }
+
+    staff.send(Server.people.withdraw(id_of(staff, "lola")))
+    expect names(staff) == ["Admin", "pilar"]
+
+    // She has nothing in the book yet, but her first pattern would be credited by this name.
+    (_, rocio_id) = invited("rocio")
+    inviting = Server.people.invite("Someone else", "rocio@example.com", :member)
+    expect staff.send(inviting) fails e and e.code == "taken"
+    expect staff.send(Server.people.withdraw(rocio_id)) fails e and e.code == "in_use"
+    expect names(staff) == ["Admin", "pilar", "rocio"]
+  })
+}

@@ -15,6 +15,12 @@ pub type UserName = Text
 
 pub data Pattern { contributor_id: Text, added_at: Moment, details: Details }
 
+pub data PatternIndexes { contributor: store.Index<Text> }
+
+pub PatternIndexes is store.Indexes<Text, Pattern> {
+  fn add_keys(edit self, _id: Text, pattern: Pattern) { @contributor.add(pattern.contributor_id) }
+}
+
 // Patterns are linked when they're placed in the same family. It has its own copy of their cycle,
 // which each of them has to match, so it doesn't depend on any one contributor's pattern. Each
 // placing holds the whole Family, and an invariant has those that share an id agree.
@@ -42,7 +48,9 @@ pub fn Placing.fits(self, pattern: Pattern?) -> Bool {
 pub type State {
   // By user id. Show these to others, and not email addresses.
   pub names: store.Table<Text, UserName> = store.Table(),
-  pub patterns: store.Table<Text, Pattern> = store.Table(),  // by id, so the oldest is first
+
+  // By id, so the oldest is first.
+  pub patterns: store.Table<Text, Pattern, store.InMemory, PatternIndexes> = store.Table(),
   pub placings: store.Table<Text, Placing> = store.Table(),  // by the pattern's id
 }
 
@@ -71,11 +79,15 @@ pub State is saved_state.Stored {
   fn rules(before: State, after: State, edit tx: saved_state.Tx) {
     State { names, patterns, placings } = after
 
-    only_own_name = names.all_changes(before.names, (member_id, _, _) => member_id == tx.user_id)
-    tx.guard_rule(
-      "only staff can set someone else's name",
-      only_own_name or tx.role >= Role.director.rank(),
-    )
+    // A name is its member's credit. Staff only choose one for an invitation, and take it away with
+    // that.
+    only_own_name = names.all_changes(before.names, (member_id, _, _) => {
+      member_id == tx.user_id
+        or (tx.role >= Role.director.rank() and before.is_only_invited(tx.members, member_id))
+    })
+
+    kept_names = tx.keeps_rule("once she has joined, only a member sets her name", only_own_name)
+    proved require kept_names
 
     in_own_name = patterns.all_new_values(
       before.patterns,
@@ -145,6 +157,18 @@ pub State is saved_state.Stored {
       families_agree and after.is_valid()
     }
   }
+}
+
+// Whether this is someone who hasn't accepted an invitation, and has nothing in the book.
+pub fn State.is_only_invited(self, accounts: members.Members, member_id: Str) -> Bool {
+  // The rule and the code both call this, so only these claims would notice a mistake in it.
+  claim if result and accounts.get(member_id) is some(account) { account.invited }
+  claim if result {
+    every id: Text { @patterns.row(id)?.contributor_id != some(member_id) }
+  }
+
+  has_joined = accounts.get(member_id)?.invited == false
+  not has_joined and @patterns.count_by(it => it.contributor, member_id) == 0
 }
 
 fn State.has_one_cycle_each(self) -> Bool {

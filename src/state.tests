@@ -1,5 +1,6 @@
 // These tests break each rule in `State.rules` on purpose. The mutations never do, so nothing else
 // would notice if a rule were weakened or removed.
+import system
 import ../share/cycle
 
 fn pattern(contributor_id: Str, marks: Str) -> Pattern {
@@ -17,6 +18,7 @@ const director = Role.director.rank()
 // two patterns that match and a third that doesn't, and the director has placed the first.
 fn is_allowed(user_id: Str, role: Int = 0, make_edit: fn(edit State)) -> Bool {
   var before = State {}
+  before.names.insert("ann", "Ann")
   before.patterns.insert("1", pattern("ann", "X.o."))
   before.patterns.insert("3", pattern("ann", "o.X."))
   before.patterns.insert("4", pattern("ann", "XXo"))
@@ -27,10 +29,32 @@ fn is_allowed(user_id: Str, role: Int = 0, make_edit: fn(edit State)) -> Bool {
   tx.broken_rule is none  // It's an Error, whose text() is the rule's message, or else its name.
 }
 
-test "only staff can set someone else's name" {
-  expect is_allowed("ann", current => current.names.put("ann", "Ann"))
-  expect not is_allowed("bo", current => current.names.put("ann", "Ann"))
-  expect is_allowed("bo", Role.director.rank(), current => current.names.put("ann", "Ann"))
+test "only a contributor can set or remove her name, whatever anyone's role" {
+  expect is_allowed("ann", current => current.names.put("ann", "Anita"))
+
+  rank = each(Role.all).rank()
+  expect not is_allowed("bo", rank, current => current.names.put("ann", "Anita"))
+  expect not is_allowed("bo", rank, current => current.names.remove("ann"))
+}
+
+test "only staff can name someone who hasn't joined" {
+  role = each(Role.all)
+  expect is_allowed("bo", role.rank(), current => current.names.put("cy", "Cy"))
+    == (role != :member)
+}
+
+test "staff can't name a member who has joined, even before she has written anything down"
+    with Fs, Disk, FileInfo, FileControl = system.FakeDisk() {
+  has_joined = each(true, false)
+  with saved_state.Store = database.open(store_options) {
+    var after = State {}, tx = saved_state.fake_tx("pilar", Moment.epoch(), Role.admin.rank())
+    var password = members.no_password()
+    if has_joined { password = members.hash_password("a-password", database) }
+    cy = members.add_account(edit tx, "cy@example.com", password, database)
+    after.names.put(cy.id, "Cy")
+    saved_state.run_rules(State {}, after, edit tx)
+    expect (tx.broken_rule is not none) == has_joined
+  }
 }
 
 test "nobody puts a pattern in someone else's name" {
