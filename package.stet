@@ -9,6 +9,11 @@ limits src/main.stet
   may edit ($DATA or data) including $MORE_DATA
   // A change that did would be left out of the proofs in src/state.stet.
   nobody may use saved_state.Tx.skip_proof
+  // The accounts hold the roles and the email addresses. Every export in src/people is for staff.
+  only src/people, deps/server may use members.set_role
+  only src/people, src/routes, deps/server may use saved_state.Database.members
+  only src/people, src/state, deps/server may use members.Members.get, members.Members.list
+  only deps/server may use members.Members.by_name, members.Members.any_by_name
 
 // The sites that the page may load from or send to. It checks each address against this as it runs (stet doc NEEDS, Pages).
 limits site

@@ -11,6 +11,11 @@ pub table Role.rank(self) -> Int {
   :admin    => 5
 }
 
+// Every rule about a role compares ranks, so they all rest on this order.
+pub proof fn ranks_are_in_order() {
+  claim Role.member.rank() == 0 and 0 < Role.director.rank() < Role.admin.rank()
+}
+
 pub fn with_rank(rank: Int) -> Role {
   Role.all.filter(role => role.rank() <= rank).max_by(role => role.rank()) else :member
 }

@@ -89,6 +89,14 @@ pub State is saved_state.Stored {
     kept_names = tx.keeps_rule("once she has joined, only a member sets her name", only_own_name)
     proved require kept_names
 
+    // An invitation from the director sets the lowest role. This is only guarded, since a proof
+    // doesn't know that a change starts with no new roles.
+    only_members = tx.members.new_roles().all(given => given.role == Role.member.rank())
+    tx.guard_rule(
+      "only an admin makes someone a director or an admin",
+      tx.role >= Role.admin.rank() or only_members,
+    )
+
     in_own_name = patterns.all_new_values(
       before.patterns,
       pattern => pattern.contributor_id,

@@ -57,6 +57,18 @@ test "staff can't name a member who has joined, even before she has written anyt
   }
 }
 
+test "only an admin makes someone a director or an admin"
+    with Fs, Disk, FileInfo, FileControl = system.FakeDisk() {
+  (giver, given) = (each(Role.all), each(Role.all))
+  with saved_state.Store = database.open(store_options) {
+    var tx = saved_state.fake_tx("pilar", Moment.epoch(), giver.rank())
+    cy = members.add_account(edit tx, "cy@example.com", members.no_password(), database)
+    members.set_role(edit tx, cy.id, given.rank(), members.allowed_by_app(), database)
+    saved_state.run_rules(State {}, State {}, edit tx)
+    expect (tx.broken_rule is none) == (giver == :admin or given == :member)
+  }
+}
+
 test "nobody puts a pattern in someone else's name" {
   expect is_allowed("ann", current => current.patterns.put("2", pattern("ann", "Xo")))
   expect not is_allowed("bo", current => current.patterns.put("2", pattern("ann", "Xo")))
