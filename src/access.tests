@@ -1,11 +1,13 @@
 import server/access_test { Customer }
-import server/scenarios { anonymous }
+import server/scenarios { Reply, TestClient, anonymous, checkpoint }
 import server/two_worlds
-import ./account { joined, signed_in }
+import ../share/details { Details, Palo }
+import ./account { joined, mailed_code, signed_in }
 import ./decisions { link_with, reopen, set_apart }
 import ./main { play }
-import ./patterns { write_down }
+import ./patterns { details_of, write_down }
 import ./people { invited }
+import ./reset
 
 // This fails if a user can see or change what's another's, or use what's only for staff. It finds
 // each export by itself. What's listed as shared is the book, which every member may read.
@@ -40,7 +42,43 @@ test "only staff can tell what a member's email address is" with scenarios {
   })
 }
 
+// An address could also leak through what its owner has done, as in a credit or a decision. This
+// leaves signing in to the test above, since here the outsiders would be given Ann's own password.
+test "nor can a member tell the address of a contributor, or of the director" with scenarios {
+  set_time_limit(5m)
+  two_worlds.run(
+    play,
+    worlds => {
+      (admin, (bo, _)) = (signed_in("admin"), invited("bo"))
+      first = write_down(bo, "Tangos", ".XXX")
+      _ = worlds.secretly_either(
+        owner: admin,
+        outsiders: [bo, anonymous()],
+        () => take_part(admin, "ann", first),
+        () => take_part(admin, "amy", first),
+      )
+      expect set_apart(bo, first) fails _ and reopen(bo, first) fails _
+    },
+    except: ["POST /_calls/account/sign_in"],
+  )
+}
+
+// Ann joins as director under this mailbox, and links a pattern of hers with `other_id`.
+fn take_part(admin: TestClient, mailbox: Str, other_id: Str) -> Reply {
+  since = checkpoint()
+  reply = admin.post_call(Server.people.invite("Ann", "{mailbox}@example.com", :director))
+  anonymous().send(Server.reset.set_password(mailed_code(mailbox, since), "a-password"))
+  ann = signed_in(mailbox)
+  link_with(ann, write_down(ann, "Tientos", "XXX."), other_id)
+  reply
+}
+
 // List what a lower role may use after `except`, so that a route that's added later is refused too.
+const only_for_members = """
+  /_calls/* except /_calls/account/join /_calls/account/sign_in /_calls/reset/* /_calls/session
+  /_calls/sign_out
+  """
+
 const only_for_admins = """
   /_calls/people/* except /_calls/people/list /_calls/people/invite /_calls/people/withdraw
   /_calls/people/set_disabled
@@ -61,6 +99,13 @@ fn set_up_users(name: Str) -> Customer {
   marks = if name == access_test.names[0] { ".XXX" } else { ".oXo" }
   first = write_down(user, "{name}'s tangos", marks)
   second = write_down(leaver, "{name}'s tientos", marks)
+
+  // The test can't make up beats that are valid, so this shows it each palo and each first beat.
+  for i, palo in Palo.all {
+    details = details_of("{name}'s palmas", ["Xo.", "oX.", ".oX"][i % 3])
+    _ = user.send(Server.patterns.add(Details { ..details, palo }))
+  }
+
   set_apart(clerk, second)
   reopen(clerk, second)
   link_with(clerk, second, first)
@@ -68,7 +113,11 @@ fn set_up_users(name: Str) -> Customer {
     people: [user],
     staff: [copy admin, copy clerk],  // They may see every user's data.
     staff_only: ["/_calls/people/*", only_for_directors],
-    refused: [(signed_out, "/_calls/account/my_name"), (clerk, only_for_admins)],
+    refused: [
+      (signed_out, only_for_members),
+      (anonymous(), only_for_members),
+      (clerk, only_for_admins),
+    ],
     leavers: [(leaver, admin.new_call(Server.people.set_disabled(leaver_id, true)))],
   }
 }
