@@ -192,6 +192,18 @@ pub spec fn entries_like(book: [Entry], beats: [Beat]) -> [Entry] {
   book.filter(entry => matches(beats, entry.details.beats))
 }
 
+// Each entry is where its `family_id` says, apart from one that's alone before the first decision.
+pub spec fn Cycle.is_as_placed(self) -> Bool {
+  (every entry in @waiting { entry.family_id is none })
+    and @families.size > 0
+    and every family in @families {
+      family.entries.size > 0 and every entry in family.entries {
+        entry.family_id == some(family.id)
+          or (entry.family_id is none and @families.size == 1 and family.entries.size == 1)
+      }
+    }
+}
+
 pub spec fn have_distinct_ids(entries: [Entry]) -> Bool {
   every i, one in entries {
     every j, other in entries { i == j or one.id != other.id }
@@ -204,6 +216,11 @@ pub spec fn have_distinct_ids(entries: [Entry]) -> Bool {
 pub proof fn a_cycle_lists_its_entries(cycle: Cycle, entries: [Entry], entry: Entry) {
   require cycle.sorts(entries)
   claim cycle.entries().has(entry) == entries.has(entry)
+}
+
+pub proof fn families_are_as_placed(cycle: Cycle, entries: [Entry]) {
+  require cycle.sorts(entries)
+  claim cycle.is_as_placed()
 }
 
 // No two patterns are both linked and kept apart, which would take one of them in two families. Nor

@@ -3,6 +3,7 @@
 import calls
 import server/backend { Tx, User }
 import ../share/cycles { Cycle }
+import ../share/matching { matches }
 import ./account
 import ./roles { Role }
 import ./state { Pattern, State }
@@ -10,10 +11,32 @@ import ../share/entry { Decision, Entry }
 
 // Everyone who is signed in may read the whole book. The oldest entry is first.
 pub fn entries(db: State, user: User) -> List<Entry> {
+  // Each saved pattern is listed once, and nothing else is.
+  claim every entry in result { is_as_saved(db, entry) }
+  claim cycles.have_distinct_ids(result)
+  claim every id: Text {
+    if db.patterns.row(id) is not none {
+      any entry in result { entry.id == id }
+    }
+  }
+
   db.patterns.all().map(row => shown(db, user, row.key(), row.value()))
 }
 
-pub fn entry(db: State, user: User, id: Str) -> Entry { shown(db, user, id, pattern(db, id)) }
+pub fn entry(db: State, user: User, id: Str) -> Entry {
+  claim succeeds == (db.patterns.row(id) is not none)
+  claim if succeeds { result.id == id and is_as_saved(db, result) }
+
+  shown(db, user, id, pattern(db, id))
+}
+
+// The entry has its contributor's own count and credit, and the family that the director chose.
+pub spec fn is_as_saved(db: State, entry: Entry) -> Bool {
+  db.patterns.row(entry.id) is some(saved)
+    and entry.details == saved.details
+    and entry.family_id == db.placings.row(entry.id)?.family.id
+    and if db.names.row(saved.contributor_id) is some(name) { entry.contributor == name }
+}
 
 // Returns a pattern that's about to be changed or removed. No role lets anyone past this.
 pub fn own_pattern(db: State, user: User, id: Str) -> Pattern {
@@ -39,7 +62,8 @@ pub fn may_decide(rank: Int) -> Bool { rank >= Role.director.rank() }
 
 // Returns the cycle that a pattern is in, for the director to decide on.
 pub fn cycle_to_decide(db: State, user: User, tx: Tx, id: Str) -> Cycle {
-  claim if succeeds { tx.role >= Role.director.rank() }
+  claim succeeds == (tx.role >= Role.director.rank() and db.patterns.row(id) is not none)
+  claim if succeeds { is_cycle_of(db, id, result) }
 
   if not may_decide(tx.role) {
     fail calls.forbidden("Only the musical director can link patterns or keep them apart.")
@@ -49,7 +73,54 @@ pub fn cycle_to_decide(db: State, user: User, tx: Tx, id: Str) -> Cycle {
 }
 
 pub fn cycle_of(db: State, user: User, id: Str) -> Cycle {
-  cycles.find(entries(db, user), pattern(db, id).details.beats) else panic("it matches itself")
+  claim succeeds == (db.patterns.row(id) is not none)
+  claim if succeeds { is_cycle_of(db, id, result) }
+
+  (book, beats) = (entries(db, user), pattern(db, id).details.beats)
+  cycle = cycles.find(book, beats) else panic("it matches itself")
+  prove every entry in cycle.entries() { cycles.entries_like(book, beats).has(entry) } by {
+    cycles.a_cycle_lists_its_entries(cycle, cycles.entries_like(book, beats), entry)
+  }
+
+  prove every entry in cycles.entries_like(book, beats) { cycle.entries().has(entry) } by {
+    cycles.a_cycle_lists_its_entries(cycle, cycles.entries_like(book, beats), entry)
+  }
+
+  prove every entry in cycle.entries() {
+    is_as_saved(db, entry) and matches(beats, entry.details.beats)
+  }
+
+  prove every entry in book {
+    if matches(beats, entry.details.beats) { cycle.entries().has(entry) }
+  }
+
+  prove every other_id: Text {
+    if db.patterns.row(other_id) is some(other) and matches(beats, other.details.beats) {
+      any entry in cycle.entries() { entry.id == other_id }
+    }
+  } by {
+    if book.first_where(entry => entry.id == other_id) is some(entry) {
+      prove cycle.entries().has(entry)
+    }
+  }
+
+  proof cycles.families_are_as_placed(cycle, cycles.entries_like(book, beats))
+  cycle
+}
+
+// The cycle has the saved patterns that match this one, as they are now, and no others.
+pub spec fn is_cycle_of(db: State, id: Str, cycle: Cycle) -> Bool {
+  saved = db.patterns.row(id) else return false
+  beats = saved.details.beats
+  (every entry in cycle.entries() {
+    is_as_saved(db, entry) and matches(beats, entry.details.beats)
+  })
+    and (every other_id: Text {
+      if db.patterns.row(other_id) is some(other) and matches(beats, other.details.beats) {
+        any entry in cycle.entries() { entry.id == other_id }
+      }
+    })
+    and cycle.is_as_placed()
 }
 
 pub fn pattern(db: State, id: Str) -> Pattern {
@@ -57,6 +128,9 @@ pub fn pattern(db: State, id: Str) -> Pattern {
 }
 
 fn shown(db: State, user: User, id: Str, saved: Pattern) -> Entry {
+  claim result.id == id and result.is_mine == (saved.contributor_id == user.id)
+  claim if db.patterns.row(id) == some(saved) { is_as_saved(db, result) }
+
   placing = db.placings.get(id)
   Entry {
     id,
