@@ -117,7 +117,17 @@ fn sort_out(oldest: Entry, entries: [Entry]) -> Cycle {
 }
 
 // The entries that are in a family, and so aren't waiting.
-pub fn Cycle.settled(self) -> List<Entry> { @families.flat_map(family => family.entries) }
+pub fn Cycle.settled(self) -> List<Entry> {
+  claim every entry in result {
+    any family in @families { family.entries.has(entry) }
+  }
+
+  claim every family in @families {
+    every entry in family.entries { result.has(entry) }
+  }
+
+  @families.flat_map(family => family.entries)
+}
 
 pub fn Cycle.entries(self) -> List<Entry> { @settled() + @waiting }
 
@@ -192,6 +202,10 @@ pub spec fn entries_like(book: [Entry], beats: [Beat]) -> [Entry] {
   book.filter(entry => matches(beats, entry.details.beats))
 }
 
+pub spec fn Cycle.holds(self, entry: Entry) -> Bool {
+  @waiting.has(entry) or any family in @families { family.entries.has(entry) }
+}
+
 // Each entry is where its `family_id` says, apart from one that's alone before the first decision.
 pub spec fn Cycle.is_as_placed(self) -> Bool {
   (every entry in @waiting { entry.family_id is none })
@@ -215,6 +229,7 @@ pub spec fn have_distinct_ids(entries: [Entry]) -> Bool {
 // Sorting a cycle loses no entry, and adds none.
 pub proof fn a_cycle_lists_its_entries(cycle: Cycle, entries: [Entry], entry: Entry) {
   require cycle.sorts(entries)
+  claim cycle.holds(entry) == entries.has(entry)
   claim cycle.entries().has(entry) == entries.has(entry)
 }
 

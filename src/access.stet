@@ -1,5 +1,7 @@
 // Who may see and do what. Queries and mutations get their rows from these functions, and don't
 // test the user themselves.
+part proofs/access
+
 import calls
 import server/backend { Tx, User }
 import ../share/cycles { Cycle }
@@ -11,14 +13,8 @@ import ../share/entry { Decision, Entry }
 
 // Everyone who is signed in may read the whole book. The oldest entry is first.
 pub fn entries(db: State, user: User) -> List<Entry> {
-  // Each saved pattern is listed once, and nothing else is.
-  claim every entry in result { is_as_saved(db, entry) }
+  claim is_the_book(db, result)
   claim cycles.have_distinct_ids(result)
-  claim every id: Text {
-    if db.patterns.row(id) is not none {
-      any entry in result { entry.id == id }
-    }
-  }
 
   db.patterns.all().map(row => shown(db, user, row.key(), row.value()))
 }
@@ -28,6 +24,15 @@ pub fn entry(db: State, user: User, id: Str) -> Entry {
   claim if succeeds { result.id == id and is_as_saved(db, result) }
 
   shown(db, user, id, pattern(db, id))
+}
+
+// Each saved pattern is listed, and nothing else is.
+spec fn is_the_book(db: State, book: [Entry]) -> Bool {
+  (every entry in book { is_as_saved(db, entry) }) and every id: Text {
+    if db.patterns.row(id) is not none {
+      any entry in book { entry.id == id }
+    }
+  }
 }
 
 // The entry has its contributor's own count and credit, and the family that the director chose.
@@ -78,33 +83,7 @@ pub fn cycle_of(db: State, user: User, id: Str) -> Cycle {
 
   (book, beats) = (entries(db, user), pattern(db, id).details.beats)
   cycle = cycles.find(book, beats) else panic("it matches itself")
-  prove every entry in cycle.entries() { cycles.entries_like(book, beats).has(entry) } by {
-    cycles.a_cycle_lists_its_entries(cycle, cycles.entries_like(book, beats), entry)
-  }
-
-  prove every entry in cycles.entries_like(book, beats) { cycle.entries().has(entry) } by {
-    cycles.a_cycle_lists_its_entries(cycle, cycles.entries_like(book, beats), entry)
-  }
-
-  prove every entry in cycle.entries() {
-    is_as_saved(db, entry) and matches(beats, entry.details.beats)
-  }
-
-  prove every entry in book {
-    if matches(beats, entry.details.beats) { cycle.entries().has(entry) }
-  }
-
-  prove every other_id: Text {
-    if db.patterns.row(other_id) is some(other) and matches(beats, other.details.beats) {
-      any entry in cycle.entries() { entry.id == other_id }
-    }
-  } by {
-    if book.first_where(entry => entry.id == other_id) is some(entry) {
-      prove cycle.entries().has(entry)
-    }
-  }
-
-  proof cycles.families_are_as_placed(cycle, cycles.entries_like(book, beats))
+  proof found_is_the_cycle(db, id, book, cycle)
   cycle
 }
 
@@ -112,15 +91,17 @@ pub fn cycle_of(db: State, user: User, id: Str) -> Cycle {
 pub spec fn is_cycle_of(db: State, id: Str, cycle: Cycle) -> Bool {
   saved = db.patterns.row(id) else return false
   beats = saved.details.beats
-  (every entry in cycle.entries() {
-    is_as_saved(db, entry) and matches(beats, entry.details.beats)
-  })
-    and (every other_id: Text {
-      if db.patterns.row(other_id) is some(other) and matches(beats, other.details.beats) {
-        any entry in cycle.entries() { entry.id == other_id }
+  cycle.is_as_placed()
+    and (every entry: Entry {
+      if cycle.holds(entry) {
+        is_as_saved(db, entry) and matches(beats, entry.details.beats)
       }
     })
-    and cycle.is_as_placed()
+    and every other_id: Text {
+      if db.patterns.row(other_id) is some(other) and matches(beats, other.details.beats) {
+        any entry: Entry { cycle.holds(entry) and entry.id == other_id }
+      }
+    }
 }
 
 pub fn pattern(db: State, id: Str) -> Pattern {

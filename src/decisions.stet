@@ -5,6 +5,7 @@ import server/backend { Tx, User }
 import ../share/cycles { Cycle }
 import ../share/entry { Entry, Reason, Verdict }
 import ./access
+import ./roles { Role }
 import ./state { Decision, Family, Placing, State }
 
 pub data Matches { cycles: List<Cycle>, may_decide: Bool }
@@ -33,12 +34,31 @@ export mutation link(
   seen: Seen<Cycle>,
   reason: Reason = "",
 ) {
+  claim if succeeds { decides_as_seen(old db, db, id, seen.value) }
+  claim if succeeds { has_decision(db, id, :linked, reason) }
+
+  // It's linked with every pattern that she saw in that family.
+  claim if succeeds {
+    any family in seen.value.families {
+      family.id == family_id and every entry in family.entries { db.are_linked(id, entry.id) }
+    }
+  }
+
   cycle = cycle_with_waiting(db, user, tx, id, seen)
   chosen = cycle.families.first_where(family => family.id == family_id)
     else fail calls.invalid("Only patterns that match can be linked.")
 
+  prove cycle.families.has(chosen) and chosen.entries.size > 0
+  prove every entry in chosen.entries { cycle.holds(entry) }
+  prove every entry in chosen.entries { access.is_as_saved(db, entry) }
+  prove db.placings.row(chosen.entries[0].id) is not none
+    or chosen.entries == [cycle.families[0].entries[0]]
+  prove db.placings.row(chosen.entries[0].id) is none
+    or every entry in chosen.entries { db.placings.row(entry.id)?.family.id == some(chosen.id) }
+
   family = settle(edit db, edit tx, chosen.entries[0].id)
   place(edit db, id, Placing { family, decision: decision(tx, :linked, chosen.entries, reason) })
+  prove every entry in chosen.entries { db.are_linked(id, entry.id) }
 }
 
 // Gives a waiting pattern a family of its own, apart from all the others in its cycle.
@@ -50,7 +70,26 @@ export mutation keep_apart(
   seen: Seen<Cycle>,
   reason: Reason = "",
 ) {
-  others = cycle_with_waiting(db, user, tx, id, seen).settled()
+  claim if succeeds { decides_as_seen(old db, db, id, seen.value) }
+  claim if succeeds { has_decision(db, id, :kept_apart, reason) }
+
+  // It's linked with nothing, and each pattern that it's kept apart from has a family of its own.
+  claim if succeeds {
+    every other_id: Text { other_id == id or not db.are_linked(id, other_id) }
+  }
+
+  claim if succeeds {
+    every family in seen.value.families {
+      every entry in family.entries { db.placings.row(entry.id) is not none }
+    }
+  }
+
+  cycle = cycle_with_waiting(db, user, tx, id, seen)
+  others = cycle.settled()
+  prove every entry in others { cycle.holds(entry) and access.is_as_saved(db, entry) }
+  prove others.size > 0
+  prove others[0].family_id is not none or others[0] == cycle.families[0].entries[0]
+  prove every entry in others { entry.family_id is not none or entry == others[0] }
   _ = settle(edit db, edit tx, others[0].id)
   family = new_family(db, edit tx, id)
   place(edit db, id, Placing { family, decision: decision(tx, :kept_apart, others, reason) })
@@ -58,14 +97,39 @@ export mutation keep_apart(
 
 // Has a pattern wait again. The rest of its family stay linked.
 export mutation take_back(user: User, edit db: State, edit tx: Tx, id: Text, seen: Seen<Cycle>) {
+  claim if succeeds { access.is_cycle_of(old db, id, seen.value) }
+  claim if succeeds { db.placings.row(id) is none }
+  claim db.placings.differs_only_at(old db.placings, id)
+
   seen.check_unchanged(access.cycle_to_decide(db, user, tx, id), message: changed_meanwhile)
   db.placings.remove(id)
+}
+
+// The director saw the cycle just as it was saved, with this pattern waiting. No earlier decision
+// has changed, and no other pattern that was waiting has been decided.
+spec fn decides_as_seen(before: State, after: State, id: Str, seen: Cycle) -> Bool {
+  access.is_cycle_of(before, id, seen)
+    and (any entry in seen.waiting { entry.id == id })
+    and every other_id: Text {
+      other_id == id
+        or after.placings.row(other_id) == before.placings.row(other_id)
+        or (before.placings.row(other_id) is none and other_id == seen.families[0].entries[0].id)
+    }
+}
+
+spec fn has_decision(db: State, id: Str, verdict: Verdict, reason: Str) -> Bool {
+  db.placings.row(id)?.decision is some(made) and made.verdict == verdict and made.reason == reason
 }
 
 const changed_meanwhile =
   "These patterns have changed since you saw them. Look again, and then decide."
 
 fn cycle_with_waiting(db: State, user: User, tx: Tx, id: Str, seen: Seen<Cycle>) -> Cycle {
+  claim if succeeds { tx.role >= Role.director.rank() and result == seen.value }
+  claim if succeeds {
+    access.is_cycle_of(db, id, result) and any entry in result.waiting { entry.id == id }
+  }
+
   cycle = access.cycle_to_decide(db, user, tx, id)
   seen.check_unchanged(cycle, message: changed_meanwhile)
   if not cycle.waiting.any(entry => entry.id == id) {
@@ -78,6 +142,12 @@ fn cycle_with_waiting(db: State, user: User, tx: Tx, id: Str, seen: Seen<Cycle>)
 // Returns the family of the pattern that a decision is measured against. Before a cycle's first
 // decision that has none, so this gives it one.
 fn settle(edit db: State, edit tx: Tx, id: Str) -> Family {
+  claim identical(db, State { ..old db, placings: db.placings })
+  claim db.placings.differs_only_at(old db.placings, id)
+  claim if (old db).placings.row(id) is not none { identical(db, old db) }
+  claim if succeeds { db.placings.row(id)?.family == some(result) }
+  claim if succeeds and (old db).is_valid() { db.is_valid() }
+
   if db.placings.get(id) is some(placing) { return placing.family }
   family = new_family(db, edit tx, id)
   place(edit db, id, Placing { family })
