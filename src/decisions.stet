@@ -4,6 +4,7 @@ import calls { Seen }
 import server/backend { Tx, User }
 import ../share/cycles { Cycle }
 import ../share/entry { Entry, Reason, Verdict }
+import ../share/matching
 import ./access
 import ./roles { Role }
 import ./state { Decision, Family, Placing, State }
@@ -36,6 +37,7 @@ export mutation link(
 ) {
   claim if succeeds { decides_as_seen(old db, db, id, seen.value) }
   claim if succeeds { has_decision(db, id, :linked, reason) }
+  claim if succeeds and (old db).is_valid() { db.is_valid() }
 
   // It's linked with every pattern that she saw in that family.
   claim if succeeds {
@@ -57,7 +59,13 @@ export mutation link(
     or every entry in chosen.entries { db.placings.row(entry.id)?.family.id == some(chosen.id) }
 
   family = settle(edit db, edit tx, chosen.entries[0].id)
-  place(edit db, id, Placing { family, decision: decision(tx, :linked, chosen.entries, reason) })
+
+  // It matches the family because it matches one of the family's patterns.
+  spec beats = access.pattern(db, id).details.beats
+  proof matching.matching_is_mutual(beats, chosen.entries[0].details.beats)
+  proof matching.matching_carries_over(family.cycle, chosen.entries[0].details.beats, beats)
+  prove if (old db).is_valid() { matching.matches(family.cycle, beats) }
+  db.placings.put(id, Placing { family, decision: decision(tx, :linked, chosen.entries, reason) })
   prove every entry in chosen.entries { db.are_linked(id, entry.id) }
 }
 
@@ -92,7 +100,7 @@ export mutation keep_apart(
   prove every entry in others { entry.family_id is not none or entry == others[0] }
   _ = settle(edit db, edit tx, others[0].id)
   family = new_family(db, edit tx, id)
-  place(edit db, id, Placing { family, decision: decision(tx, :kept_apart, others, reason) })
+  db.placings.put(id, Placing { family, decision: decision(tx, :kept_apart, others, reason) })
 }
 
 // Has a pattern wait again. The rest of its family stay linked.
@@ -150,7 +158,7 @@ fn settle(edit db: State, edit tx: Tx, id: Str) -> Family {
 
   if db.placings.get(id) is some(placing) { return placing.family }
   family = new_family(db, edit tx, id)
-  place(edit db, id, Placing { family })
+  db.placings.put(id, Placing { family })
   family
 }
 
@@ -168,11 +176,6 @@ fn new_family(db: State, edit tx: Tx, id: Str) -> Family {
   // A proof doesn't know that the store never gives out an id twice.
   if db.placings.all().values().any(it => it.family.id == family.id) { panic("that id is new") }
   family
-}
-
-fn place(edit db: State, id: Str, placing: Placing) {
-  if not placing.fits(db.patterns.get(id)) { panic("a cycle's patterns match all of its families") }
-  db.placings.put(id, placing)
 }
 
 fn decision(tx: Tx, verdict: Verdict, others: [Entry], reason: Reason) -> Decision {

@@ -142,8 +142,7 @@ pub State is saved_state.Stored {
       (new_placing else return true).fits(patterns.get(id))
     })
 
-    kept_placings = checks.keeps_rule("a pattern only joins a family that it matches", placings_fit)
-    proved require kept_placings
+    checks.guard_rule("a pattern only joins a family that it matches", placings_fit)
 
     // A pattern that's new can only have a placing that's new too, which the first rule covers.
     patterns_fit = patterns.all_changes(before.patterns, (id, old_pattern, new_pattern) => {
