@@ -12,6 +12,8 @@ export query one(user: User, db: State, id: Text) -> Entry { access.entry(db, us
 
 // Returns the new pattern's id.
 export mutation add(user: User, edit db: State, edit tx: Tx, details: Details) -> Text {
+  claim succeeds and db.patterns.row(result)?.details == some(details)
+
   id = tx.new_id()
   db.patterns.insert(id, Pattern { contributor_id: user.id, added_at: tx.now, details })
   id
@@ -24,6 +26,9 @@ export query own(user: User, db: State, id: Text) -> Details {
 
 // An Edit can't overwrite a change that she has made on another device.
 export mutation update(user: User, edit db: State, id: Text, change: Edit<Details>) -> Details {
+  claim if succeeds { db.patterns.row(id)?.details == some(result) }
+  claim db.patterns.differs_only_at(old db.patterns, id)
+
   saved = access.own_pattern(db, user, id)
   details = change.over(saved.details)
   db.patterns.put(id, Pattern { ..saved, details })
@@ -32,6 +37,9 @@ export mutation update(user: User, edit db: State, id: Text, change: Edit<Detail
 }
 
 export mutation remove(user: User, edit db: State, id: Text, seen: Seen<Details>) {
+  claim if succeeds { db.patterns.row(id) is none }
+  claim db.patterns.differs_only_at(old db.patterns, id)
+
   if not db.patterns.has(id) { return }
   seen.check_unchanged(access.own_pattern(db, user, id).details)
   db.patterns.remove(id)
