@@ -1,15 +1,13 @@
 // The book: every pattern that the troupe has written down.
 import icons { Icon }
-import extra/data_table/pagination { Pagination }
 import ../../share/details { Palo }
 import ../../src/patterns
 import ./book { Card, Filter }
 import ./dial { Dial }
 import ./entry_row { EntryRow, Reference }
 import ./layout { Shell }
+import ./paged { Paged }
 import ./strip { Legend }
-
-const cards_on_a_page = 30
 
 view BookScreen(
   edit search: Text = "",
@@ -51,25 +49,11 @@ view BookScreen(
   }
 
   // Another search starts again from its first page.
-  <PagedCards cards={@cards} key="{@search} {@palo?.name else ""} {@mine}"/>
-}
-
-view PagedCards(cards: [Card]) {
-  var chosen_page = 1
-  live page_count = max(1, cards.size.ceil_div(cards_on_a_page))
-  live page = @chosen_page.clamp(1, @page_count)
-
-  for card in cards.chunk_up_to(@page - 1, cards_on_a_page) { <BookCard card={card}/> }
-  if @page_count > 1 {
-    <Pagination
-      page={@page}
-      page_count={@page_count}
-      on.change={
-        @chosen_page = value
-        Window.scroll_to("book-top")
-      }
-    />
-  }
+  <Paged items={@cards} top="book-top" key="{@search} {@palo?.name else ""} {@mine}">
+    view cards(shown) {
+      for card in shown { <BookCard card={card}/> }
+    }
+  </Paged>
 }
 
 view BookCard(card: Card) {

@@ -1,7 +1,9 @@
 // Every cycle that has been written down more than once. The director decides on them here.
+import ../../share/cycles { Cycle }
 import ../../src/decisions
 import ./cycle_card { CycleCard }
 import ./layout { Shell }
+import ./paged { Paged }
 
 view MatchesScreen() at "/matches" in Shell {
   live found = await Server.decisions.list()
@@ -26,17 +28,21 @@ view MatchesScreen() at "/matches" in Shell {
     <section id="open">
       <h2>"Waiting for a decision"</h2>
       if @open.is_empty() { <p class="empty">"Every match has been decided."</p> }
-      for cycle in @open {
-        <CycleCard cycle={cycle} may_decide={@found.may_decide}/>
-      }
+      <CycleCards cycles={@open} may_decide={@found.may_decide} top="open"/>
     </section>
   }
   if not @decided.is_empty() {
     <section id="decided">
       <h2>"Decided"</h2>
-      for cycle in @decided {
-        <CycleCard cycle={cycle} may_decide={@found.may_decide}/>
-      }
+      <CycleCards cycles={@decided} may_decide={@found.may_decide} top="decided"/>
     </section>
   }
+}
+
+view CycleCards(cycles: [Cycle], may_decide: Bool, top: Str) {
+  <Paged items={cycles} top={top} label="Pages of {top} matches">
+    view cards(shown) {
+      for cycle in shown { <CycleCard cycle={cycle} may_decide={may_decide}/> }
+    }
+  </Paged>
 }

@@ -97,3 +97,20 @@ test "patterns that only resemble each other aren't listed" {
       .is_visible("No two patterns in the book are the same cycle yet.")
   })
 }
+
+test "a long list of matches is shown thirty at a time, and a page that empties gives way" {
+  play(() => {
+    admin = signed_in("admin")
+    for size in 2..=32 {
+      rest = ".".repeat(size - 1)
+      _ = (write_down(admin, "A{size}", "X{rest}"), write_down(admin, "B{size}", "{rest}X"))
+    }
+
+    tab = admin.open_tab("/matches")
+    expect tab.count(css("#open article")) == 30 and tab.texts(css("nav .badge")) == ["31 waiting"]
+    tab.click("Next page")
+    expect tab.texts(css("#open h3")) == ["A32", "B32"]
+    tab.click("Link with “A32”: B32")
+    expect tab.count(css("#open article")) == 30 and tab.texts(css("#decided h3")) == ["A32", "B32"]
+  })
+}

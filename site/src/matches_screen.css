@@ -1,0 +1,1 @@
+section { scroll-margin-top: 6rem }
