@@ -1,0 +1,121 @@
+// Runs generated steps on the server and on a plain list that follows NOTES.md, and compares them
+// after each. The list shares no code with the server.
+import server/scenarios { TestClient, kill, start }
+import ../account { joined, signed_in }
+import ../decisions { link_with, outline, reopen, set_apart }
+import ../main { play }
+import ../patterns { change_beats, take_out, write_down }
+
+with scenarios
+
+// Three counts of one cycle, and two of another, which is the first one backward.
+table Count | marks: Str | cycle: Int {
+  first     | "Xo."      | 1
+  second    | "o.X"      | 1
+  third     | ".Xo"      | 1
+  backward  | ".oX"      | 2
+  shifted   | "X.o"      | 2
+}
+
+// A number picks one of the patterns that the step could be about.
+type Step =
+  | add(Count)
+  | change(u8, Count)
+  | remove(u8)
+  | link(u8, u8)
+  | keep_apart(u8)
+  | take_back(u8)
+  | restart
+
+type Steps = List<Step> where it.size <= 30
+
+// A family is known by the number of the step that began it.
+data Row { id: Text, name: Text, cycle: Int, family: Int? = none }
+
+type Model { rows: List<Row> = [], step_count: Int = 0 }
+
+// Until the director has decided on a cycle, its oldest pattern doesn't wait.
+fn Model.is_waiting(self, row: Row) -> Bool {
+  alike = @rows.filter(other => other.cycle == row.cycle)
+  row.family is none and (alike[0] != row or alike.any(other => other.family is not none))
+}
+
+fn Model.pick(self, number: u8, fits: fn(Row) -> Bool) -> Int? {
+  positions = List.filled_by(@rows.size, i => i).filter(i => fits(@rows[i]))
+  if positions.is_empty() { none } else { positions[number % positions.size] }
+}
+
+// A decision gives a family to the pattern that it's measured against.
+fn Model.settle(edit self, cycle: Int) {
+  at = @pick(0, row => row.cycle == cycle and not @is_waiting(row)) else panic("one doesn't wait")
+  if @rows[at].family is none { @rows[at].family = -@step_count }
+}
+
+fn Model.take_step(edit self, step: Step, lola: TestClient, director: TestClient) {
+  @step_count += 1
+  match step {
+    :add(count) => {
+      name = "{@step_count},"
+      @rows.push(Row { id: write_down(lola, name, count.marks), name, cycle: count.cycle })
+    }
+    :change(number, count) => {
+      at = @pick(number, _ => true) else return
+      change_beats(lola, @rows[at].id, count.marks)
+      if count.cycle != @rows[at].cycle { @rows[at].family = none }
+      @rows[at].cycle = count.cycle
+    }
+    :remove(number) => take_out(lola, @rows.remove(@pick(number, _ => true) else return).id)
+    :link(number, other_number) => {
+      at = @pick(number, row => @is_waiting(row)) else return
+      cycle = @rows[at].cycle
+      @settle(cycle)
+      other = @pick(other_number, row => row.cycle == cycle and row.family is not none) else never
+      link_with(director, @rows[at].id, @rows[other].id)
+      @rows[at].family = @rows[other].family
+    }
+    :keep_apart(number) => {
+      at = @pick(number, row => @is_waiting(row)) else return
+      @settle(@rows[at].cycle)
+      set_apart(director, @rows[at].id)
+      @rows[at].family = @step_count
+    }
+    :take_back(number) => {
+      at = @pick(number, row => row.family is not none) else return
+      reopen(director, @rows[at].id)
+      @rows[at].family = none
+    }
+    :restart => {
+      kill()
+      start([])
+    }
+  }
+}
+
+fn names(rows: [Row]) -> Text { rows.map(row => row.name).join("") }
+
+// This is written as `outline` is, with the oldest first throughout.
+fn Model.outline(self) -> List<Text> {
+  Set.of(@rows.map(row => row.cycle)).into_list().filter_map(cycle => {
+    alike = @rows.filter(row => row.cycle == cycle)
+    if alike.size == 1 { return none }
+    settled = alike.filter(row => not @is_waiting(row))
+    families = Set.of(settled.map(row => row.family))
+      .into_list()
+      .map(family => names(settled.filter(row => row.family == family)))
+    some("{families.join("|")}?{names(alike.filter(row => @is_waiting(row)))}")
+  })
+}
+
+test "the server's matches agree with a plain list, whatever is done to the book" (steps: Steps) {
+  set_time_limit(2m)
+  play(() => {
+    (lola, director) = (joined("lola"), signed_in("admin"))
+    var model = Model {}
+    for step in Count.all.map(count => Step.add(count)) + steps {
+      model.take_step(step, lola, director)
+      expect outline(lola) == model.outline()
+      expect lola.send(Server.decisions.waiting_count())
+        == model.rows.count(row => model.is_waiting(row))
+    }
+  })
+}
