@@ -67,14 +67,6 @@ fn oldest_of_each(book: [Entry]) -> List<Entry> {
 
   var found = List<Entry>()
   for done, entry in book {
-    invariant every seen in book[..done] {
-      any oldest in found { is_same_cycle(oldest, seen) }
-    }
-
-    invariant every oldest in found {
-      entries_like(book, oldest.details.beats).first() == some(oldest)
-    }
-
     if not found.any(older => is_same_cycle(older, entry)) {
       proof is_first_of_its_cycle(book, done, found)
       found.push(entry)

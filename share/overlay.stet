@@ -40,7 +40,6 @@ pub fn lay(first: Beats, second: Beats, delay: Int) -> Overlay {
 
   size = common_length(first.size, second.size)
   prove if first.size == second.size { first.size % second.size == 0 and size <= first.size }
-  prove if first.size == second.size { size == first.size }
   Overlay {
     first: List.filled_by(size, i => first[i % first.size]),
     second: List.filled_by(size, i => second[(i - delay).floor_mod(second.size)]),

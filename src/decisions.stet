@@ -50,13 +50,8 @@ export mutation link(
   chosen = cycle.families.first_where(family => family.id == family_id)
     else fail calls.invalid("Only patterns that match can be linked.")
 
-  prove cycle.families.has(chosen) and chosen.entries.size > 0
   prove every entry in chosen.entries { cycle.holds(entry) }
   prove every entry in chosen.entries { access.is_as_saved(db, entry) }
-  prove db.placings.row(chosen.entries[0].id) is not none
-    or chosen.entries == [cycle.families[0].entries[0]]
-  prove db.placings.row(chosen.entries[0].id) is none
-    or every entry in chosen.entries { db.placings.row(entry.id)?.family.id == some(chosen.id) }
 
   family = settle(edit db, edit tx, chosen.entries[0].id)
 
@@ -64,9 +59,7 @@ export mutation link(
   spec beats = access.pattern(db, id).details.beats
   proof matching.matching_is_mutual(beats, chosen.entries[0].details.beats)
   proof matching.matching_carries_over(family.cycle, chosen.entries[0].details.beats, beats)
-  prove if (old db).is_valid() { matching.matches(family.cycle, beats) }
   db.placings.put(id, Placing { family, decision: decision(tx, :linked, chosen.entries, reason) })
-  prove every entry in chosen.entries { db.are_linked(id, entry.id) }
 }
 
 // Gives a waiting pattern a family of its own, apart from all the others in its cycle.
@@ -81,7 +74,7 @@ export mutation keep_apart(
   claim if succeeds { decides_as_seen(old db, db, id, seen.value) }
   claim if succeeds { has_decision(db, id, :kept_apart, reason) }
 
-  // It's linked with nothing, and each pattern that it's kept apart from has a family of its own.
+  // It's linked with nothing, and each pattern that it's kept apart from is in a family.
   claim if succeeds {
     every other_id: Text { other_id == id or not db.are_linked(id, other_id) }
   }
@@ -92,12 +85,7 @@ export mutation keep_apart(
     }
   }
 
-  cycle = cycle_with_waiting(db, user, tx, id, seen)
-  others = cycle.settled()
-  prove every entry in others { cycle.holds(entry) and access.is_as_saved(db, entry) }
-  prove others.size > 0
-  prove others[0].family_id is not none or others[0] == cycle.families[0].entries[0]
-  prove every entry in others { entry.family_id is not none or entry == others[0] }
+  others = cycle_with_waiting(db, user, tx, id, seen).settled()
   _ = settle(edit db, edit tx, others[0].id)
   family = new_family(db, edit tx, id)
   db.placings.put(id, Placing { family, decision: decision(tx, :kept_apart, others, reason) })

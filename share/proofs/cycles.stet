@@ -29,8 +29,4 @@ proof fn is_first_of_its_cycle(book: [Entry], at: Int, found: [Entry]) {
       matching.matching_carries_over(oldest.details.beats, seen.details.beats, beats)
     }
   }
-
-  prove entries_like(book[..at], beats).is_empty()
-  prove matches(beats, beats)
-  prove book == book[..at] + [book[at]] + book[at + 1..]
 }

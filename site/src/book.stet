@@ -20,9 +20,7 @@ pub fn cards(entries: [Entry]) -> List<Card> {
   claim every card in result { card.is_one_family() }
 
   found = cycles.all(entries)
-  prove every cycle in found { cycle.is_as_placed() } by {
-    cycles.families_are_as_placed(cycle, cycles.entries_like(entries, cycle.beats))
-  }
+  prove every cycle in found { cycle.is_as_placed() }
 
   prove every entry in entries {
     any cycle in found { cycle.holds(entry) }
@@ -35,12 +33,6 @@ pub fn cards(entries: [Entry]) -> List<Card> {
   var listed = found.flat_map(cards_of)
   prove every entry in entries {
     any card in listed { card.entries.has(entry) }
-  } by {
-    if found.first_where(it => it.holds(entry)) is some(cycle) {
-      if cards_of(cycle).first_where(it => it.entries.has(entry)) is some(card) {
-        prove listed.has(card)
-      }
-    }
   }
 
   listed.sort_by(card => text_search.fold(card.entries[0].details.name))

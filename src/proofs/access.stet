@@ -10,6 +10,8 @@ proof fn found_is_the_cycle(db: State, id: Str, book: [Entry], cycle: Cycle) {
   if db.patterns.row(id) is some(saved) {
     beats = saved.details.beats
     alike = cycles.entries_like(book, beats)
+
+    // The cycle holds just the entries that match, each where it was placed.
     cycles.families_are_as_placed(cycle, alike)
     prove every entry: Entry { cycle.holds(entry) == alike.has(entry) } by {
       cycles.a_cycle_lists_its_entries(cycle, alike, entry)
