@@ -218,6 +218,12 @@ pub spec fn have_distinct_ids(entries: [Entry]) -> Bool {
 
 // ## What follows from them
 
+// So what's proved below holds of each cycle of a book that lists no pattern twice.
+pub proof fn a_search_repeats_no_id(book: [Entry], beats: [Beat]) {
+  require have_distinct_ids(book)
+  claim have_distinct_ids(entries_like(book, beats))
+}
+
 // Sorting a cycle loses no entry, and adds none.
 pub proof fn a_cycle_lists_its_entries(cycle: Cycle, entries: [Entry], entry: Entry) {
   require cycle.sorts(entries)

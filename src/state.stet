@@ -86,7 +86,7 @@ pub State is saved_state.Stored {
         or (tx.role >= Role.director.rank() and before.is_only_invited(tx.members, member_id))
     })
 
-    kept_names = tx.keeps_rule("once she has joined, only a member sets her name", only_own_name)
+    kept_names = tx.keeps_rule("nobody else names a member who has joined", only_own_name)
     proved require kept_names
 
     // An invitation from the director sets the lowest role. This is only guarded, since a proof
