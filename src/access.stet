@@ -27,7 +27,7 @@ pub fn entry(db: State, user: User, id: Str) -> Entry {
 }
 
 // Each saved pattern is listed, and nothing else is.
-spec fn is_the_book(db: State, book: [Entry]) -> Bool {
+pub spec fn is_the_book(db: State, book: [Entry]) -> Bool {
   (every entry in book { is_as_saved(db, entry) }) and every id: Text {
     if db.patterns.row(id) is not none {
       any entry in book { entry.id == id }

@@ -1,14 +1,23 @@
 // Reading the book, and what a member does to her own patterns.
 import calls { Edit, Seen }
 import server/backend { Tx, User }
+import ../share/cycles
 import ../share/details { Details }
 import ../share/entry { Entry }
 import ./access
 import ./state { Pattern, State }
 
-export query list(user: User, db: State) -> List<Entry> { access.entries(db, user) }
+export query list(user: User, db: State) -> List<Entry> {
+  claim succeeds and access.is_the_book(db, result) and cycles.have_distinct_ids(result)
 
-export query one(user: User, db: State, id: Text) -> Entry { access.entry(db, user, id) }
+  access.entries(db, user)
+}
+
+export query one(user: User, db: State, id: Text) -> Entry {
+  claim if succeeds { result.id == id and access.is_as_saved(db, result) }
+
+  access.entry(db, user, id)
+}
 
 // Returns the new pattern's id.
 export mutation add(user: User, edit db: State, edit tx: Tx, details: Details) -> Text {
