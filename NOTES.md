@@ -19,6 +19,7 @@ Patterns:
 - Every beat is silent, soft or accented, and every pattern credits a teacher.
 - A pattern is always in the name of the member who wrote it down.
 - Only its contributor can change or remove a pattern. Not even the director or an admin can.
+- A member's name is her credit, and once she has joined only she can change it. The director or an admin only chooses the name on an invitation.
 
 Matches:
 - Two patterns match only when they have the same length, and shifting the start makes every beat agree. A soft clap doesn't agree with an accent.
@@ -39,6 +40,7 @@ Laying two together:
 - Variants form a family: a pattern that's linked with one of them is linked with all, and is kept apart from the cycle's other families.
 - A new match waits for the director, even if she has already decided on the others with that cycle.
 - The director may give a reason, which every member can read. It's shown for as long as it's still true of one of the patterns that it was about. Reconsidering a pattern erases its reason, and has it wait again.
+- The book shows 30 cards at a time, and so does each part of the Matches screen.
 - A search of the book that finds one variant shows its whole family.
 - A contributor who changes her words, or starts her count somewhere else, keeps the director's decision. If she changes the cycle itself, the decision about her pattern lapses, and the others' stay.
 - Patterns of different lengths can be laid together. Both repeat until they come round together, and the figures are for that whole span.
