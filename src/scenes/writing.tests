@@ -187,3 +187,49 @@ test "a member's credit follows her name, and taking another's name gives her no
     expect rocio.send(Server.patterns.own(id)) fails e and e.kind is :forbidden
   })
 }
+
+// Each of these leaves the screen and comes back to it, without a word about the form.
+fn go_and_return(tab: BrowserTab) {
+  path = tab.address()
+  match each(0..3) {
+    0 => tab.reload()
+    1 => {
+      tab.click(css(".known h3 a"))
+      tab.back()
+    }
+    else => {
+      tab.click("Together")
+      tab.visit(path)
+    }
+  }
+}
+
+test "the beats that she has marked are still there when she comes back to a new pattern" {
+  play(() => {
+    lola = joined("lola")
+    _ = write_down(lola, "Tangos", ".oXo")
+    tab = lola.open_tab("/new")
+    tab.click("Tangos")
+    tab.click("Start one beat later")
+    fill_in(tab, "From the two")
+    go_and_return(tab)
+    expect tab.texts(css(".pad .accented .count")) == ["2"]
+
+    tab.click("Add to the book")
+    saved = lola.send(Server.patterns.list())[1].details
+    expect (saved.name, saved.teacher, saved.palo) == ("From the two", "La Tati", :tangos)
+    expect saved.beats == cycle.of("oXo.")
+  })
+}
+
+test "so is a change that she hasn't saved yet" {
+  play(() => {
+    lola = joined("lola")
+    (id, _) = (write_down(lola, "Tangos", ".oXo"), write_down(lola, "Tientos", "ooXo"))
+    tab = lola.open_tab("/patterns/{id}/edit")
+    tab.click("Beat 1, silent")
+    go_and_return(tab)
+    tab.click("Save")
+    expect lola.send(Server.patterns.own(id)).beats == cycle.of("ooXo")
+  })
+}
