@@ -37,6 +37,7 @@ Laying two together:
 - A pattern's contributor is shown by her current name, which she sets on her account. Two members may have the same name, and that gives neither any right to the other's patterns.
 - A pattern has a palo, a tempo of 40 to 400 beats a minute, and notes if she wants them.
 - A pattern has 2 to 32 beats, and at least one clap. It's numbered from 1, at the beat where its contributor starts.
+- A pattern that she hasn't saved yet, or a change to one, stays on that device until she saves or cancels it. It's there when she comes back to its form, even after signing out, and isn't shown to another member.
 - Variants form a family: a pattern that's linked with one of them is linked with all, and is kept apart from the cycle's other families.
 - A new match waits for the director, even if she has already decided on the others with that cycle.
 - The director may give a reason, which every member can read. It's shown for as long as it's still true of one of the patterns that it was about. Reconsidering a pattern erases its reason, and has it wait again.

@@ -1,4 +1,5 @@
 // Where a member writes down a pattern, or changes one of hers.
+import drafts
 import editing { Draft }
 import router
 import ../../share/cycle
@@ -48,9 +49,10 @@ view NewPatternScreen() at "/new" in Shell {
       }
     </div>
     <PatternFields draft={edit @draft} others={@entries}/>
+    <drafts.Autosave name="new pattern"/>
     <footer>
       <button class="primary">"Add to the book"</button>
-      <button type="button" on.click={router.push("/")}>"Cancel"</button>
+      <button type="button" on.click={form.reset(); router.push("/")}>"Cancel"</button>
     </footer>
   </form>
 }
@@ -79,9 +81,10 @@ view EditPatternScreen(id: Text) at "/patterns/{id}/edit" in Shell {
         "This is now a different cycle. If you save it, the director's decision to link it or keep it apart will end."
       </p>
     }
+    <drafts.Autosave name="pattern {id}"/>
     <footer>
       <button class="primary">"Save"</button>
-      <button type="button" on.click={router.push("/patterns/{id}")}>"Cancel"</button>
+      <button type="button" on.click={form.reset(); router.push("/patterns/{id}")}>"Cancel"</button>
     </footer>
   </form>
 }

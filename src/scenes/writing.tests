@@ -233,3 +233,25 @@ test "so is a change that she hasn't saved yet" {
     expect lola.send(Server.patterns.own(id)).beats == cycle.of("ooXo")
   })
 }
+
+test "a form starts afresh once she has saved it or canceled it" {
+  play(() => {
+    tab = joined("lola").open_tab("/new")
+    tab.click("Tangos")
+    fill_in(tab, "Tangos de Triana")
+    tab.click(each("Add to the book", "Cancel"))
+    tab.visit("/new")
+    expect tab.count(css(".pad .silent.plain")) == 12 and tab.value("Name") == ""
+  })
+}
+
+test "a change that she has canceled doesn't come back" {
+  play(() => {
+    lola = joined("lola")
+    tab = lola.open_tab("/patterns/{write_down(lola, "Tangos", ".oXo")}/edit")
+    tab.click("Beat 1, silent")
+    tab.click("Cancel")
+    tab.click("Change")
+    expect tab.texts(css(".pad .soft .count")) == ["2", "4"]
+  })
+}
