@@ -5,54 +5,12 @@ There are 1,000 patterns of the greatest length, and 60 of them are one cycle wi
 notes, since the director's decisions send a whole cycle back to the server. Then it goes through
 each screen in Chromium, and prints how long that took.
 """
-import contextlib
-import http.cookiejar
-import json
 import os
 import random
-import subprocess
-import time
-import urllib.error
-import urllib.request
-import uuid
 
 import chromium
-
-URL = os.environ["URL"]
-ADMIN = {"email": "admin@example.com", "password": "a-password-for-this-test"}
-cookies = http.cookiejar.CookieJar()
-browser = urllib.request.build_opener(urllib.request.ProxyHandler({}), urllib.request.HTTPCookieProcessor(cookies))
-
-
-def call(export, **arguments):
-    headers = {"Content-Type": "application/json", "Origin": URL, "Idempotency-Key": str(uuid.uuid4())}
-    body = json.dumps(arguments, ensure_ascii=False).encode()
-    try:
-        with browser.open(urllib.request.Request(f"{URL}/_calls/{export}", body, headers), timeout=30) as reply:
-            return json.loads(reply.read() or "null")
-    except urllib.error.HTTPError as refusal:
-        raise SystemExit(f"{export} got {refusal.code}: {refusal.read()[:300]}")
-
-
-def wait_for_server():
-    for _ in range(200):
-        try:
-            return browser.open(f"{URL}/healthz", timeout=5).close()
-        except OSError:
-            time.sleep(0.1)
-    raise SystemExit("the server didn't start")
-
-
-def add(name, beats, notes=""):
-    details = {"name": name, "palo": "other", "teacher": "Manuela", "beats": beats, "notes": notes}
-    return call("patterns/add", details=details)
-
-
-@contextlib.contextmanager
-def timed(what):
-    started = time.monotonic()
-    yield
-    print(f"{what} took {time.monotonic() - started:.2f} s.")
+import server
+from server import URL, add, call, cookies, timed
 
 
 def names(numbers):
@@ -60,7 +18,6 @@ def names(numbers):
 
 
 def fill_and_check(cycles):
-    call("account/sign_in", **ADMIN)
     for name, beats in zip(names(range(1, 941)), cycles[1:]):
         add(name, beats)
     popular = [add("Popular", cycles[0][i % 32:] + cycles[0][:i % 32], "👏" * 1000) for i in range(60)]
@@ -133,14 +90,8 @@ def check_page(cycles):
         check_deciding(tab, cycles)
 
 
-settings = {**os.environ, "ADMIN_EMAIL": ADMIN["email"], "ADMIN_PASSWORD": ADMIN["password"]}
-server = subprocess.Popen([os.environ["PROGRAM"]], env=settings, stderr=subprocess.DEVNULL)
-try:
-    wait_for_server()
+with server.running():
     chance = random.Random(1)
     drawn = [chance.choices(["silent", "soft", "accented"], k=32) for _ in range(941)]
     fill_and_check(drawn)
     check_page(drawn)
-finally:
-    server.terminate()
-    server.wait()
