@@ -16,14 +16,18 @@ cookies = http.cookiejar.CookieJar()
 browser = urllib.request.build_opener(urllib.request.ProxyHandler({}), urllib.request.HTTPCookieProcessor(cookies))
 
 
-def call(export, **arguments):
+def post(export, **arguments):
     headers = {"Content-Type": "application/json", "Origin": URL, "Idempotency-Key": str(uuid.uuid4())}
     body = json.dumps(arguments, ensure_ascii=False).encode()
     try:
         with browser.open(urllib.request.Request(f"{URL}/_calls/{export}", body, headers), timeout=30) as reply:
-            return json.loads(reply.read() or "null")
+            return reply.read()
     except urllib.error.HTTPError as refusal:
         raise SystemExit(f"{export} got {refusal.code}: {refusal.read()[:300]}")
+
+
+def call(export, **arguments):
+    return json.loads(post(export, **arguments) or "null")
 
 
 def wait_for_server():
