@@ -52,7 +52,15 @@ view NewPatternScreen() at "/new" in Shell {
     <drafts.Autosave name="new pattern"/>
     <footer>
       <button class="primary">"Add to the book"</button>
-      <button type="button" on.click={form.reset(); router.push("/")}>"Cancel"</button>
+      <button
+        type="button"
+        on.click={
+          form.reset()
+          router.push("/")
+        }
+      >
+        "Cancel"
+      </button>
     </footer>
   </form>
 }
@@ -84,7 +92,15 @@ view EditPatternScreen(id: Text) at "/patterns/{id}/edit" in Shell {
     <drafts.Autosave name="pattern {id}"/>
     <footer>
       <button class="primary">"Save"</button>
-      <button type="button" on.click={form.reset(); router.push("/patterns/{id}")}>"Cancel"</button>
+      <button
+        type="button"
+        on.click={
+          form.reset()
+          router.push("/patterns/{id}")
+        }
+      >
+        "Cancel"
+      </button>
     </footer>
   </form>
 }
