@@ -5,7 +5,7 @@ part proofs/cycles
 
 import ./cycle { Beat, Beats }
 import ./entry { Decision, Entry }
-import ./matching { matches }
+import ./matching { matches, standard_count }
 
 pub data Family { key id: Text, entries: List<Entry> }
 
@@ -29,7 +29,9 @@ pub fn all(book: [Entry]) -> List<Cycle> {
   // Each has every entry that matches it, and no other.
   claim every cycle in result { cycle.sorts(entries_like(book, cycle.beats)) }
 
-  oldest_of_each(book).map(oldest => sort_out(oldest, matching_entries(book, oldest.details.beats)))
+  groups = by_standard_count(book)
+  proof groups_are_the_cycles(book, groups)
+  groups.values().map(entries => sort_out(entries[0], entries))
 }
 
 // Returns none if nobody has written these beats down, from any start.
@@ -51,32 +53,20 @@ pub fn matching_entries(book: [Entry], beats: [Beat]) -> List<Entry> {
   book.filter(entry => matches(beats, entry.details.beats))
 }
 
-fn oldest_of_each(book: [Entry]) -> List<Entry> {
-  // No cycle is missed, and none is listed twice.
-  claim every entry in book {
-    any oldest in result { is_same_cycle(oldest, entry) }
-  }
+// This goes through the book just once, since a member can make it as long as she likes.
+fn by_standard_count(book: [Entry]) -> Map<List<Beat>, List<Entry>> {
+  claim are_groups_of(result, book)
 
-  claim every later in 0..result.size {
-    every earlier in 0..later { not is_same_cycle(result[earlier], result[later]) }
-  }
-
-  claim every oldest in result {
-    entries_like(book, oldest.details.beats).first() == some(oldest)
-  }
-
-  var found = List<Entry>()
+  var groups = Map<List<Beat>, List<Entry>>()
   for done, entry in book {
-    if not found.any(older => is_same_cycle(older, entry)) {
-      proof is_first_of_its_cycle(book, done, found)
-      found.push(entry)
-    }
+    invariant are_groups_of(groups, book[..done])
+
+    proof counted_as_grows(book, done)
+    groups.get_or_insert(standard_count(entry.details.beats), []).push(entry)
   }
 
-  found
+  groups
 }
-
-fn is_same_cycle(a: Entry, b: Entry) -> Bool { matches(a.details.beats, b.details.beats) }
 
 fn sort_out(oldest: Entry, entries: [Entry]) -> Cycle {
   proved require entries.first() == some(oldest)

@@ -1,5 +1,5 @@
 // Recognizing the same cycle when it's counted from a different beat.
-import ./cycle { Beat }
+import ./cycle { Beat, Beats }
 
 // The brief's rule. The two have the same length, and if `theirs` starts `shift` beats into `mine`,
 // every beat agrees.
@@ -55,6 +55,27 @@ pub fn started_at(beats: [Beat], shift: Int) -> List<Beat> {
   beats[shift..] + beats[..shift]
 }
 
+// Of all the counts of a cycle, returns the one that's first in alphabetical order. Two patterns
+// match exactly when this is the same for both, so a book can be sorted into cycles in one pass.
+pub fn standard_count(beats: Beats) -> List<Beat> {
+  claim matches(beats, result)
+  claim every shift in 0..beats.size { not (spelled(started_at(beats, shift)) < spelled(result)) }
+
+  var best = 0, least = spelled(beats)
+  for shift in 1..beats.size {
+    invariant 0 <= best < beats.size and least == spelled(started_at(beats, best))
+    invariant every earlier in 0..shift { not (spelled(started_at(beats, earlier)) < least) }
+
+    spelling = spelled(started_at(beats, shift))
+    if spelling < least { (best, least) = (shift, spelling) }
+  }
+
+  started_at(beats, best)
+}
+
+// Beats have no order of their own, and bytes do.
+fn spelled(beats: [Beat]) -> List<u8> { beats.map(beat => u8(Int(beat))) }
+
 // ## What follows from the rule
 
 // It makes no difference which of the two is looked at first.
@@ -82,4 +103,25 @@ pub proof fn a_match_has_the_same_claps(a: [Beat], b: [Beat], kind: Beat) {
   }
 
   if shift_between(a, b) is some(shift) { prove b == a[shift..] + a[..shift] }
+}
+
+pub proof fn matches_have_one_standard_count(a: Beats, b: Beats) {
+  claim matches(a, b) == (standard_count(a) == standard_count(b))
+
+  (of_a, of_b) = (standard_count(a), standard_count(b))
+  if of_a == of_b {
+    matching_is_mutual(b, of_b)
+    matching_carries_over(a, of_a, b)
+  }
+
+  // Each is a count of the other pattern too, so neither can come before the other.
+  if matches(a, b) {
+    matching_is_mutual(a, b)
+    matching_carries_over(a, b, of_b)
+    matching_carries_over(b, a, of_a)
+    if shift_between(a, of_b) is some(shift) { prove of_b == started_at(a, shift) }
+    if shift_between(b, of_a) is some(shift) { prove of_a == started_at(b, shift) }
+    prove spelled(of_a) == spelled(of_b)
+    prove every i in 0..of_a.size { spelled(of_a)[i] == spelled(of_b)[i] and of_a[i] == of_b[i] }
+  }
 }

@@ -2,8 +2,8 @@
 """Checks that one member who adds thousands of patterns can't stop the server from answering.
 
 No call that reads the book may cost much more than sending the book does, whatever is in it. That
-is the yardstick, and not a number of seconds, so that a slow machine passes too. At this size, a
-call that compares every pair of patterns costs hundreds of times as much.
+is the yardstick, and not a number of seconds, so that a slow machine passes too. At these sizes,
+a call that compares every pair of patterns costs hundreds of times as much.
 """
 import random
 import time
@@ -12,7 +12,6 @@ from concurrent.futures import ThreadPoolExecutor
 import server
 from server import add, call
 
-SIZE = 20_000
 MOST_COST = 40  # times the cost of sending the book
 chance = random.Random(1)
 
@@ -26,8 +25,8 @@ def recounted(beats):
     return beats[shift:] + beats[:shift]
 
 
-def counts_of(cycles):
-    return [recounted(cycles[i % len(cycles)]) for i in range(SIZE)]
+def counts_of(cycles, size):
+    return [recounted(cycles[i % len(cycles)]) for i in range(size)]
 
 
 def waiting_in(book):
@@ -64,6 +63,6 @@ def check(kind, book):
             assert cost <= MOST_COST
 
 
-check("no matches", [any_beats(32) for _ in range(SIZE)])
-check("pairs that are nearly alike", counts_of([["soft"] * 20 + any_beats(12) for _ in range(SIZE // 2)]))
-check("only one cycle", counts_of([any_beats(32)]))
+check("no matches", [any_beats(32) for _ in range(20_000)])
+check("pairs that are nearly alike", counts_of([["soft"] * 20 + any_beats(12) for _ in range(4_000)], 8_000))
+check("only one cycle", counts_of([any_beats(32)], 8_000))

@@ -12,6 +12,8 @@ import ./entry_row { EntryRow, Reference }
 import ./layout { Field }
 import ./player { PlayButton }
 
+const most_suggestions = 8
+
 // `others` is the rest of the book.
 pub view PatternFields(edit draft: Draft<Details>, others: [Entry]) {
   live beats = marked(@draft.beats)
@@ -94,8 +96,8 @@ fn teachers_like(typed: Str, entries: [Entry]) -> List<Text> {
   for entry in entries {
     teacher = entry.details.teacher
     if text_search.contains(teacher, typed) and not teachers.has(teacher) { teachers.push(teacher) }
+    if teachers.size == most_suggestions { break }
   }
 
-  teachers.truncate(8)
   teachers
 }
