@@ -1,8 +1,9 @@
 // What still works when the server can't answer for the book, as when someone has flooded it.
 import test_tabs { css }
 import server/scenarios { wait }
-import ../account { signed_in }
+import ../account { joined, signed_in }
 import ../main { play }
+import ../patterns { write_down }
 import ../people { invited }
 
 with scenarios, test_tabs
@@ -16,5 +17,27 @@ test "an admin can disable a member while the matches can't be counted" {
     wait(1m)
     tab.click("Disable stranger@example.com")
     expect stranger.send(Server.account.my_name()) fails e and e.kind is :signed_out
+  })
+}
+
+test "each screen opens for everyone, whichever query fails that it doesn't draw from" {
+  play(() => {
+    member = if each(true, false) { signed_in("admin") } else { joined("lola") }
+    id = write_down(member, "Tangos", ".oXo")
+    (path, heading, unneeded): (Text, Text, Text) = each(
+      ("/", "The book", "decisions/"),
+      ("/new", "Write down a pattern", "decisions/"),
+      ("/together", "Lay two together", "decisions/"),
+      ("/patterns/{id}", "Tangos", "decisions/waiting_count"),
+      ("/matches", "Matches", "decisions/waiting_count"),
+      ("/account", "Your account", "decisions/"),
+      ("/account", "Your account", "patterns/"),
+    )
+    tab = member.open_tab("/account")
+    tab.set_network(:lost_request(1_000), only: "/_calls/{unneeded}", optional: true)
+    tab.visit(path)
+    expect tab.texts(css("h1")) == [copy heading]
+    wait(1m)
+    expect tab.texts(css("h1")) == [heading]
   })
 }
