@@ -70,7 +70,7 @@ def check_deciding(tab, cycles):
     with timed("Opening 500 more that are waiting"):
         tab.visit(f"{URL}/matches")
         tab.wait_for("#open .group:not(.waiting) h3", names(range(1, 31)))
-    assert tab.texts("nav .badge") == ["500 waiting"]
+    tab.wait_for("nav .badge", ["500 waiting"])
 
     with timed("Deciding on one"):
         tab.click("[aria-label^='Keep apart']")

@@ -28,7 +28,6 @@ pub view Narrow(children: view()) in Layout { <main class="flow narrow">children
 pub view Shell(children: view()) in Layout {
   live name = await Server.account.my_name()
   live is_staff = await Server.account.is_staff()
-  live waiting_count = await Server.decisions.waiting_count()
 
   // Shows what the rest of the troupe has done meanwhile.
   task live { await Server.follow_changes() }
@@ -47,12 +46,7 @@ pub view Shell(children: view()) in Layout {
           <Icon name={icons.link_2}/>
           <span>
             "Matches"
-            if @is_staff and @waiting_count > 0 {
-              " "
-              <span class="badge warning">
-                "{@waiting_count}"<span class="sr-only">" waiting"</span>
-              </span>
-            }
+            if @is_staff { <WaitingBadge/> }
           </span>
         </a>
         <a href="/together" aria-current={current_if_in(["together"])}>
@@ -75,6 +69,16 @@ pub view Shell(children: view()) in Layout {
   </div>
   <dialog.ConfirmDialog/>
   <toasts.ToastList/>
+}
+
+// This isn't awaited, so that every screen still opens if the book can't be searched.
+view WaitingBadge() {
+  live waiting_count = Server.decisions.waiting_count()
+
+  if @waiting_count is some(count) and count > 0 {
+    " "
+    <span class="badge warning">"{count}"<span class="sr-only">" waiting"</span></span>
+  }
 }
 
 // A link's `aria-current`, given the first segments of the addresses that it stands for.
