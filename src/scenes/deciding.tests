@@ -3,7 +3,7 @@ import server/scenarios { becomes_true, wait }
 import ../account { joined, signed_in }
 import ../decisions { Troupe, link_with, outline, troupe }
 import ../main { play }
-import ../patterns { change_beats, write_down }
+import ../patterns { change_beats, take_out, write_down }
 
 with scenarios, test_tabs
 
@@ -112,5 +112,18 @@ test "a long list of matches is shown thirty at a time, and a page that empties 
     expect tab.texts(css("#open h3")) == ["A32", "B32"]
     tab.click("Link with “A32”: B32")
     expect tab.count(css("#open article")) == 30 and tab.texts(css("#decided h3")) == ["A32", "B32"]
+  })
+}
+
+test "she's stopped, and keeps her reason, if the cycle's oldest pattern is removed as she decides" {
+  play(() => {
+    Troupe { lola, pilar, a, .. } = troupe()
+    tab = pilar.open_tab("/matches")
+    tab.type("Reason for C", "Slower than A")
+    take_out(lola, a)
+    wait(15s)
+    tab.click("Keep apart: C")
+    expect outline(pilar) == ["B?C"] and tab.has_text(css("body"), "has changed since")
+    expect tab.value("Reason for C") == "Slower than A"
   })
 }
