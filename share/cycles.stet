@@ -214,6 +214,13 @@ pub proof fn a_search_repeats_no_id(book: [Entry], beats: [Beat]) {
   claim have_distinct_ids(entries_like(book, beats))
 }
 
+// A cycle has the same id in any two books, whichever of its entries they have, and no other cycle
+// has that id. The director's screen goes by it to tell that what she's deciding on has changed.
+pub proof fn a_cycle_keeps_its_id(before: Cycle, was: [Entry], after: Cycle, is_now: [Entry]) {
+  require before.sorts(was), after.sorts(is_now)
+  claim (before.id == after.id) == matches(before.beats, after.beats)
+}
+
 // Sorting a cycle loses no entry, and adds none.
 pub proof fn a_cycle_lists_its_entries(cycle: Cycle, entries: [Entry], entry: Entry) {
   require cycle.sorts(entries)

@@ -127,3 +127,29 @@ test "she's stopped, and keeps her reason, if the cycle's oldest pattern is remo
     expect tab.value("Reason for C") == "Slower than A"
   })
 }
+
+test "whichever pattern comes, goes or changes, her next press is stopped and her reason stays" {
+  play(() => {
+    (lola, admin) = (joined("lola"), signed_in("admin"))
+    ids = ["XX..", "Xoo.", "oo.X", "o.Xo", ".Xoo"].map(marks => write_down(lola, marks, marks))
+    if each(false, true) { link_with(admin, ids[2], ids[1]) }
+    tab = admin.open_tab("/matches")
+    tab.type("Reason for .Xoo", "It's slower")
+
+    // The first is another cycle, and is older than all of this one's.
+    match each(0..5) {
+      0 => change_beats(lola, ids[0], "Xoo.")
+      1 => change_beats(lola, ids[each(1..4)], "XXX.")
+      2 => change_beats(lola, ids[each(1..4)], ".Xoo")
+      3 => take_out(lola, ids[each(1..4)])
+      else => _ = write_down(lola, "New", "Xoo.")
+    }
+
+    wait(15s)
+    as_it_is = outline(lola)
+    tab.click("Keep apart: .Xoo")
+    expect outline(lola) == as_it_is
+    tab.click("Keep apart: .Xoo")
+    expect lola.send(Server.patterns.one(ids[4])).decision?.reason == "It's slower"
+  })
+}
