@@ -10,8 +10,9 @@ import ./matching { matches, standard_count }
 pub data Family { key id: Text, entries: List<Entry> }
 
 // All the entries that match one another. `waiting` has those that the director hasn't decided on.
-// `id` and `beats` are the oldest entry's.
-pub data Cycle { key id: Text, beats: Beats, families: List<Family>, waiting: List<Entry> }
+// `beats` is the oldest entry's count. `id` is the standard count, which doesn't depend on any
+// entry.
+pub data Cycle { key id: List<Beat>, beats: Beats, families: List<Family>, waiting: List<Entry> }
 
 pub type Relation = linked | kept_apart | undecided
 
@@ -95,7 +96,8 @@ fn sort_out(oldest: Entry, entries: [Entry]) -> Cycle {
     families.push(Family { id: oldest.id, entries: [waiting.remove(0)] })
   }
 
-  Cycle { id: oldest.id, beats: oldest.details.beats, families, waiting }
+  beats = oldest.details.beats
+  Cycle { id: standard_count(beats), beats, families, waiting }
 }
 
 // The entries that are in a family, and so aren't waiting.
@@ -148,7 +150,7 @@ fn Cycle.still_stands(self, entry: Entry, other_id: Str) -> Bool {
 // decisions about them.
 pub spec fn Cycle.sorts(self, entries: [Entry]) -> Bool {
   oldest = entries.first() else return false
-  @id == oldest.id
+  @id == standard_count(oldest.details.beats)
     and @beats == oldest.details.beats
     and if every entry in entries { entry.family_id is none } {
       @families.size == 1
@@ -219,6 +221,8 @@ pub proof fn a_search_repeats_no_id(book: [Entry], beats: [Beat]) {
 pub proof fn a_cycle_keeps_its_id(before: Cycle, was: [Entry], after: Cycle, is_now: [Entry]) {
   require before.sorts(was), after.sorts(is_now)
   claim (before.id == after.id) == matches(before.beats, after.beats)
+
+  matching.matches_have_one_standard_count(before.beats, after.beats)
 }
 
 // Sorting a cycle loses no entry, and adds none.
