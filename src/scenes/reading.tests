@@ -1,7 +1,7 @@
 import test_tabs { css }
 import server/scenarios
-import ../account { joined }
-import ../decisions { Troupe, link_with, set_apart, troupe }
+import ../account { joined, signed_in }
+import ../decisions { Troupe, link_with, reopen, set_apart, troupe }
 import ../main { play }
 import ../patterns { write_down }
 
@@ -61,5 +61,16 @@ test "a pattern's page lines the other counts up under its own, and says how eac
     tab.visit("/patterns/{c}")
     expect tab.texts(css(".decision"))
       == List.filled(2, Text("Kept apart by pilar on Mar 1, 2027: It's a remate"))
+  })
+}
+
+test "a decision that was taken back isn't shown again when the same one is made later" {
+  play(() => {
+    Troupe { lola, pilar, a, b, .. } = troupe()
+    link_with(pilar, b, a, "They're both Manuela's")
+    reopen(pilar, a)
+    link_with(signed_in("admin"), a, b, "They're both from Triana")
+    expect lola.open_tab(each("/patterns/{a}", "/patterns/{b}", "/matches")).texts(css(".decision"))
+      == ["Linked by Admin on Mar 1, 2027: They're both from Triana"]
   })
 }
