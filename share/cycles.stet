@@ -134,6 +134,14 @@ pub fn Cycle.decision_on(self, entry: Entry) -> Decision? {
 
 // Returns the decision that explains how these two stand, whichever of them it was made on.
 pub fn Cycle.decision_between(self, one: Entry, other: Entry) -> Decision? {
+  // It's a decision on one of the two, and neither has been decided on since.
+  claim if result is some(shown) {
+    (result == one.decision or result == other.decision)
+      and every entry in [one, other] {
+        if entry.decision is some(made) { made.made_at <= shown.made_at }
+      }
+  }
+
   if @still_stands(one, other.id) { return one.decision }
   if @still_stands(other, one.id) { other.decision } else { none }
 }

@@ -1,6 +1,7 @@
 // Runs generated steps on the server and on a plain list that follows NOTES.md, and compares them
 // after each. The list shares no code with the server.
 import server/scenarios { TestClient, kill, start }
+import ../../share/cycles { Cycle }
 import ../account { joined, signed_in }
 import ../decisions { link_with, outline, reopen, set_apart }
 import ../main { play }
@@ -29,8 +30,16 @@ type Step =
 
 type Steps = List<Step> where it.size <= 30
 
-// A family is known by the number of the step that began it.
-data Row { id: Text, name: Text, cycle: Int, family: Int? = none }
+// A family is known by the number of the step that began it, and a reason by the one that gave it.
+// `about` has the patterns that the reason was about, and that have stayed where they were.
+data Row {
+  id: Text,
+  name: Text,
+  cycle: Int,
+  family: Int? = none,
+  reason: Text = "",
+  about: List<Text> = [],
+}
 
 type Model { rows: List<Row> = [], step_count: Int = 0 }
 
@@ -51,6 +60,19 @@ fn Model.settle(edit self, cycle: Int) {
   if @rows[at].family is none { @rows[at].family = -@step_count }
 }
 
+// Puts a waiting pattern in a family, for a reason that's about the rows that `is_about` picks.
+fn Model.place(edit self, at: Int, family: Int?, is_about: fn(Row) -> Bool) {
+  about = @rows.filter(is_about).map(row => row.id)
+  @rows[at] = Row { ..@rows[at], family, reason: "{@step_count}", about }
+}
+
+// This ends every decision that the pattern was part of, for good.
+fn Model.unplace(edit self, at: Int) {
+  id = copy @rows[at].id
+  @rows[at] = Row { ..@rows[at], family: none, about: [] }
+  for edit row in @rows { row.about.retain(other => other != id) }
+}
+
 fn Model.take_step(edit self, step: Step, lola: TestClient, director: TestClient) {
   @step_count += 1
   match step {
@@ -61,28 +83,34 @@ fn Model.take_step(edit self, step: Step, lola: TestClient, director: TestClient
     :change(number, count) => {
       at = @pick(number, _ => true) else return
       change_beats(lola, @rows[at].id, count.marks)
-      if count.cycle != @rows[at].cycle { @rows[at].family = none }
+      if count.cycle != @rows[at].cycle { @unplace(at) }
       @rows[at].cycle = count.cycle
     }
-    :remove(number) => take_out(lola, @rows.remove(@pick(number, _ => true) else return).id)
+    :remove(number) => {
+      at = @pick(number, _ => true) else return
+      @unplace(at)
+      take_out(lola, @rows.remove(at).id)
+    }
     :link(number, other_number) => {
       at = @pick(number, row => @is_waiting(row)) else return
       cycle = @rows[at].cycle
       @settle(cycle)
       other = @pick(other_number, row => row.cycle == cycle and row.family is not none) else never
-      link_with(director, @rows[at].id, @rows[other].id)
-      @rows[at].family = @rows[other].family
+      link_with(director, @rows[at].id, @rows[other].id, "{@step_count}")
+      family = @rows[other].family
+      @place(at, family, row => row.family == family)
     }
     :keep_apart(number) => {
       at = @pick(number, row => @is_waiting(row)) else return
-      @settle(@rows[at].cycle)
-      set_apart(director, @rows[at].id)
-      @rows[at].family = @step_count
+      (cycle, family) = (@rows[at].cycle, @step_count)
+      @settle(cycle)
+      set_apart(director, @rows[at].id, "{@step_count}")
+      @place(at, family, row => row.cycle == cycle and row.family is not none)
     }
     :take_back(number) => {
       at = @pick(number, row => row.family is not none) else return
       reopen(director, @rows[at].id)
-      @rows[at].family = none
+      @unplace(at)
     }
     :restart => {
       kill()
@@ -106,6 +134,30 @@ fn Model.outline(self) -> List<Text> {
   })
 }
 
+fn Model.row(self, id: Str) -> Row { @rows.first_where(row => row.id == id) else never }
+
+// These are the reasons that the Matches screen and each pattern's page are given.
+fn Model.check_reasons(self, cycle: Cycle) {
+  for one in cycle.entries() {
+    ones = @row(one.id)
+    expect (cycle.decision_on(one)?.reason else "")
+      == if ones.about.is_empty() { "" } else { ones.reason }
+
+    for other in cycle.entries() {
+      others = @row(other.id)
+      reason = if ones.about.has(other.id) {
+        ones.reason
+      } else if others.about.has(one.id) {
+        others.reason
+      } else {
+        ""
+      }
+
+      expect (cycle.decision_between(one, other)?.reason else "") == reason
+    }
+  }
+}
+
 test "the server's matches agree with a plain list, whatever is done to the book" (steps: Steps) {
   set_time_limit(2m)
   play(() => {
@@ -116,6 +168,7 @@ test "the server's matches agree with a plain list, whatever is done to the book
       expect outline(lola) == model.outline()
       expect lola.send(Server.decisions.waiting_count())
         == model.rows.count(row => model.is_waiting(row))
+      for cycle in lola.send(Server.decisions.list()).cycles { model.check_reasons(cycle) }
     }
   })
 }
