@@ -40,7 +40,7 @@ Laying two together:
 - A pattern that she hasn't saved yet, or a change to one, stays on that device until she saves or cancels it. It's there when she comes back to its form, even after signing out, and isn't shown to another member.
 - Variants form a family: a pattern that's linked with one of them is linked with all, and is kept apart from the cycle's other families.
 - A new match waits for the director, even if she has already decided on the others with that cycle.
-- The director may give a reason, which every member can read. It's shown for as long as it's still true of one of the patterns that it was about. Reconsidering a pattern erases its reason, and has it wait again.
+- The director may give a reason, which every member can read. It's shown for as long as one of the patterns that it was about stays where it was, and doesn't come back if that one is decided on again. Reconsidering a pattern erases its reason, and has it wait again.
 - The book shows 30 cards at a time, and so does each part of the Matches screen.
 - A search of the book that finds one variant shows its whole family.
 - A contributor who changes her words, or starts her count somewhere else, keeps the director's decision. If she changes the cycle itself, the decision about her pattern lapses, and the others' stay.

@@ -128,28 +128,30 @@ pub fn Cycle.relation(self, one_id: Str, other_id: Str) -> Relation {
 // The director's reason is about certain other patterns. Once they've all gone or been moved, it
 // would only mislead, so this gives none.
 pub fn Cycle.decision_on(self, entry: Entry) -> Decision? {
-  decision = try entry.decision
-  if decision.other_ids.any(id => @still_stands(entry, id)) { decision } else { none }
+  is_borne_out = @families.any(family => family.entries.any(other => @still_stands(entry, other)))
+  if is_borne_out { entry.decision } else { none }
 }
 
 // Returns the decision that explains how these two stand, whichever of them it was made on.
 pub fn Cycle.decision_between(self, one: Entry, other: Entry) -> Decision? {
   // It's a decision on one of the two, and neither has been decided on since.
   claim if result is some(shown) {
-    (result == one.decision or result == other.decision)
-      and every entry in [one, other] {
-        if entry.decision is some(made) { made.made_at <= shown.made_at }
-      }
+    (result == one.decision or result == other.decision) and every entry in [one, other] {
+      if entry.decision is some(made) { made.made_at <= shown.made_at }
+    }
   }
 
-  if @still_stands(one, other.id) { return one.decision }
-  if @still_stands(other, one.id) { other.decision } else { none }
+  if @still_stands(one, other) { return one.decision }
+  if @still_stands(other, one) { other.decision } else { none }
 }
 
-fn Cycle.still_stands(self, entry: Entry, other_id: Str) -> Bool {
+// Whether the decision on `entry` was about `other`, which hasn't moved since. If it has left its
+// family and come back, it has a later decision of its own.
+fn Cycle.still_stands(self, entry: Entry, other: Entry) -> Bool {
   decision = entry.decision else return false
+  if other.decision is some(others) and others.made_at > decision.made_at { return false }
   decided: Relation = if decision.verdict == :linked { :linked } else { :kept_apart }
-  decision.other_ids.any(id => id == other_id) and @relation(entry.id, other_id) == decided
+  decision.other_ids.has(other.id) and @relation(entry.id, other.id) == decided
 }
 
 // ## What the claims mean
