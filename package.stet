@@ -14,6 +14,8 @@ limits src/main.stet
   only src/people, src/routes, deps/server may use saved_state.Database.members
   only src/people, src/state, deps/server may use members.Members.get, members.Members.list
   only deps/server may use members.Members.by_name, members.Members.any_by_name
+  // With these, staff could sign in as a member and change her patterns, or unmake her account.
+  only deps/server may use members.set_password, members.set_name, members.remove_account
 
 // The sites that the page may load from or send to. It checks each address against this as it runs (stet doc NEEDS, Pages).
 limits site

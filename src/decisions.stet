@@ -19,7 +19,11 @@ export query list(user: User, db: State) -> Matches {
   }
 }
 
-export query cycle_of(user: User, db: State, id: Text) -> Cycle { access.cycle_of(db, user, id) }
+export query cycle_of(user: User, db: State, id: Text) -> Cycle {
+  claim if succeeds { access.is_cycle_of(db, id, result) }
+
+  access.cycle_of(db, user, id)
+}
 
 export query waiting_count(user: User, db: State) -> Int {
   cycles.all(access.entries(db, user)).sum(cycle => cycle.waiting.size)

@@ -36,6 +36,10 @@ export query own(user: User, db: State, id: Text) -> Details {
 // An Edit can't overwrite a change that she has made on another device.
 export mutation update(user: User, edit db: State, id: Text, change: Edit<Details>) -> Details {
   claim if succeeds { db.patterns.row(id)?.details == some(result) }
+  claim if succeeds {
+    (old db).patterns.row(id) is some(was) and result == change.over(was.details)
+  }
+
   claim db.patterns.differs_only_at(old db.patterns, id)
 
   saved = access.own_pattern(db, user, id)
