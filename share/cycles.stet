@@ -78,8 +78,6 @@ fn sort_out(oldest: Entry, entries: [Entry]) -> Cycle {
     invariant waiting == placed_in(entries[..done], none)
     invariant are_families_of(families, entries[..done])
 
-    proof placed_in_grows(entries, done)
-
     id = entry.family_id else {
       waiting.push(entry)
       continue

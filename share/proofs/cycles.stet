@@ -1,18 +1,6 @@
 // Lemmas for the claims in cycles.stet.
 part of cycles
 
-proof fn placed_in_grows(entries: [Entry], done: Int) {
-  require 0 <= done < entries.size
-  claim every id: Text? {
-    placed_in(entries[..done + 1], id)
-      == if entries[done].family_id == id {
-        placed_in(entries[..done], id) + [entries[done]]
-      } else {
-        placed_in(entries[..done], id)
-      }
-  }
-}
-
 spec fn counted_as(entries: [Entry], count: [Beat]) -> [Entry] {
   entries.filter(entry => standard_count(entry.details.beats) == count)
 }
@@ -82,16 +70,5 @@ proof fn groups_are_the_cycles(book: [Entry], groups: Map<List<Beat>, List<Entry
     if counts.find(standard_count(entry.details.beats)) is some(i) {
       matching.matches_have_one_standard_count(lists[i][0].details.beats, entry.details.beats)
     }
-  }
-
-  prove every later in 0..groups.size {
-    every earlier in 0..later {
-      not matches(lists[earlier][0].details.beats, lists[later][0].details.beats)
-    }
-  } by {
-    matching.matches_have_one_standard_count(
-      lists[earlier][0].details.beats,
-      lists[later][0].details.beats,
-    )
   }
 }
