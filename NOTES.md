@@ -1,6 +1,8 @@
 # Notes
 
 ## Open questions
+- **What should stop someone from flooding the book? Please settle this before strangers can reach the app.** Anyone may join, a member may add any number of patterns, and nobody else can remove them. The brief sets no limit, so we set none. About 320 copies of one cycle are enough that the director can't decide on it any more, 2,000 make the Matches screen take 15 seconds, and 30,000 patterns with the longest notes, which a script adds in 20 seconds, keep the book from opening. Staff can still disable her, but her patterns stay. We suggest joining by invitation only, and letting an admin hide a disabled member's patterns. A limit for each member wouldn't be enough while she can join again.
+- **Should an invitation end when whoever sent it is disabled or demoted?** It doesn't. So an admin who has invited a second address of hers as an admin can come back through it for a week. The People screen lists it, and another admin can delete it.
 - **Who is "anyone"?** We took it to mean anyone who has signed in, whatever their role. A visitor sees nothing of the book.
 - **Who may join?** Anyone who confirms an email address becomes a member. To admit people by invitation only, set `anyone_may_join` to false in share/joining.stet.
 - **Should anyone be able to remove the pattern of someone who has left?** The brief says that only its contributor can change a pattern, so nobody can, and it stays in the book under her name.
@@ -36,6 +38,7 @@ Laying two together:
 ## Other rules that you'd notice
 - A pattern's contributor is shown by her current name, which she sets on her account. Two members may have the same name, and that gives neither any right to the other's patterns.
 - A pattern has a palo, a tempo of 40 to 400 beats a minute, and notes if she wants them.
+- A teacher's name only has to be more than spaces. Nothing checks that it's a real one, or even that it shows.
 - A pattern has 2 to 32 beats, and at least one clap. It's numbered from 1, at the beat where its contributor starts.
 - A pattern that she hasn't saved yet, or a change to one, stays on that device until she saves or cancels it. It's there when she comes back to its form, even after signing out, and isn't shown to another member.
 - Variants form a family: a pattern that's linked with one of them is linked with all, and is kept apart from the cycle's other families.
