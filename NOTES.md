@@ -1,17 +1,14 @@
 # Notes
 
 ## Open questions
-- **What should stop someone from flooding the book? Please settle this before strangers can reach the app.** Anyone may join, a member may add any number of patterns, and nobody else can remove them. The brief sets no limit, so we set none. About 320 copies of one cycle are enough that the director can't decide on it any more, 2,000 make the Matches screen take 15 seconds, and 30,000 patterns with the longest notes, which a script adds in 20 seconds, keep the book from opening. Staff can still disable her, but her patterns stay. We suggest joining by invitation only, and letting an admin hide a disabled member's patterns. A limit for each member wouldn't be enough while she can join again.
-- **Should an invitation end when whoever sent it is disabled or demoted?** It doesn't. So an admin who has invited a second address of hers as an admin can come back through it for a week. The People screen lists it, and another admin can delete it.
-- **Who is "anyone"?** We took it to mean anyone who has signed in, whatever their role. A visitor sees nothing of the book.
-- **Who may join?** Anyone who confirms an email address becomes a member. To admit people by invitation only, set `anyone_may_join` to false in share/joining.stet.
-- **Should anyone be able to remove the pattern of someone who has left?** The brief says that only its contributor can change a pattern, so nobody can, and it stays in the book under her name.
-- **Is 32 beats enough?** The brief gives no limit. That fits a twelve-beat compás written in half beats, but not two of them.
-- **Should the screens be in Spanish?** They're in English, as the brief is.
+None.
 
 ## Rules that always hold
+Getting in:
+- Nobody new gets into the book without an invitation, apart from an admin named in the server's settings.
+
 Who may do what:
-- A visitor can only join, sign in or reset a password.
+- A visitor can only accept an invitation, sign in or reset a password. She sees nothing of the book, so the brief's "anyone" is anyone who has signed in, whatever her role.
 - A member can read the whole book, add patterns, change or remove her own, and lay any two together.
 - The musical director can also link matching patterns, keep them apart, take a decision back, and invite or disable members.
 - An admin can do all that the director can, and gives out the roles.
@@ -20,7 +17,7 @@ Who may do what:
 Patterns:
 - Every beat is silent, soft or accented, and every pattern credits a teacher.
 - A pattern is always in the name of the member who wrote it down.
-- Only its contributor can change or remove a pattern. Not even the director or an admin can.
+- Only its contributor can change or remove a pattern. Not even the director or an admin can, and nobody can hide it. So the patterns of someone who has left stay in the book, under her name.
 - A member's name is her credit, and once she has joined only she can change it. The director or an admin only chooses the name on an invitation.
 
 Matches:
@@ -36,6 +33,9 @@ Laying two together:
 - Laying patterns together changes neither.
 
 ## Other rules that you'd notice
+- A request to join without an invitation is refused, and no code is mailed. The sign-in screen says to ask the musical director for one. Those who joined by a code stay.
+- Invited members are trusted, so each may add any number of patterns.
+- The screens are in English.
 - A pattern's contributor is shown by her current name, which she sets on her account. Two members may have the same name, and that gives neither any right to the other's patterns.
 - A pattern has a palo, a tempo of 40 to 400 beats a minute, and notes if she wants them.
 - A teacher's name only has to be more than spaces. Nothing checks that it's a real one, or even that it shows.
