@@ -6,6 +6,8 @@ None.
 ## Rules that always hold
 Getting in:
 - Nobody new gets into the book without an invitation, apart from an admin named in the server's settings.
+- An invitation can be accepted only while its sender could still send it.
+- Ending an invitation changes no pattern or decision, nor the account or name of anyone who has joined.
 
 Who may do what:
 - A visitor can only accept an invitation, sign in or reset a password. She sees nothing of the book, so the brief's "anyone" is anyone who has signed in, whatever her role.
@@ -34,6 +36,9 @@ Laying two together:
 
 ## Other rules that you'd notice
 - A request to join without an invitation is refused, and no code is mailed. The sign-in screen says to ask the musical director for one. Those who joined by a code stay.
+- An invitation's sender is whoever last sent it or set its role. It ends as soon as she's disabled, or is given a role that couldn't send it. So an admin who is made director keeps only her invitations for members.
+- It ends as a deleted one does: its link is refused, it leaves the People screen, and the address can be invited again. Enabling or promoting the sender doesn't bring it back. The People screen says that disabling or demoting someone can end her invitations.
+- An invitation from before the book recorded senders ends when any director or admin is next disabled or demoted. Someone who is only invited as one doesn't count, since she can't have sent it.
 - Invited members are trusted, so each may add any number of patterns.
 - The screens are in English.
 - A pattern's contributor is shown by her current name, which she sets on her account. Two members may have the same name, and that gives neither any right to the other's patterns.

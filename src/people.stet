@@ -5,7 +5,7 @@
 // Nothing here sets a password or an address, since whoever can do that can sign in as anyone, and
 // read what's private to them. People choose their own passwords, by a link that's mailed to them.
 import server/backend { After, Staff, Tx }
-import server/members
+import server/members { Member }
 import server/password_reset
 import ./access
 import ./account
@@ -69,34 +69,76 @@ Invitation is backend.Change {
     members.set_role(edit tx, member.id, @role.rank(), members.as_staff(staff), database)
     access.check_may_name(db, tx, member.id)
     db.names.put(member.id, @name)
+    db.senders.put(member.id, tx.user_id)
   }
 }
 
-// Removes someone who hasn't accepted, which ends their link and frees their address.
 export mutation withdraw(staff: Staff, edit db: State, edit tx: Tx, id: Text) {
-  members.withdraw_invitation(edit tx, id, members.as_staff(staff), database)
-  access.check_may_name(db, tx, id)
-  db.names.remove(id)
+  end_invitations(staff, edit db, edit tx, [id])
 }
 
-export mutation set_role(staff: Staff, edit _db: State, edit tx: Tx, id: Text, role: Role) {
+export mutation set_role(staff: Staff, edit db: State, edit tx: Tx, id: Text, role: Role) {
   claim if succeeds { staff.role >= Role.admin.rank() }
+  claim has_same_book(db, old db)
 
   roles.check_at_least(staff.role, :admin)
+  before = tx.members.get(id)
   members.set_role(edit tx, id, role.rank(), members.as_staff(staff), database)
+  was = before else panic("an unknown id is refused")
+  if was.invited { db.senders.put(id, tx.user_id) }
+  if role.rank() < was.role { end_lapsed_invitations(staff, edit db, edit tx, was) }
 }
 
-// For someone who has left. They're signed out and can't sign in, and their rows stay.
+// For someone who has left. They're signed out and can't sign in, and their patterns stay.
 export mutation set_disabled(
   staff: Staff,
-  edit _db: State,
+  edit db: State,
   edit tx: Tx,
   id: Text,
   is_disabled: Bool,
 ) {
+  claim has_same_book(db, old db)
+
   if is_disabled {
+    before = tx.members.get(id)
     members.disable(edit tx, id, members.as_staff(staff), database)
+    was = before else panic("an unknown id is refused")
+    if not was.disabled { end_lapsed_invitations(staff, edit db, edit tx, was) }
   } else {
     members.enable(edit tx, id, members.as_staff(staff), database)
   }
+}
+
+// For when someone has just been disabled or demoted. `was` is her account before that. If she
+// could have sent invitations, those with no known sender may be hers, so they end too.
+fn end_lapsed_invitations(staff: Staff, edit db: State, edit tx: Tx, was: Member) {
+  if was.invited or was.role < Role.director.rank() { return }
+
+  lapsed = tx.members.list().items.filter(member => {
+    if not member.invited { return false }
+    sender_id = db.senders.get(member.id) else return true
+    not roles.could_invite(tx.members.get(sender_id), member.role)
+  })
+
+  end_invitations(staff, edit db, edit tx, lapsed.map(member => member.id))
+}
+
+// Removes people who haven't accepted, which ends their links and frees their addresses.
+fn end_invitations(staff: Staff, edit db: State, edit tx: Tx, ids: [Text]) {
+  claim has_same_book(db, old db)
+
+  for id in ids {
+    members.withdraw_invitation(edit tx, id, members.as_staff(staff), database)
+  }
+
+  for id in ids {
+    access.check_may_name(db, tx, id)
+    db.names.remove(id)
+    db.senders.remove(id)
+  }
+}
+
+// No pattern or decision differs.
+spec fn has_same_book(one: State, other: State) -> Bool {
+  identical(one.patterns, other.patterns) and identical(one.placings, other.placings)
 }

@@ -1,6 +1,7 @@
 // Each account has one role, which is saved as its rank (`user.role`). An export that takes `Staff`
 // in place of `User` refuses anyone whose rank is below the musical director's.
 import calls
+import server/members { Member }
 
 pub type Role = member | director | admin
 
@@ -22,4 +23,10 @@ pub fn with_rank(rank: Int) -> Role {
 
 pub fn check_at_least(rank: Int, least: Role) {
   if rank < least.rank() { fail calls.forbidden("You aren't allowed to do that.") }
+}
+
+// Whether this account, as it is now, could invite someone at that rank.
+pub fn could_invite(sender: Member?, rank: Int) -> Bool {
+  least: Role = if rank == Role.member.rank() { :director } else { :admin }
+  sender is some(account) and not account.disabled and account.role >= least.rank()
 }

@@ -49,6 +49,10 @@ pub type State {
   // By user id. Show these to others, and not email addresses.
   pub names: store.Table<Text, UserName> = store.Table(),
 
+  // The id of whoever last sent each open invitation or set its role, by the invitee's id. An
+  // invitation from before this table has no row.
+  pub senders: store.Table<Text, Text> = store.Table(),
+
   // By id, so the oldest is first.
   pub patterns: store.Table<Text, Pattern, store.InMemory, PatternIndexes> = store.Table(),
   pub placings: store.Table<Text, Placing> = store.Table(),  // by the pattern's id
@@ -77,7 +81,7 @@ pub State is saved_state.Stored {
   // This runs after every change, whichever mutation, job or sign-up made it. If a rule is broken,
   // nothing is saved. state.tests breaks each one on purpose.
   fn rules(before: State, after: State, edit tx: saved_state.Tx) {
-    State { names, patterns, placings } = after
+    State { names, senders, patterns, placings } = after
 
     // A name is its member's credit. Staff only choose one for an invitation, and take it away with
     // that.
@@ -96,6 +100,20 @@ pub State is saved_state.Stored {
       "only an admin makes someone a director or an admin",
       tx.role >= Role.admin.rank() or only_members,
     )
+
+    has_sender = tx.members.new_roles().all(given => {
+      tx.members.get(given.id)?.invited != true or senders.get(given.id) == tx.user_id
+    })
+
+    tx.guard_rule("whoever sets an invitation's role is its sender", has_sender)
+
+    // This walks the open invitations, since a rule can't see which accounts have changed.
+    could_be_sent = senders.all().to_list().all(((invitee_id, sender_id)) => {
+      tx.members.get(invitee_id) is some(invitee)
+        and roles.could_invite(tx.members.get(sender_id), invitee.role)
+    })
+
+    tx.guard_rule("an invitation lasts only while its sender could send it", could_be_sent)
 
     in_own_name = patterns.all_new_values(
       before.patterns,

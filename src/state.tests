@@ -62,11 +62,55 @@ test "only an admin makes someone a director or an admin"
   (giver, given) = (each(Role.all), each(Role.all))
   with saved_state.Store = database.open(store_options) {
     var tx = saved_state.fake_tx("pilar", Moment.epoch(), giver.rank())
-    cy = members.add_account(edit tx, "cy@example.com", members.no_password(), database)
+    password = members.hash_password("a-password", database)
+    cy = members.add_account(edit tx, "cy@example.com", password, database)
     members.set_role(edit tx, cy.id, given.rank(), members.allowed_by_app(), database)
     saved_state.run_rules(State {}, State {}, edit tx)
     expect (tx.broken_rule is none) == (giver == :admin or given == :member)
   }
+}
+
+// Returns the rule that's broken if Pilar invites Cy, and the change then goes on like this.
+fn rule_against_inviting(
+  sender: Role,
+  given: Role,
+  go_on: fn(edit State, edit saved_state.Tx),
+) -> Text? {
+  with saved_state.Store = database.open(store_options) {
+    var after = State {}, tx = saved_state.fake_tx("", Moment.epoch(), Role.admin.rank())
+    password = members.hash_password("a-password", database)
+    pilar = members.add_account(edit tx, "pilar@example.com", password, database)
+    cy = members.add_account(edit tx, "cy@example.com", members.no_password(), database)
+    members.set_role(edit tx, pilar.id, sender.rank(), members.allowed_by_app(), database)
+    members.set_role(edit tx, cy.id, given.rank(), members.allowed_by_app(), database)
+    saved_state.act_as(edit tx, pilar.id)
+    after.senders.put(cy.id, pilar.id)
+    go_on(edit after, edit tx)
+    saved_state.run_rules(State {}, after, edit tx)
+    tx.broken_rule.map(rule => "{rule.text()}")
+  }
+}
+
+test "an invitation lasts only while its sender could send it"
+    with Fs, Disk, FileInfo, FileControl = system.FakeDisk() {
+  (sender, given, is_disabled) = (each(Role.all), each(Role.all), each(false, true))
+  broken = rule_against_inviting(sender, given, (_, tx) => {
+    if is_disabled {
+      members.disable(edit tx, copy tx.user_id, members.allowed_by_app(), database)
+    }
+  })
+
+  if not is_disabled and (sender == :admin or (sender, given) == (:director, :member)) {
+    expect broken is none
+  } else {
+    expect broken == "an invitation lasts only while its sender could send it"
+  }
+}
+
+test "whoever sets an invitation's role is its sender"
+    with Fs, Disk, FileInfo, FileControl = system.FakeDisk() {
+  expect rule_against_inviting(:admin, :member, (current, _) => current.senders.clear())
+    == "whoever sets an invitation's role is its sender"
 }
 
 test "nobody puts a pattern in someone else's name" {
