@@ -1,0 +1,89 @@
+// old_book/ is a data folder that was saved by the last build that let anyone join. It has:
+// - Lola, who joined by a code, and her pattern "Tangos", whose teacher is a soft hyphen.
+// - Pilar, the director, and her pattern that matches it. Both are named by a Hangul filler.
+// - The admin, and open invitations for x and y as members.
+import test_tabs { css }
+import server/scenarios { anonymous, checkpoint, move_clock, start }
+import ../account { mailed_code, signed_in }
+import ../main
+import ../patterns
+import ../people { id_of, invited }
+import ../reset
+import ./inviting { accepts, invite, still_invited }
+
+with scenarios
+
+const old_files = embed "old_book/"
+const x_code = "94c94a1df0c09015e752fc026da7de0n"
+const y_code = "b2879340bd3dc99cb0f8daca5000129n"
+
+// Starts this build on that folder, on the morning after it was saved.
+fn play_old_book(scene: fn()) {
+  scenarios.run(main.main, autostart: false, () => {
+    for (name, bytes) in old_files { scenarios.write_file("data/{name}", bytes) }
+    move_clock(scenarios.day * -51)
+    start([
+      "DATA_THERE=1",
+      "SMTP={scenarios.mail_relay_address("smtp")}",
+      "MAIL_FROM=app@example.com",
+      "SITE_URL=https://app.example",
+    ])
+
+    // A scene can't check a real password's hash, so each of them sets hers again.
+    for name in ["admin", "lola", "pilar"] {
+      since = checkpoint()
+      anonymous().send(Server.reset.send_link("{name}@example.com"))
+      expect accepts(mailed_code(name, since))
+    }
+
+    scene()
+  })
+}
+
+test "an old book opens, and its invitations last until the director is disabled" with test_tabs {
+  play_old_book(() => {
+    tab = signed_in("lola").open_tab("/")
+    expect tab.texts(css("article h3")) == ["Tangos", "\u{3164}"]
+    expect accepts(x_code)
+
+    admin = signed_in("admin")
+    expect still_invited(admin) == ["y"]
+    admin.send(Server.people.set_disabled(id_of(admin, "pilar"), true))
+    expect still_invited(admin).is_empty() and not accepts(y_code)
+    expect signed_in("x").send(Server.patterns.list())[0].details.teacher == "\u{ad}"
+  })
+}
+
+test "any demotion ends an old invitation, unless it has been sent again" {
+  play_old_book(() => {
+    ((_, ann_id), admin) = (invited("ann", :admin), signed_in("admin"))
+    _ = invite(admin, "x")
+    admin.send(
+      each(
+        Server.people.set_role(ann_id, :director),
+        Server.people.set_role(id_of(admin, "pilar"), :member),
+      )
+    )
+    expect still_invited(admin) == ["x"] and not accepts(y_code)
+  })
+}
+
+test "an old invitation outlasts a promotion, and whatever is done to a member or an invitee" {
+  play_old_book(() => {
+    admin = signed_in("admin")
+    _ = invite(admin, "z", :admin)
+    for change in [
+      Server.people.set_disabled(id_of(admin, "lola"), true),
+      Server.people.set_disabled(id_of(admin, "pilar"), false),
+      Server.people.set_role(id_of(admin, "pilar"), :director),
+      Server.people.set_role(id_of(admin, "pilar"), :admin),
+      Server.people.set_role(id_of(admin, "z"), :director),
+      Server.people.set_disabled(id_of(admin, "z"), true),
+    ] {
+      admin.send(change)
+      expect still_invited(admin) == ["x", "y", "z"]
+    }
+
+    expect accepts(y_code)
+  })
+}

@@ -1,0 +1,2 @@
+
+368566682 13712 24 2 4806

@@ -1,0 +1,1 @@
+™+28eºšlcç8ÙNKÄ_Ï	êv‹è¨)/¹Géæó»Ój
