@@ -1,0 +1,56 @@
+// The name of a teacher, a pattern or a member has to show.
+import test_tabs { css }
+import server/scenarios
+import ../account { joined, signed_in }
+import ../main { play }
+import ../patterns { details_of, write_down }
+import ../people
+
+with scenarios
+
+const invisible_names = ["\u{ad}", "\u{3164}", "\u{ad} \u{3164}"]
+
+test "a pattern's form refuses a name or a teacher that doesn't show, and says why" with test_tabs {
+  play(() => {
+    lola = joined("lola")
+    id = write_down(lola, "Tangos", ".oXo")
+    (path, button) = each((Text("/new"), "Add to the book"), ("/patterns/{id}/edit", "Save"))
+    (field, why) = each(
+      ("Who taught you?", "Say who taught you, in up to 80 characters."),
+      ("Name", "Name the pattern, in up to 80 characters."),
+    )
+
+    tab = lola.open_tab(path)
+    tab.click("Beat 1, silent")
+    tab.type("Name", "Palmas")
+    tab.type("Who taught you?", "La Tati")
+    for name in invisible_names {
+      tab.type(field, name)
+      tab.click(button)
+      expect tab.texts(css(".field-error")) == [why] and tab.is_focused(field)
+      expect lola.send(Server.patterns.list()).map(it => it.details)
+        == [details_of("Tangos", ".oXo")]
+    }
+
+    tab.type(field, "La Niña")
+    tab.click(button)
+    expect tab.is_visible("La Niña") and tab.is_visible("Taught by")
+  })
+}
+
+test "a member's new name has to show, and so does the name on an invitation" with test_tabs {
+  play(() => {
+    admin = signed_in("admin")
+    (path, field, button) =
+      each(("/account", "Your name in the book", "Save name"), ("/people", "Their name", "Invite"))
+    tab = admin.open_tab(path)
+    if path == "/people" { tab.type("Their email", "x@example.com") }
+    for name in invisible_names {
+      tab.type(field, name)
+      tab.click(button)
+      expect tab.texts(css(".field-error")) == ["Enter a name of up to 100 characters."]
+      expect tab.is_focused(field)
+      expect admin.send(Server.people.list()).map(it => it.name) == ["Admin"]
+    }
+  })
+}
