@@ -8,6 +8,7 @@ import ../share/details { Details }
 import ../share/entry { Reason, Verdict }
 import ../share/matching { matches }
 import ./roles { Role }
+import ./visible { is_visible }
 
 // A form shows the message that follows each `where`.
 pub type UserName = Text
@@ -122,6 +123,17 @@ pub State is saved_state.Stored {
     )
     kept_in_own_name = tx.keeps_rule("nobody puts a pattern in someone else's name", in_own_name)
     proved require kept_in_own_name
+
+    // This isn't an invariant, since a book may hold older names that don't show.
+    names_show = names.all_new_values(before.names, name => name, name => is_visible(name))
+      and patterns.all_new_values(
+        before.patterns,
+        pattern => pattern.details,
+        details => { is_visible(details.name) and is_visible(details.teacher) },
+      )
+
+    kept_visible = tx.keeps_rule("no name is saved that doesn't show", names_show)
+    proved require kept_visible
 
     only_own_patterns =
       patterns.all_old_rows(before.patterns, pattern => pattern.contributor_id == tx.user_id)

@@ -113,6 +113,16 @@ test "whoever sets an invitation's role is its sender"
     == "whoever sets an invitation's role is its sender"
 }
 
+test "no name is saved that doesn't show" {
+  (name, shows) = each((Text("\u{ad}"), false), (Text("A\u{ad}"), true))
+  expect is_allowed("ann", current => current.names.put("ann", name)) == shows
+
+  var changed = pattern("ann", "Xo")
+  if each(true, false) { changed.details.name = name } else { changed.details.teacher = name }
+  id = each("2", "3")
+  expect is_allowed("ann", current => current.patterns.put(id, changed)) == shows
+}
+
 test "nobody puts a pattern in someone else's name" {
   expect is_allowed("ann", current => current.patterns.put("2", pattern("ann", "Xo")))
   expect not is_allowed("bo", current => current.patterns.put("2", pattern("ann", "Xo")))
