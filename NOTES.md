@@ -43,7 +43,7 @@ Laying two together:
 - The screens are in English.
 - A pattern's contributor is shown by her current name, which she sets on her account. Two members may have the same name, and that gives neither any right to the other's patterns.
 - A pattern has a palo, a tempo of 40 to 400 beats a minute, and notes if she wants them.
-- A teacher's name only has to be more than spaces. Nothing checks that it's a real one, or even that it shows.
+- The name of a teacher, a pattern or a member, and the name on an invitation, is refused if it has nothing but white space and Unicode's default ignorable characters. Any other is saved as it was typed. An older name like that stays, but a change to its pattern has to replace it.
 - A pattern has 2 to 32 beats, and at least one clap. It's numbered from 1, at the beat where its contributor starts.
 - A pattern that she hasn't saved yet, or a change to one, stays on that device until she saves or cancels it. It's there when she comes back to its form, even after signing out, and isn't shown to another member.
 - Variants form a family: a pattern that's linked with one of them is linked with all, and is kept apart from the cycle's other families.

@@ -5,6 +5,7 @@ import ../share/joining { anyone_may_join }
 import ./account_mail
 import ./roles { Role }
 import ./state { database, State }
+import ./visible
 
 pub type UserName = state.UserName
 
@@ -15,6 +16,7 @@ export query my_name(user: User, db: State) -> UserName { name_of(db, user.id) }
 // The name is what credits her patterns, so the book follows it.
 export mutation rename(user: User, edit db: State, change: Edit<UserName>) -> UserName {
   name = change.over(name_of(db, user.id))
+  visible.check_member_name(name, field: none)  // Its form has one field, with no name.
   db.names.put(user.id, name)
   name
 }
@@ -39,8 +41,10 @@ export mutation join(
   claim fails and backend.sign_up_with_code never called
 
   if not anyone_may_join { fail calls.forbidden("You need an invitation to join.") }
+  visible.check_member_name(name)
   account_mail.check_can_send()
   backend.sign_up_with_code(edit session, email, password, code, database, (draft, user) => {
+    if not visible.is_visible(name) { panic("it was checked above") }
     draft.state.names.insert(user.id, name)
   })
 }

@@ -6,6 +6,7 @@ import ../share/details { Details }
 import ../share/entry { Entry }
 import ./access
 import ./state { Pattern, State }
+import ./visible { is_visible }
 
 export query list(user: User, db: State) -> List<Entry> {
   claim succeeds and access.is_the_book(db, result) and cycles.have_distinct_ids(result)
@@ -21,8 +22,10 @@ export query one(user: User, db: State, id: Text) -> Entry {
 
 // Returns the new pattern's id.
 export mutation add(user: User, edit db: State, edit tx: Tx, details: Details) -> Text {
-  claim succeeds and db.patterns.row(result)?.details == some(details)
+  claim succeeds == (is_visible(details.name) and is_visible(details.teacher))
+  claim if succeeds { db.patterns.row(result)?.details == some(details) }
 
+  visible.check_pattern_names(details)
   id = tx.new_id()
   db.patterns.insert(id, Pattern { contributor_id: user.id, added_at: tx.now, details })
   id
@@ -44,6 +47,7 @@ export mutation update(user: User, edit db: State, id: Text, change: Edit<Detail
 
   saved = access.own_pattern(db, user, id)
   details = change.over(saved.details)
+  visible.check_pattern_names(details)
   db.patterns.put(id, Pattern { ..saved, details })
   drop_lapsed_placing(edit db, id)
   details

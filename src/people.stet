@@ -14,6 +14,7 @@ import ./account_mail
 import ./roles
 import ./roles { Role }
 import ./state { database, State }
+import ./visible
 
 // If the role went to whoever joined first, a stranger could take over a new server. If no admin
 // can sign in, a new ADMIN_EMAIL adds another, who can then disable the old ones.
@@ -65,6 +66,7 @@ Invitation is backend.Change {
     claim if succeeds { @role == :member or staff.role >= Role.admin.rank() }
 
     if @role is not :member { roles.check_at_least(staff.role, :admin) }
+    visible.check_member_name(@name)
     member = password_reset.invite(edit tx, @email, members.as_staff(staff), database)
     members.set_role(edit tx, member.id, @role.rank(), members.as_staff(staff), database)
     access.check_may_name(db, tx, member.id)

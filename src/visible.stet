@@ -1,6 +1,8 @@
 // Whether a name would show on the screen. This isn't in the names' types, since a book may hold
 // older names that don't, and those still have to be read, shown and replaced.
+import calls
 import unicode
+import ../share/details { Details }
 
 pub fn is_visible(name: Str) -> Bool {
   for letter in name.chars {
@@ -8,4 +10,21 @@ pub fn is_visible(name: Str) -> Bool {
   }
 
   false
+}
+
+// These refuse such a name in the words that its type has for a blank one.
+pub fn check_member_name(name: Str, field: Str? = "name") {
+  if not is_visible(name) {
+    fail calls.invalid("Enter a name of up to 100 characters.", field: field)
+  }
+}
+
+pub fn check_pattern_names(details: Details) {
+  if not is_visible(details.name) {
+    fail calls.invalid("Name the pattern, in up to 80 characters.", field: "name")
+  }
+
+  if not is_visible(details.teacher) {
+    fail calls.invalid("Say who taught you, in up to 80 characters.", field: "teacher")
+  }
 }

@@ -1,4 +1,5 @@
 // The name of a teacher, a pattern or a member has to show.
+import calls { Edit }
 import test_tabs { css }
 import server/scenarios
 import ../account { joined, signed_in }
@@ -41,16 +42,35 @@ test "a pattern's form refuses a name or a teacher that doesn't show, and says w
 test "a member's new name has to show, and so does the name on an invitation" with test_tabs {
   play(() => {
     admin = signed_in("admin")
-    (path, field, button) =
-      each(("/account", "Your name in the book", "Save name"), ("/people", "Their name", "Invite"))
+    (path, field, button, place) = each(
+      ("/account", "Your name in the book", "Save name", ".form-error"),
+      ("/people", "Their name", "Invite", ".field-error"),
+    )
+
     tab = admin.open_tab(path)
     if path == "/people" { tab.type("Their email", "x@example.com") }
     for name in invisible_names {
       tab.type(field, name)
       tab.click(button)
-      expect tab.texts(css(".field-error")) == ["Enter a name of up to 100 characters."]
-      expect tab.is_focused(field)
+      expect tab.texts(css(place)) == ["Enter a name of up to 100 characters."]
+      if path == "/people" { expect tab.is_focused(field) }
       expect admin.send(Server.people.list()).map(it => it.name) == ["Admin"]
     }
+  })
+}
+
+test "a name with anything else in it is saved as it was typed" {
+  play(() => {
+    admin = signed_in("admin")
+    name: Text = each("La Niña", "小島", "Manu\u{ad}ela", "\u{3164} - ")
+    details = details_of(name, "Xo", name)
+    _ = admin.send(Server.patterns.add(details))
+    id = write_down(admin, "Tangos", "Xo")
+    _ = admin.send(Server.patterns.update(id, Edit.of(details_of("Tangos", "Xo"), details)))
+    expect admin.send(Server.patterns.list()).map(it => it.details) == [details, details]
+
+    _ = admin.send(Server.account.rename(Edit.of("Admin", name)))
+    admin.send(Server.people.invite(name, "x@example.com", :member))
+    expect admin.send(Server.people.list()).map(it => it.name) == [name, name]
   })
 }

@@ -5,8 +5,9 @@
 import test_tabs { css }
 import server/scenarios { anonymous, checkpoint, move_clock, start }
 import ../account { mailed_code, signed_in }
+import ../decisions { link_with }
 import ../main
-import ../patterns
+import ../patterns { change_beats, take_out }
 import ../people { id_of, invited }
 import ../reset
 import ./inviting { accepts, invite, still_invited }
@@ -85,5 +86,24 @@ test "an old invitation outlasts a promotion, and whatever is done to a member o
     }
 
     expect accepts(y_code)
+  })
+}
+
+test "old names that don't show can be decided on, replaced and removed" with test_tabs {
+  play_old_book(() => {
+    (lola, pilar) = (signed_in("lola"), signed_in("pilar"))
+    [lolas, pilars] = lola.send(Server.patterns.list()).map(it => it.id) else never
+    link_with(pilar, pilars, lolas)
+    take_out(pilar, pilars)
+    account = pilar.open_tab("/account")
+    account.type("Your name in the book", "Pilar")
+    account.click("Save name")
+    expect pilar.send(Server.account.my_name()) == "Pilar"
+
+    expect change_beats(lola, lolas, "Xo") fails e and e.message.starts_with("Say who taught you")
+    tab = lola.open_tab("/patterns/{lolas}/edit")
+    tab.type("Who taught you?", "La Tati")
+    tab.click("Save")
+    expect lola.send(Server.patterns.list()).map(it => it.details.teacher) == ["La Tati"]
   })
 }
