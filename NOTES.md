@@ -34,6 +34,11 @@ Laying two together:
 - A shared accent is a beat that both patterns accent, and a gap is a beat on which both are silent.
 - Laying patterns together changes neither.
 
+Listening:
+- Each clap sounds once, on its beat, at the tempo shown.
+- An accent is louder than a soft clap, and a silent beat makes no sound.
+- Laid together, both patterns sound, as the score shows them.
+
 ## Other rules that you'd notice
 - A request to join without an invitation is refused, and no code is mailed. The sign-in screen says to ask the musical director for one. Those who joined by a code stay.
 - An invitation's sender is whoever last sent it or set its role. It ends as soon as she's disabled, or is given a role that couldn't send it. So an admin who is made director keeps only her invitations for members.

@@ -1,4 +1,4 @@
-"""Just enough of Chromium's debugging protocol for large_book.py to drive one tab, over a pipe."""
+"""Just enough of Chromium's debugging protocol for a script to drive one tab, over a pipe."""
 import json
 import os
 import select
@@ -73,6 +73,10 @@ class Tab:
     def type(self, selector, text):
         self.run(f"document.querySelector({json.dumps(selector)}).focus()")
         self.send("Input.insertText", text=text)
+
+    def slide(self, selector, value):
+        slider = f"document.querySelector({json.dumps(selector)})"
+        self.run(f"{slider}.value = {value}; {slider}.dispatchEvent(new Event('input', {{bubbles: true}}))")
 
     def texts(self, selector):
         return self.run(f"[...document.querySelectorAll({json.dumps(selector)})].map(it => it.textContent)")

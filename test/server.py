@@ -39,8 +39,8 @@ def wait_for_server():
     raise SystemExit("the server didn't start")
 
 
-def add(name, beats, notes=""):
-    details = {"name": name, "palo": "other", "teacher": "Manuela", "beats": beats, "notes": notes}
+def add(name, beats, notes="", tempo=150):
+    details = {"name": name, "palo": "other", "teacher": "Manuela", "beats": beats, "notes": notes, "tempo": tempo}
     return call("patterns/add", details=details)
 
 

@@ -1,4 +1,4 @@
-// These follow the beat that's marked as sounding. No test listens to the sound itself.
+// These follow the beat that's marked as sounding. test/listening.py checks the sound itself.
 import test_tabs { BrowserTab, css }
 import server/scenarios { wait }
 import ../account { joined }
