@@ -128,6 +128,9 @@ fn end_lapsed_invitations(staff: Staff, edit db: State, edit tx: Tx, was: Member
 // Removes people who haven't accepted, which ends their links and frees their addresses.
 fn end_invitations(staff: Staff, edit db: State, edit tx: Tx, ids: [Text]) {
   claim has_same_book(db, old db)
+  claim every id: Text {
+    if tx.members.get(id)?.invited == false { db.names.row(id) == (old db).names.row(id) }
+  }
 
   for id in ids {
     members.withdraw_invitation(edit tx, id, members.as_staff(staff), database)

@@ -27,6 +27,13 @@ pub fn check_at_least(rank: Int, least: Role) {
 
 // Whether this account, as it is now, could invite someone at that rank.
 pub fn could_invite(sender: Member?, rank: Int) -> Bool {
+  // The rule and the code both call this, so only these claims would notice a mistake in it.
+  claim if result { sender?.disabled == false }
+  claim if sender is some(staff) and not staff.disabled {
+    result
+      == (staff.role >= Role.admin.rank() or (staff.role >= Role.director.rank() and rank == 0))
+  }
+
   least: Role = if rank == Role.member.rank() { :director } else { :admin }
   sender is some(account) and not account.disabled and account.role >= least.rank()
 }
