@@ -1,7 +1,7 @@
 # Notes
 
 ## Open questions
-None.
+- **Should an older invitation end if its sender had been disabled or demoted before the upgrade?** It doesn't, since its sender isn't known, and older invitations have to stay usable. It works for the rest of its week, unless it's deleted, or a director or an admin is disabled or demoted meanwhile. README.md says to look them over after upgrading.
 
 ## Rules that always hold
 Getting in:
