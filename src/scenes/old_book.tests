@@ -18,10 +18,12 @@ const old_files = embed "old_book/"
 const x_code = "94c94a1df0c09015e752fc026da7de0n"
 const y_code = "b2879340bd3dc99cb0f8daca5000129n"
 
-// Starts this build on that folder, on the morning after it was saved.
-fn play_old_book(scene: fn()) {
+fn play_old_book(scene: fn()) { play_saved_book(old_files, scene) }
+
+// Starts this build on a folder that an older one saved, within a day of when it was saved.
+pub fn play_saved_book(files: [(Str, [u8])], scene: fn()) {
   scenarios.run(main.main, autostart: false, () => {
-    for (name, bytes) in old_files { scenarios.write_file("data/{name}", bytes) }
+    for (name, bytes) in files { scenarios.write_file("data/{name}", bytes) }
     move_clock(scenarios.day * -51)
     start([
       "DATA_THERE=1",

@@ -1,0 +1,1 @@
+ð^ÞMÓ$%«è©c»ð$;ê	b02ªø¥§¨Îê¡
