@@ -1,4 +1,4 @@
-import ./cycle
+import ./cycle { Clap }
 import ./details { Details }
 
 fn entry(id: Str, marks: Str, family_id: Text? = none) -> Entry {
@@ -49,7 +49,7 @@ test "a decision is shown only while one of the patterns that it's about bears i
   expect (all([decided, other])[0].decision_on(decided) is not none) == is_shown
 }
 
-type Row = (Bool, Bool, Beat, Bool?)
+type Row = (Bool, Bool, Clap, Bool?)
 
 // Patterns this short often match. The last part of each row is one of two families, or none.
 test "every entry is in exactly one cycle, along with just those that it matches" (

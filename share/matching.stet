@@ -2,7 +2,7 @@
 import ./cycle { Beat, Beats }
 
 // The brief's rule. The two have the same length, and if `theirs` starts `shift` beats into `mine`,
-// every beat agrees.
+// every beat agrees. A Beat holds its and, so those agree too.
 pub spec fn agree_at(mine: [Beat], theirs: [Beat], shift: Int) -> Bool {
   mine.size == theirs.size
     and 0 <= shift < mine.size

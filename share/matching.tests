@@ -18,7 +18,27 @@ test "a cycle that repeats within itself gives its smallest shift" {
   expect shift("XooXoo", "oXooXo") == 2
 }
 
-fn marks(beats: [Beat]) -> Text { beats.map(beat => "{beat.mark}").join("") }
+test "of six patterns with much the same claps, only two agree on every beat and every and" {
+  book = [
+    cycle.of("X.o.", ands: ".o.."),
+    cycle.of("o.X.", ands: "...o"),
+    cycle.of("o.X.", ands: ".o.."),
+    cycle.of("X.o."),
+    cycle.of("....", ands: "X.o."),
+    cycle.of("X..oo..."),
+  ]
+
+  for i, mine in book {
+    for j, theirs in book {
+      expect shift_between(mine, theirs) == if i == j { 0 } else if i + j == 1 { 2 } else { none }
+    }
+  }
+}
+
+// Each beat takes three bytes, and the bar keeps a beat from being found at an and.
+fn marks(beats: [Beat]) -> Text {
+  beats.map(beat => "|{beat.on_beat.mark}{beat.on_and.mark}").join("")
+}
 
 // This is a different way to the same answer: a shifted cycle is found in two turns of the first.
 test "the shift is where a pattern is found in the other, written twice" (
@@ -29,5 +49,6 @@ test "the shift is where a pattern is found in the other, written twice" (
   if mine.is_empty() { return }
   var theirs = started_at(mine, start % mine.size)
   if slip is some((position, beat)) { theirs[position % mine.size] = beat }
-  expect shift_between(mine, theirs) == marks(mine).repeat(2).bytes.find_bytes(marks(theirs))
+  found_at = marks(mine).repeat(2).bytes.find_bytes(marks(theirs))
+  expect shift_between(mine, theirs) == found_at.map(at => at / 3)
 }

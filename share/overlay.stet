@@ -1,5 +1,5 @@
 // Laying two patterns together, to see how they interlock.
-import ./cycle { Beat, Beats }
+import ./cycle { Beat, Beats, Clap }
 
 // What the two patterns make of one beat.
 pub table Meeting | label: Str {
@@ -9,7 +9,7 @@ pub table Meeting | label: Str {
   gap             | "nobody claps"
 }
 
-pub table meeting(first: Beat, second: Beat) -> Meeting {
+pub table meeting(first: Clap, second: Clap) -> Meeting {
   :accented | :accented => :shared_accent
   :silent   | :silent   => :gap
   :silent   | _         => :one_claps
@@ -62,28 +62,27 @@ fn common_length(first: Int, second: Int) -> Int {
 pub fn Overlay.size(self) -> Size { @first.size }
 
 pub fn Overlay.meeting_at(self, position: Int) -> Meeting {
-  meeting(@first[position], @second[position])
+  meeting(@first[position].on_beat, @second[position].on_beat)
 }
 
 // Returns the beats on which the two meet in this way, numbered from 1 and in order.
 pub fn Overlay.beats_with(self, wanted: Meeting) -> List<Int> {
   claim every number: Int {
-    result.has(number)
-      == (1 <= number <= @first.size and meeting(@first[number - 1], @second[number - 1]) == wanted)
+    result.has(number) == (1 <= number <= @first.size and @meeting_at(number - 1) == wanted)
   }
 
   claim every i in 1..result.size { result[i - 1] < result[i] }
 
   var numbers = List<Int>()
-  for i, beat in @first {
-    if meeting(beat, @second[i]) == wanted { numbers.push(i + 1) }
+  for i in 0..@size() {
+    if @meeting_at(i) == wanted { numbers.push(i + 1) }
   }
 
   numbers
 }
 
 // The table agrees with the brief's words, whichever pattern is on top.
-pub proof fn meetings_are_as_the_brief_says(first: Beat, second: Beat) {
+pub proof fn meetings_are_as_the_brief_says(first: Clap, second: Clap) {
   claim (meeting(first, second) == :shared_accent) == (first == :accented and second == :accented)
   claim (meeting(first, second) == :gap) == (first == :silent and second == :silent)
   claim meeting(first, second) == meeting(second, first)

@@ -102,7 +102,11 @@ fn set_up_users(name: Str) -> Customer {
 
   // The test can't make up beats that are valid, so this shows it each palo and each first beat.
   for i, palo in Palo.all {
-    details = details_of("{name}'s palmas", ["Xo.", "oX.", ".oX"][i % 3])
+    details = details_of(
+      "{name}'s palmas",
+      ["Xo.", "oX.", ".oX"][i % 3],
+      ands: ["...", "o..", "X.."][i / 3 % 3],
+    )
     _ = user.send(Server.patterns.add(Details { ..details, palo }))
   }
 

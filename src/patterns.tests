@@ -5,18 +5,18 @@ import ./account { joined, signed_in }
 import ./main { play }
 import ./people { invited }
 
-pub fn details_of(name: Str, marks: Str, teacher: Str = "Manuela") -> Details {
-  Details { name, palo: :solea, teacher, beats: cycle.of(marks) }
+pub fn details_of(name: Str, marks: Str, teacher: Str = "Manuela", ands: Str? = none) -> Details {
+  Details { name, palo: :solea, teacher, beats: cycle.of(marks, ands: ands) }
 }
 
 // Adds a pattern, and returns its id.
-pub fn write_down(member: TestClient, name: Str, marks: Str) -> Text {
-  member.send(Server.patterns.add(details_of(name, marks)))
+pub fn write_down(member: TestClient, name: Str, marks: Str, ands: Str? = none) -> Text {
+  member.send(Server.patterns.add(details_of(name, marks, ands: ands)))
 }
 
-pub fn change_beats(member: TestClient, id: Str, marks: Str) {
+pub fn change_beats(member: TestClient, id: Str, marks: Str, ands: Str? = none) {
   saved = member.send(Server.patterns.one(id)).details
-  changed = Details { ..saved, beats: cycle.of(marks) }
+  changed = Details { ..saved, beats: cycle.of(marks, ands: ands) }
   _ = member.send(Server.patterns.update(id, Edit.of(saved, changed)))
 }
 

@@ -1,14 +1,14 @@
 // The part of the form where a member marks her beats.
 import editing { Draft }
 import icons { Icon }
-import ../../share/cycle { Beat, Beats, max_beats, min_beats }
+import ../../share/cycle { Beat, Beats, Clap, beat_of, max_beats, min_beats }
 import ../../share/matching
 import ./strip { Legend, Mark }
 
 // The beats so far, which may still be all silent.
 pub fn marked(draft: Draft<Beats>) -> List<Beat> { draft.map(beat => beat.value() else :silent) }
 
-table after_tap(beat: Beat) -> Beat {
+table after_tap(clap: Clap) -> Clap {
   :silent   => :soft
   :soft     => :accented
   :accented => :silent
@@ -22,12 +22,12 @@ pub view BeatPad(edit draft: Draft<Beats>, current: Int?, children: view()) {
     for position, beat in @beats key position {
       <button
         type="button"
-        class="plain {beat.name}"
+        class="plain {beat.on_beat.name}"
         class.sounding={current == position}
-        aria-label="Beat {position + 1}, {beat.label}"
-        on.click={@draft[position].set(after_tap(beat))}
+        aria-label="Beat {position + 1}, {beat.on_beat.label}"
+        on.click={@draft[position].set(beat_of(after_tap(beat.on_beat), beat.on_and))}
       >
-        <Mark beat={beat}/>
+        <Mark clap={beat.on_beat}/>
         <span class="count">"{position + 1}"</span>
       </button>
     }

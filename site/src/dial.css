@@ -9,6 +9,7 @@ polygon {
 }
 .dot.accented { fill: var(--voice) }
 .dot.soft { fill: var(--card); stroke: var(--voice); stroke-width: 1.6 }
+.dot.soft.on_and { stroke-width: 1.1 }
 .dot.silent { fill: var(--input) }
 .counts { fill: var(--muted-foreground); font-size: var(--count-size, 10px) }
 .counts.crowded { font-size: var(--count-size, 7.5px) }

@@ -1,13 +1,13 @@
 // A cycle drawn as a flamenco clock, with its last beat at the top as 12 is on a clock's face.
 import math { tau }
-import ../../share/cycle { Beat }
+import ../../share/cycle { Beat, Clap, Half }
 import ../../share/overlay { Overlay }
 
 data Point { x: F64, y: F64 }
 
 // The drawing's center is at (0, 0), and `position` counts from 0.
-fn point_of(position: Int, size: Int, radius: F64) -> Point {
-  angle = tau * F64(position + 1) / F64(size)
+fn point_of(position: Int, size: Int, radius: F64, half: Half = :on_beat) -> Point {
+  angle = tau * (F64(position + 1) + 0.5 * F64(Int(half))) / F64(size)
   Point { x: radius * angle.sin(), y: -radius * angle.cos() }
 }
 
@@ -45,7 +45,8 @@ pub view DoubleDial(overlay: Overlay, current: Int?) {
 
 // The accents are joined into a shape, which is the same wherever the count starts, only turned.
 view Ring(beats: [Beat], radius: F64) {
-  live largest_dot = min(8.0, 2.6 * radius / F64(beats.size))
+  live has_ands = cycle.has_ands(beats)
+  live largest_dot = min(8.0, (if @has_ands { 1.6 } else { 2.6 }) * radius / F64(beats.size))
 
   <g class="ring">
     <circle class="track" r={radius}/>
@@ -53,16 +54,32 @@ view Ring(beats: [Beat], radius: F64) {
     for position, beat in beats key position {
       center = point_of(position, beats.size, radius)
       <circle
-        class="dot {beat.name}"
+        class="dot {beat.on_beat.name}"
         cx={center.x.to_fixed(1)}
         cy={center.y.to_fixed(1)}
-        r={@largest_dot * dot_scale(beat)}
+        r={@largest_dot * dot_scale(beat.on_beat)}
       />
+      if @has_ands {
+        <Diamond
+          clap={beat.on_and}
+          center={point_of(position, beats.size, radius, half: :on_and)}
+          reach={0.85 * @largest_dot * dot_scale(beat.on_and)}
+        />
+      }
     }
   </g>
 }
 
-table dot_scale(beat: Beat) -> F64 {
+// `reach` is from the center to a corner.
+view Diamond(clap: Clap, center: Point, reach: F64) {
+  <path
+    class="dot on_and {clap.name}"
+    transform="translate({center.x.to_fixed(1)} {center.y.to_fixed(1)})"
+    d="M {reach} 0 L 0 {reach} L {-reach} 0 L 0 {-reach} Z"
+  />
+}
+
+table dot_scale(clap: Clap) -> F64 {
   :accented => 1.0
   :soft     => 0.6
   :silent   => 0.22
@@ -71,9 +88,11 @@ table dot_scale(beat: Beat) -> F64 {
 fn accent_corners(beats: [Beat], radius: F64) -> Text {
   var corners = List<Text>()
   for position, beat in beats {
-    if beat != :accented { continue }
-    corner = point_of(position, beats.size, radius)
-    corners.push("{corner.x.to_fixed(1)},{corner.y.to_fixed(1)}")
+    for half in Half.all {
+      if beat.at(half) != :accented { continue }
+      corner = point_of(position, beats.size, radius, half: half)
+      corners.push("{corner.x.to_fixed(1)},{corner.y.to_fixed(1)}")
+    }
   }
 
   corners.join(" ")

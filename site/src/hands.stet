@@ -2,7 +2,7 @@
 // clap.
 import browser
 import random
-import ../../share/cycle { Beat }
+import ../../share/cycle { Clap }
 
 const clap_seconds = 0.12
 
@@ -46,21 +46,21 @@ fn fading_noise(sample_rate: F64) -> AudioBuffer {
 
 // Sounds one beat of each pattern, `interval` after the last. Two patterns are told apart by side
 // and by pitch.
-pub fn clap(beats: [Beat], interval: Duration) {
+pub fn clap(claps: [Clap], interval: Duration) {
   ready = @speaker else return
   on_time = @last_beat_at + interval.float_seconds()
   soon = ready.context.current_time + lead_seconds
   @last_beat_at = if (on_time - soon).abs() < lead_seconds { on_time } else { soon }
 
-  for voice, beat in beats {
-    pan = if beats.size == 1 { 0.0 } else if voice == 0 { -0.7 } else { 0.7 }
-    if beat != :silent { sound(ready, beat, pan, pitch: 1.0 + 0.4 * F64(voice)) }
+  for voice, clap in claps {
+    pan = if claps.size == 1 { 0.0 } else if voice == 0 { -0.7 } else { 0.7 }
+    if clap != :silent { sound(ready, clap, pan, pitch: 1.0 + 0.4 * F64(voice)) }
   }
 }
 
-fn sound(ready: Speaker, beat: Beat, pan: F64, pitch: F64 = 1.0) {
+fn sound(ready: Speaker, clap: Clap, pan: F64, pitch: F64 = 1.0) {
   context = ready.context
-  (frequency, gain) = if beat == :accented { (1700.0, 1.6) } else { (700.0, 0.7) }
+  (frequency, gain) = if clap == :accented { (1700.0, 1.6) } else { (700.0, 0.7) }
   source = AudioBufferSourceNode(context, buffer: ready.noise)
   tone = BiquadFilterNode(context, type: :bandpass, frequency: frequency * pitch, q: 1.5)
   volume = GainNode(context, gain: gain)

@@ -18,7 +18,7 @@ pub view PatternPicker(label: Str, entries: [Entry], chosen: Entry?, on.pick: Te
     .sorted_by(entry => text_search.fold(entry.details.name))
 
   <div class="picker">
-    <label for="picker-{@id}"><Mark beat={:accented}/> {label}</label>
+    <label for="picker-{@id}"><Mark clap={:accented}/> {label}</label>
     <Combobox
       id="picker-{@id}"
       placeholder={chosen?.details.name else "Search by name, teacher or member"}

@@ -16,7 +16,7 @@ pub view PlayButton(voices: List<List<Beat>>, tempo: Tempo, edit current: Int?) 
       position = ((@current else -1) + 1) % voices[0].size
       @current = position
       interval = 1m / tempo
-      hands.clap(voices.map(voice => voice[position]), interval)
+      hands.clap(voices.map(voice => voice[position].on_beat), interval)
 
       // After the device has slept, this carries on, and doesn't rush to catch up.
       now = Clock.monotonic()

@@ -7,18 +7,18 @@ pub view Score(overlay: Overlay, first_size: Int, second_size: Int, delay: Int, 
   live columns = min(overlay.size(), first_size * max(1, 12 / first_size))
 
   <ol class="score" aria-label="The two patterns, beat by beat" style.--columns={@columns}>
-    for i, above in overlay.first key i {
-      below = overlay.second[i]
+    for i, beat in overlay.first key i {
+      (above, below) = (beat.on_beat, overlay.second[i].on_beat)
       meeting = overlay.meeting_at(i)
       <li class={meeting.name} class.sounding={current == i}>
         // Once the first pattern repeats, its own count no longer says where a beat is.
         if overlay.size() > first_size { <span class="place">"{i + 1}"</span> }
         <span class="first-voice">
           <Count position={i % first_size}/>
-          <Mark beat={above}/>
+          <Mark clap={above}/>
         </span>
         <span class="second-voice">
-          <Mark beat={below}/>
+          <Mark clap={below}/>
           <Count position={(i - delay).floor_mod(second_size)}/>
         </span>
         <span class="sr-only">"{above.label} and {below.label}: {meeting.label}"</span>

@@ -1,29 +1,40 @@
 // A cycle drawn as a row of beats, each with the number that its contributor gives it.
-import ../../share/cycle { Beat }
+import ../../share/cycle { Beat, Clap, Half }
 
 // With a `delay`, its first beat is drawn that many places along, and its last ones come round to
 // the front.
 pub view Strip(beats: [Beat], label: Str, delay: Int = 0, current: Int? = none) {
-  <ol class="strip" aria-label={label} style.--beats={beats.size}>
+  live has_ands = cycle.has_ands(beats)
+
+  <ol class="strip" class.with-ands={@has_ands} aria-label={label} style.--beats={beats.size}>
     for place in 0..beats.size {
       position = (place - delay).floor_mod(beats.size)
-      beat = beats[position]
-      <li class={beat.name} class.start={position == 0} class.sounding={current == position}>
-        <Mark beat={beat}/>
-        <span class="count">"{position + 1}"</span>
-        <span class="sr-only">" {beat.label}"</span>
-      </li>
+      for half in cycle.halves(@has_ands) key half {
+        clap = beats[position].at(half)
+        <li
+          class="{clap.name} {half.name}"
+          class.start={position == 0 and half == :on_beat}
+          class.sounding={current == position and half == :on_beat}
+        >
+          <Mark clap={clap} half={half}/>
+          <span class="count">"{position + 1}{half.suffix}"</span>
+          <span class="sr-only">" {clap.label}"</span>
+        </li>
+      }
     }
   </ol>
 }
 
-// The three kinds of beat differ in shape and size, so nobody has to tell them apart by color.
-pub view Mark(beat: Beat) { <span class="mark {beat.name}"></span> }
+// The three kinds of clap differ in shape and size, so nobody has to tell them apart by color. A
+// beat is round, and an and is a diamond.
+pub view Mark(clap: Clap, half: Half = :on_beat) {
+  <span class="mark {clap.name} {half.name}"></span>
+}
 
 pub view Legend() {
   <p class="legend">
-    for beat in Beat.all.reversed() key beat {
-      <span><Mark beat={beat}/> {beat.label}</span>
+    for clap in Clap.all.reversed() key clap {
+      <span><Mark clap={clap}/> {clap.label}</span>
     }
   </p>
 }

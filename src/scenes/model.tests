@@ -9,13 +9,17 @@ import ../patterns { change_beats, take_out, write_down }
 
 with scenarios
 
-// Three counts of one cycle, and two of another, which is the first one backward.
-table Count | marks: Str | cycle: Int {
-  first     | "Xo."      | 1
-  second    | "o.X"      | 1
-  third     | ".Xo"      | 1
-  backward  | ".oX"      | 2
-  shifted   | "X.o"      | 2
+// Three counts of one cycle, and two of another, which is the first one backward. The third cycle
+// is the first with a clap on an and, and the fourth is the first, half a beat late.
+table Count | marks: Str | ands: Str | cycle: Int {
+  first     | "Xo."      | "..."     | 1
+  second    | "o.X"      | "..."     | 1
+  third     | ".Xo"      | "..."     | 1
+  backward  | ".oX"      | "..."     | 2
+  shifted   | "X.o"      | "..."     | 2
+  filled    | "Xo."      | "..o"     | 3
+  refilled  | "o.X"      | ".o."     | 3
+  late      | "..."      | "Xo."     | 4
 }
 
 // A number picks one of the patterns that the step could be about.
@@ -78,11 +82,15 @@ fn Model.take_step(edit self, step: Step, lola: TestClient, director: TestClient
   match step {
     :add(count) => {
       name = "{@step_count},"
-      @rows.push(Row { id: write_down(lola, name, count.marks), name, cycle: count.cycle })
+      @rows.push(Row {
+        id: write_down(lola, name, count.marks, ands: count.ands),
+        name,
+        cycle: count.cycle,
+      })
     }
     :change(number, count) => {
       at = @pick(number, _ => true) else return
-      change_beats(lola, @rows[at].id, count.marks)
+      change_beats(lola, @rows[at].id, count.marks, ands: count.ands)
       if count.cycle != @rows[at].cycle { @unplace(at) }
       @rows[at].cycle = count.cycle
     }

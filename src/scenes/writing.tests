@@ -60,7 +60,9 @@ test "silence and a missing teacher are explained, and what she marked stays" {
     tab = lola.open_tab("/new")
     fill_in(tab, "Nothing yet")
     tab.click("Add to the book")
-    expect tab.is_visible("A pattern has 2 to 32 beats, and at least one of them is clapped.")
+    expect tab.is_visible(
+      "A pattern has 2 to 32 beats, and at least one of them is clapped, on the beat or on its and."
+    )
 
     tab.click("Beat 3, silent")
     tab.type("Who taught you?", " ")
