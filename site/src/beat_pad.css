@@ -10,6 +10,8 @@
 }
 .pad button:hover { background: var(--secondary) }
 .pad button.accented { border-color: var(--voice); background: var(--selected) }
+.pad button.on_and { border-style: dashed }
+.on_and .count { font-size: 0.7rem }
 .count { color: var(--muted-foreground); font-size: 0.8rem }
 .tools { --gap: 0.75rem 2rem }
 @media (max-width: 36rem) {

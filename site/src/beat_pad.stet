@@ -1,7 +1,7 @@
 // The part of the form where a member marks her beats.
 import editing { Draft }
 import icons { Icon }
-import ../../share/cycle { Beat, Beats, Clap, beat_of, max_beats, min_beats }
+import ../../share/cycle { Beat, Beats, Clap, Half, beat_of, max_beats, min_beats }
 import ../../share/matching
 import ./strip { Legend, Mark }
 
@@ -14,26 +14,63 @@ table after_tap(clap: Clap) -> Clap {
   :accented => :silent
 }
 
+fn tapped(beat: Beat, half: Half) -> Beat {
+  match half {
+    :on_beat => beat_of(after_tap(beat.on_beat), beat.on_and)
+    :on_and => beat_of(beat.on_beat, after_tap(beat.on_and))
+  }
+}
+
 // The children go beside the pad's own buttons.
 pub view BeatPad(edit draft: Draft<Beats>, current: Int?, children: view()) {
+  var wants_ands = false
   live beats = marked(@draft)
+  live has_ands = cycle.has_ands(@beats)
+  live shows_ands = @wants_ands or @has_ands
 
-  <div class="pad" role="group" aria-label="Beats" tabindex="-1" form-part={edit @draft}>
+  fn tap(position: Int, half: Half) {
+    @draft[position].set(tapped(@beats[position], half))
+
+    // Otherwise the ands would vanish under her finger as she silences the last one.
+    if half == :on_and { @wants_ands = true }
+  }
+
+  <div
+    class="pad"
+    role="group"
+    aria-label="Beats"
+    tabindex="-1"
+    form-part={edit @draft}
+  >
     for position, beat in @beats key position {
-      <button
-        type="button"
-        class="plain {beat.on_beat.name}"
-        class.sounding={current == position}
-        aria-label="Beat {position + 1}, {beat.on_beat.label}"
-        on.click={@draft[position].set(beat_of(after_tap(beat.on_beat), beat.on_and))}
-      >
-        <Mark clap={beat.on_beat}/>
-        <span class="count">"{position + 1}"</span>
-      </button>
+      for half in cycle.halves(@shows_ands) key half {
+        clap = beat.at(half)
+        number = "{position + 1}{half.suffix}"
+        <button
+          type="button"
+          class="plain {clap.name} {half.name}"
+          class.sounding={current == position and half == :on_beat}
+          aria-label="Beat {number}, {clap.label}"
+          on.click={tap(position, half)}
+        >
+          <Mark clap={clap} half={half}/>
+          <span class="count">{number}</span>
+        </button>
+      }
     }
   </div>
   <div class="row spread">
     <Legend/>
+    <label>
+      <input
+        type="checkbox"
+        role="switch"
+        checked={@shows_ands}
+        disabled={@has_ands}
+        on.change={@wants_ands = checked}
+      />
+      "Show the ands"
+    </label>
     <small class="muted">"Tap a beat to change it."</small>
   </div>
   <div class="row tools">

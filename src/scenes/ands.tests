@@ -1,11 +1,13 @@
 // Claps between the beats: reading them, writing them down and matching them.
 import calls { Seen }
 import test_tabs { css }
-import server/scenarios
+import server/scenarios { kill, start }
+import ../../share/cycle
 import ../account { joined, signed_in }
 import ../decisions { cycle_with, outline }
 import ../main { play }
 import ../patterns { write_down }
+import ./writing { fill_in }
 
 with scenarios, test_tabs
 
@@ -55,5 +57,61 @@ test "only patterns whose beats and ands all agree are matched, or can be linked
     }
 
     expect lola.send(Server.patterns.list()).all(entry => entry.family_id is none)
+  })
+}
+
+test "a pattern that's all on the ands is saved, and one with no clap at all is refused" {
+  play(() => {
+    lola = joined("lola")
+    tab = lola.open_tab("/new")
+    expect tab.count(css(".pad button")) == 12
+    tab.click("Show the ands")
+    fill_in(tab, "Contratiempo")
+    tab.click("Add to the book")
+    expect tab.has_text(css("form"), "at least one of them is clapped")
+    expect lola.send(Server.patterns.list()).is_empty()
+
+    ands = List.filled_by(12, i => "{i + 1}&")
+    for name in ands { tab.click("Beat {name}, silent") }
+    tab.click("Add to the book")
+    kill()
+    start([])
+    for path in [tab.address(), "/"] {
+      tab.visit(path)
+      expect tab.is_visible("Another palo · 12 beats")
+      expect tab.texts(css(".strip li.soft .count")) == ands
+      expect tab.count(css(".strip li.silent")) == 12 and tab.count(css(".strip li")) == 24
+    }
+  })
+}
+
+test "the form shows the ands while one is clapped, and until she hides them" {
+  play(() => {
+    lola = joined("lola")
+    tab = lola.open_tab("/patterns/{write_down(lola, "Contra", "X.o.", ands: "X...")}/edit")
+    expect tab.count(css(".pad button")) == 8 and tab.is_disabled("Show the ands")
+    tab.click("Beat 1, accented")
+    expect tab.texts(css(".pad .accented .count")) == ["1&"]
+    tab.click("Beat 1&, accented")
+    expect tab.texts(css(".pad .plain.silent .count")) == ["1", "1&", "2", "2&", "3&", "4", "4&"]
+    tab.click("Show the ands")
+    expect tab.count(css(".pad button")) == 4
+  })
+}
+
+test "an and is moved and removed with its beat, and a traditional pattern has none" {
+  play(() => {
+    lola = joined("lola")
+    id = write_down(lola, "Contra", "X.o.", ands: "o..X")
+    tab = lola.open_tab("/patterns/{id}/edit")
+    for button in ["Start one beat later", "One beat fewer", "One beat more", "Save"] {
+      tab.click(button)
+    }
+
+    expect lola.send(Server.patterns.own(id)).beats == cycle.of(".o..", ands: "..X.")
+
+    tab.visit("/new")
+    for button in ["Show the ands", "Beat 2&, silent", "Tangos"] { tab.click(button) }
+    expect tab.texts(css(".pad .plain:not(.silent) .count")) == ["2", "3", "4"]
   })
 }

@@ -8,7 +8,7 @@ import ../patterns { write_down }
 
 with scenarios, test_tabs
 
-fn fill_in(tab: BrowserTab, name: Str) {
+pub fn fill_in(tab: BrowserTab, name: Str) {
   tab.type("Name", name)
   tab.type("Who taught you?", "La Tati")
 }
