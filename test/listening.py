@@ -8,11 +8,12 @@ import chromium
 import server
 from server import URL
 
-BEATS = {".": "silent", "o": "soft", "X": "accented"}
+CLAPS = {".": "silent", "o": "soft", "X": "accented"}
 
 
-def add(marks, tempo):
-    return server.add("Palmas", [BEATS[mark] for mark in marks], tempo=tempo)
+def add(marks, tempo, ands=None):
+    beats = [server.beat(CLAPS[on_beat], CLAPS[on_and]) for on_beat, on_and in zip(marks, ands or "." * len(marks))]
+    return server.add("Palmas", beats, tempo=tempo)
 
 
 def open_player(tab, path):
@@ -73,6 +74,39 @@ def check_one_pattern(tab):
         check_sound(tab, seconds, alone=claps)
 
 
+def check_ands(tab):
+    id = add("X.o.", 150, ands=".o.X")
+    for path in [f"/patterns/{id}", f"/patterns/{id}/edit"]:
+        open_player(tab, path)
+        check_sound(tab, 1.7, alone={0: "X", 0.6: "o", 0.8: "o", 1.4: "X", 1.6: "X"})
+
+    # Each of these is stopped between a beat and its and.
+    id = add("Xo", 150, ands="oX")
+    for tempo, seconds, claps in [
+        (40, 3.3, {0: "X", 0.75: "o", 1.5: "o", 2.25: "X", 3.0: "X"}),
+        (400, 0.35, {0: "X", 0.075: "o", 0.15: "o", 0.225: "X", 0.3: "X"}),
+    ]:
+        open_player(tab, f"/patterns/{id}")
+        tab.slide("[aria-label=Tempo]", tempo)
+        tab.wait_for(".player small", [f"{tempo} a minute"])
+        check_sound(tab, seconds, alone=claps)
+
+    open_player(tab, f"/together?first={id}&second={add('..', 100, ands='Xo')}")
+    check_sound(tab, 0.7, first={0: "X", 0.2: "o", 0.4: "o", 0.6: "X"}, second={0.2: "X", 0.6: "o"})
+
+
+def check_ands_as_the_tempo_changes(tab):
+    open_player(tab, f"/patterns/{add('XX', 150, ands='oo')}")
+    tab.click(".play")
+    tab.wait_for(".play", ["Stop"])
+    tab.run("letPass(0.1)")
+    tab.slide("[aria-label=Tempo]", 160)
+    tab.run("letPass(0.75)")
+    sounds = tab.run("heard()")
+    times = [round(sound["at"] - sounds[0]["at"], 4) for sound in sounds]
+    assert times == [0, 0.2, 0.4, 0.5875, 0.775], times
+
+
 def check_two_together(tab):
     first = add("X.o.", 150)
     open_player(tab, f"/together?first={first}&second={add('Xo..', 100)}")
@@ -113,5 +147,7 @@ with server.running(), chromium.Tab(os.path.abspath("profile")) as tab:
     tab.send("Page.enable")
     tab.send("Page.addScriptToEvaluateOnNewDocument", source=pathlib.Path(__file__).with_name("ears.js").read_text())
     check_one_pattern(tab)
+    check_ands(tab)
+    check_ands_as_the_tempo_changes(tab)
     check_two_together(tab)
     check_changes_while_playing(tab)

@@ -39,6 +39,11 @@ def wait_for_server():
     raise SystemExit("the server didn't start")
 
 
+def beat(on_beat, on_and):
+    """Names a beat by its own clap and its and's."""
+    return on_beat if on_and == "silent" else f"{on_beat}_and_{on_and}"
+
+
 def add(name, beats, notes="", tempo=150):
     details = {"name": name, "palo": "other", "teacher": "Manuela", "beats": beats, "notes": notes, "tempo": tempo}
     return call("patterns/add", details=details)

@@ -35,13 +35,7 @@ pub view BeatPad(edit draft: Draft<Beats>, current: Int?, children: view()) {
     if half == :on_and { @wants_ands = true }
   }
 
-  <div
-    class="pad"
-    role="group"
-    aria-label="Beats"
-    tabindex="-1"
-    form-part={edit @draft}
-  >
+  <div class="pad" role="group" aria-label="Beats" tabindex="-1" form-part={edit @draft}>
     for position, beat in @beats key position {
       for half in cycle.halves(@shows_ands) key half {
         clap = beat.at(half)

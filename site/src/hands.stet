@@ -44,21 +44,30 @@ fn fading_noise(sample_rate: F64) -> AudioBuffer {
   buffer
 }
 
-// Sounds one beat of each pattern, `interval` after the last. Two patterns are told apart by side
-// and by pitch.
+// Sounds one beat of each pattern, `interval` after the last.
 pub fn clap(claps: [Clap], interval: Duration) {
   ready = @speaker else return
   on_time = @last_beat_at + interval.float_seconds()
   soon = ready.context.current_time + lead_seconds
   @last_beat_at = if (on_time - soon).abs() < lead_seconds { on_time } else { soon }
+  sound_each(ready, claps, @last_beat_at)
+}
 
+// Sounds the last beat's ands, halfway to a beat that's `interval` after it.
+pub fn clap_ands(claps: [Clap], interval: Duration) {
+  ready = @speaker else return
+  sound_each(ready, claps, @last_beat_at + interval.float_seconds() / 2.0)
+}
+
+// Two patterns are told apart by side and by pitch.
+fn sound_each(ready: Speaker, claps: [Clap], at: F64) {
   for voice, clap in claps {
     pan = if claps.size == 1 { 0.0 } else if voice == 0 { -0.7 } else { 0.7 }
-    if clap != :silent { sound(ready, clap, pan, pitch: 1.0 + 0.4 * F64(voice)) }
+    if clap != :silent { sound(ready, clap, at, pan, pitch: 1.0 + 0.4 * F64(voice)) }
   }
 }
 
-fn sound(ready: Speaker, clap: Clap, pan: F64, pitch: F64 = 1.0) {
+fn sound(ready: Speaker, clap: Clap, at: F64, pan: F64, pitch: F64 = 1.0) {
   context = ready.context
   (frequency, gain) = if clap == :accented { (1700.0, 1.6) } else { (700.0, 0.7) }
   source = AudioBufferSourceNode(context, buffer: ready.noise)
@@ -69,5 +78,5 @@ fn sound(ready: Speaker, clap: Clap, pan: F64, pitch: F64 = 1.0) {
   tone.connect(volume)
   volume.connect(side)
   side.connect(context.destination)
-  source.start(@last_beat_at)
+  source.start(at)
 }

@@ -11,12 +11,20 @@ pub view PlayButton(voices: List<List<Beat>>, tempo: Tempo, edit current: Int?) 
   task keep_time {
     run while @is_playing
 
-    var due = Clock.monotonic()
+    var due = Clock.monotonic(), interval = 1m / tempo
     loop {
       position = ((@current else -1) + 1) % voices[0].size
       @current = position
+      beats = voices.map(voice => voice[position])
+      hands.clap(beats.map(beat => beat.on_beat), interval)
+
+      // A new tempo starts at a beat, so each and is halfway. It isn't booked with its beat, since
+      // it would then sound after Stop.
       interval = 1m / tempo
-      hands.clap(voices.map(voice => voice[position].on_beat), interval)
+      if cycle.has_ands(beats) {
+        await sleep(max(due + interval / 2 - Clock.monotonic(), 0s))
+        hands.clap_ands(beats.map(beat => beat.on_and), interval)
+      }
 
       // After the device has slept, this carries on, and doesn't rush to catch up.
       now = Clock.monotonic()
