@@ -1,7 +1,7 @@
 // Laying two patterns together, to see how they interlock.
-import ./cycle { Beat, Beats, Clap }
+import ./cycle { Beat, Beats, Clap, Half }
 
-// What the two patterns make of one beat.
+// What the two patterns make of one beat, or of one and.
 pub table Meeting | label: Str {
   shared_accent   | "shared accent"
   both_clap       | "both clap"
@@ -19,6 +19,9 @@ pub table meeting(first: Clap, second: Clap) -> Meeting {
 
 // Both patterns, repeated until they come round together.
 pub data Overlay { first: List<Beat>, second: List<Beat> } where first.size == second.size
+
+// A beat or its and. `position` counts from 0, at the first pattern's first beat.
+pub data Spot { position: Int, half: Half }
 
 // The second pattern's first beat falls `delay` beats after the first pattern's.
 pub fn lay(first: Beats, second: Beats, delay: Int) -> Overlay {
@@ -61,24 +64,40 @@ fn common_length(first: Int, second: Int) -> Int {
 
 pub fn Overlay.size(self) -> Size { @first.size }
 
-pub fn Overlay.meeting_at(self, position: Int) -> Meeting {
-  meeting(@first[position].on_beat, @second[position].on_beat)
+// Whether any clap, as it's laid, falls on an and.
+pub fn Overlay.has_ands(self) -> Bool { cycle.has_ands(@first) or cycle.has_ands(@second) }
+
+pub fn Overlay.meeting_at(self, position: Int, half: Half) -> Meeting {
+  meeting(@first[position].at(half), @second[position].at(half))
 }
 
-// Returns the beats on which the two meet in this way, numbered from 1 and in order.
-pub fn Overlay.beats_with(self, wanted: Meeting) -> List<Int> {
-  claim every number: Int {
-    result.has(number) == (1 <= number <= @first.size and @meeting_at(number - 1) == wanted)
+pub fn Overlay.shared_accents(self) -> List<Spot> { @spots_with(:shared_accent) }
+
+// The beats that nobody fills, whatever is on their ands, or else the ands that nobody fills.
+pub fn Overlay.unfilled(self, half: Half) -> List<Spot> {
+  @spots_with(:gap).filter(spot => spot.half == half)
+}
+
+// Returns the beats and ands on which the two meet in this way, in order.
+fn Overlay.spots_with(self, wanted: Meeting) -> List<Spot> {
+  claim every spot: Spot {
+    result.has(spot)
+      == (0 <= spot.position < @first.size and @meeting_at(spot.position, spot.half) == wanted)
   }
 
-  claim every i in 1..result.size { result[i - 1] < result[i] }
+  claim every i in 1..result.size { result[i - 1].half_beats_in() < result[i].half_beats_in() }
 
-  var numbers = List<Int>()
-  for i in 0..@size() {
-    if @meeting_at(i) == wanted { numbers.push(i + 1) }
+  var spots = List<Spot>()
+  for position in 0..@size() {
+    if @meeting_at(position, :on_beat) == wanted { spots.push(Spot { position, half: :on_beat }) }
+    if @meeting_at(position, :on_and) == wanted { spots.push(Spot { position, half: :on_and }) }
   }
 
-  numbers
+  spots
+}
+
+spec fn Spot.half_beats_in(self) -> Int {
+  2 * @position + if @half == :on_and { 1 } else { 0 }
 }
 
 // The table agrees with the brief's words, whichever pattern is on top.

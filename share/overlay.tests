@@ -4,12 +4,27 @@ fn laid(first: Str, second: Str, delay: Int = 0) -> Overlay {
   lay(cycle.of(first), cycle.of(second), delay)
 }
 
+// These are numbered from 1.
+fn beats_with(overlay: Overlay, wanted: Meeting) -> List<Int> {
+  overlay.spots_with(wanted).filter(spot => spot.half == :on_beat).map(spot => spot.position + 1)
+}
+
+fn names(spots: [Spot]) -> Text {
+  spots.map(it => "{it.position + 1}{it.half.suffix}").join(" ")
+}
+
 test "each pair of beats meets in its own way" {
   overlay = laid("XXXooo...", "Xo.Xo.Xo.")
-  expect overlay.beats_with(:shared_accent) == [1]
-  expect overlay.beats_with(:both_clap) == [2, 4, 5]
-  expect overlay.beats_with(:one_claps) == [3, 6, 7, 8]
-  expect overlay.beats_with(:gap) == [9]
+  expect beats_with(overlay, :shared_accent) == [1]
+  expect beats_with(overlay, :both_clap) == [2, 4, 5]
+  expect beats_with(overlay, :one_claps) == [3, 6, 7, 8]
+  expect beats_with(overlay, :gap) == [9]
+}
+
+test "an accent may be shared on an and, and a clap there doesn't fill its beat" {
+  overlay = lay(cycle.of("X.o.", ands: ".X.."), cycle.of("X...", ands: ".Xo."), 0)
+  expect names(overlay.shared_accents()) == "1 2&"
+  expect names(overlay.unfilled(:on_beat)) == "2 4" and names(overlay.unfilled(:on_and)) == "1& 4&"
 }
 
 test "a delay moves the second pattern later, and its end comes round to the front" {
@@ -19,7 +34,7 @@ test "a delay moves the second pattern later, and its end comes round to the fro
 test "patterns of different lengths repeat until they come round together" {
   overlay = laid("X.o.", "X..o.o")
   expect overlay.first == cycle.of("X.o.X.o.X.o.") and overlay.second == cycle.of("X..o.oX..o.o")
-  expect overlay.beats_with(:shared_accent) == [1] and overlay.beats_with(:gap) == [2, 8]
+  expect beats_with(overlay, :shared_accent) == [1] and beats_with(overlay, :gap) == [2, 8]
   expect laid("X".repeat(31), "o".repeat(32)).size() == 992
 }
 
@@ -39,7 +54,7 @@ test "no figure is doubled, for any two lengths" {
     for second in 2..=32 {
       overlay = laid("X{".".repeat(first - 1)}", "X{".".repeat(second - 1)}")
       expect overlay.size() == first * second / greatest_divisor(first, second)
-      expect overlay.beats_with(:shared_accent) == [1]
+      expect beats_with(overlay, :shared_accent) == [1]
     }
   }
 }

@@ -1,7 +1,7 @@
 // A cycle drawn as a flamenco clock, with its last beat at the top as 12 is on a clock's face.
 import math { tau }
 import ../../share/cycle { Beat, Clap, Half }
-import ../../share/overlay { Overlay }
+import ../../share/overlay { Meeting, Overlay, Spot }
 
 data Point { x: F64, y: F64 }
 
@@ -19,28 +19,38 @@ pub view Dial(beats: [Beat], current: Int? = none) {
   </svg>
 }
 
-// A spoke runs through each shared accent, and a dashed one through each gap.
+// A spoke runs through each shared accent, and a dashed one through each beat that nobody fills.
 pub view DoubleDial(overlay: Overlay, current: Int?) {
-  <svg class="dial double" viewBox="-100 -100 200 200" aria-hidden="true">
-    for position in 0..overlay.size() {
-      meeting = overlay.meeting_at(position)
-      if meeting is not (:shared_accent | :gap) { continue }
-      inner = point_of(position, overlay.size(), 42.0)
-      outer = point_of(position, overlay.size(), 75.0)
-      <line
-        class={meeting.name}
-        x1={inner.x.to_fixed(1)}
-        y1={inner.y.to_fixed(1)}
-        x2={outer.x.to_fixed(1)}
-        y2={outer.y.to_fixed(1)}
-        style.--spoke="{min(19.0, 260.0 / F64(overlay.size()))}px"
-      />
-    }
+  live spoke_width =
+    min(19.0, (if overlay.has_ands() { 130.0 } else { 260.0 }) / F64(overlay.size()))
+
+  <svg
+    class="dial double"
+    viewBox="-100 -100 200 200"
+    aria-hidden="true"
+    style.--spoke="{@spoke_width}px"
+  >
+    <Spokes spots={overlay.shared_accents()} size={overlay.size()} meeting={:shared_accent}/>
+    <Spokes spots={overlay.unfilled(:on_beat)} size={overlay.size()} meeting={:gap}/>
     <Ring beats={overlay.first} radius={70.0}/>
     <g class="second-voice"><Ring beats={overlay.second} radius={47.0}/></g>
     <Counts size={overlay.size()}/>
     <Hand size={overlay.size()} current={current}/>
   </svg>
+}
+
+view Spokes(spots: [Spot], size: Int, meeting: Meeting) {
+  for i, spot in spots key i {
+    inner = point_of(spot.position, size, 42.0, half: spot.half)
+    outer = point_of(spot.position, size, 75.0, half: spot.half)
+    <line
+      class={meeting.name}
+      x1={inner.x.to_fixed(1)}
+      y1={inner.y.to_fixed(1)}
+      x2={outer.x.to_fixed(1)}
+      y2={outer.y.to_fixed(1)}
+    />
+  }
 }
 
 // The accents are joined into a shape, which is the same wherever the count starts, only turned.

@@ -18,10 +18,23 @@ li {
 }
 li.shared_accent { background: var(--shared-accent); print-color-adjust: exact }
 li.gap { border: 1.5px dashed var(--input) }
+li.gap.on_and { border-style: dotted }
 .first-voice, .second-voice { display: grid; justify-items: center; gap: 0.25rem }
 .count { min-width: 1.2rem; border-radius: 0.3rem; color: var(--voice); font-size: 0.72rem; text-align: center }
 .count.start { background: var(--voice); color: var(--card); font-weight: 700 }
 .place { border-bottom: 1px solid var(--border); font-size: 0.8rem; font-weight: 600; text-align: center }
+
+/* With their ands, fewer beats fit on a line. */
+.score.with-ands { grid-template-columns: repeat(min(2 * var(--columns), 2 * var(--most)), minmax(0, 5.75rem)) }
+.with-ands { --most: 12 }
+.on_and .count, .on_and .place { font-size: 0.65rem; font-weight: 400 }
+.with-ands .count, .with-ands .place { line-height: 1.1rem; white-space: nowrap }
+@media (max-width: 70rem) {
+  .with-ands { --most: 6 }
+}
+@media (max-width: 36rem) {
+  .with-ands { --most: 4 }
+}
 @media (max-width: 50rem) {
   .score { grid-template-columns: repeat(min(var(--columns), 12), minmax(0, 5.75rem)) }
 }

@@ -4,7 +4,7 @@ import extra/data_table
 import ../../share/cycle { Beats }
 import ../../share/overlay
 
-data Start { beat: Int, shared_accents: Int, gaps: Int }
+data Start { beat: Int, shared_accents: Int, gaps: Int, unfilled_ands: Int }
 
 Start is fields.Fields
 
@@ -13,20 +13,22 @@ fn starts(first: Beats, second: Beats) -> List<Start> {
     laid = overlay.lay(first, second, delay)
     Start {
       beat: delay + 1,
-      shared_accents: laid.beats_with(:shared_accent).size,
-      gaps: laid.beats_with(:gap).size,
+      shared_accents: laid.shared_accents().size,
+      gaps: laid.unfilled(:on_beat).size,
+      unfilled_ands: laid.unfilled(:on_and).size,
     }
   })
 }
 
-pub view StartsTable(first: Beats, second: Beats, delay: Int, on.delay: Int) {
+pub view StartsTable(first: Beats, second: Beats, delay: Int, with_ands: Bool, on.delay: Int) {
   var query = data_table.Query { page_size: 50 }  // One page holds every start.
   live rows = starts(first, second)
   live columns = [
     data_table.column("beat", "Comes in on"),
     data_table.column("shared_accents", "Shared accents", numeric: true),
     data_table.column("gaps", "Unfilled beats", numeric: true),
-  ]
+    data_table.column("unfilled_ands", "Unfilled ands", numeric: true),
+  ].first_items(if with_ands { 4 } else { 3 })
   live table = data_table.table(
     @rows,
     start => "{start.beat}",

@@ -2,7 +2,7 @@
 import icons { Icon }
 import ../../share/entry { Entry }
 import ../../share/matching
-import ../../share/overlay { Meeting, Overlay }
+import ../../share/overlay { Spot }
 import ../../src/patterns
 import ./dial { DoubleDial }
 import ./layout { Shell }
@@ -96,8 +96,15 @@ view Together(first: Entry, second: Entry, delay: Int, on.delay: Int) {
         </p>
       }
       <dl class="findings">
-        <Finding overlay={@laid} meeting={:shared_accent} title="Shared accents"/>
-        <Finding overlay={@laid} meeting={:gap} title="Beats that nobody fills"/>
+        <Finding spots={@laid.shared_accents()} kind="shared_accent" title="Shared accents"/>
+        <Finding spots={@laid.unfilled(:on_beat)} kind="gap" title="Beats that nobody fills"/>
+        if @laid.has_ands() {
+          <Finding
+            spots={@laid.unfilled(:on_and)}
+            kind="gap on_and"
+            title="Ands that nobody fills"
+          />
+        }
       </dl>
       <Score
         overlay={@laid}
@@ -122,18 +129,19 @@ view Together(first: Entry, second: Entry, delay: Int, on.delay: Int) {
     first={first.details.beats}
     second={second.details.beats}
     delay={delay}
+    with_ands={@laid.has_ands()}
     on.delay={on.delay(value)}
   />
 }
 
-view Finding(overlay: Overlay, meeting: Meeting, title: Str) {
-  live numbers = overlay.beats_with(meeting)
+view Finding(spots: [Spot], kind: Literal, title: Str) {
+  live names = spots.map(spot => "{spot.position + 1}{spot.half.suffix}")
 
-  <div class={meeting.name}>
+  <div class={kind}>
     <dt>{title}</dt>
-    <dd class="total">"{@numbers.size}"</dd>
+    <dd class="total">"{spots.size}"</dd>
     <dd class="muted">
-      if @numbers.is_empty() { "None" } else { "On {@numbers.map(n => "{n}").join(", ")}" }
+      if spots.is_empty() { "None" } else { "On {@names.join(", ")}" }
     </dd>
   </div>
 }

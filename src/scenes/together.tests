@@ -13,8 +13,9 @@ fn open_together(first: Str, second: Str, delay: Int = 0) -> BrowserTab {
   joined("rocio").open_tab("/together?first={above}&second={below}&delay={delay}")
 }
 
-// The number of shared accents and where they are, and then the same for the gaps.
-fn findings(tab: BrowserTab) -> List<Text> { tab.texts(css(".findings dd")) }
+// The number of shared accents and where they are, and then the same for the unfilled beats and
+// ands.
+pub fn findings(tab: BrowserTab) -> List<Text> { tab.texts(css(".findings dd")) }
 
 test "a member picks two patterns, and sees their shared accents and the gaps" {
   play(() => {
@@ -112,7 +113,7 @@ test "the figures follow a contributor's change, and a removed pattern is explai
   })
 }
 
-fn column(tab: BrowserTab, number: Int) -> Text {
+pub fn column(tab: BrowserTab, number: Int) -> Text {
   tab.texts(css(".starts tbody tr > :nth-child({number})")).join(" ")
 }
 
