@@ -1,5 +1,5 @@
 // Laying two patterns together, to see how they interlock.
-import ./cycle { Beat, Beats, Clap, Half }
+import ./cycle { Beat, Beats, Clap, Half, beat_of }
 
 // What the two patterns make of one beat, or of one and.
 pub table Meeting | label: Str {
@@ -20,12 +20,12 @@ pub table meeting(first: Clap, second: Clap) -> Meeting {
 // Both patterns, repeated until they come round together.
 pub data Overlay { first: List<Beat>, second: List<Beat> } where first.size == second.size
 
-// A beat or its and. `position` counts from 0, at the first pattern's first beat.
-pub data Spot { position: Int, half: Half }
+// A beat or its and. `position` counts from 0, at the first beat.
+pub data Spot { position: Int, half: Half = :on_beat }
 
-// The second pattern's first beat falls `delay` beats after the first pattern's.
-pub fn lay(first: Beats, second: Beats, delay: Int) -> Overlay {
-  require 0 <= delay < second.size
+// The second pattern's first beat falls on `entrance`.
+pub fn lay(first: Beats, second: Beats, entrance: Spot) -> Overlay {
+  require 0 <= entrance.position < second.size
   claim never panics
 
   // It ends the first time that both come round together, so no figure is doubled.
@@ -36,16 +36,43 @@ pub fn lay(first: Beats, second: Beats, delay: Int) -> Overlay {
   }
 
   claim if first.size == second.size { result.first == first }
+  claim every i in 0..result.first.size { result.first[i] == first[i % first.size] }
+
+  // Coming in on an and puts each of the second's beats on an and, and its and on the next beat.
   claim every i in 0..result.first.size {
-    result.first[i] == first[i % first.size]
-      and result.second[i] == second[(i - delay).floor_mod(second.size)]
+    own = (i - entrance.position).floor_mod(second.size)
+    if entrance.half == :on_beat {
+      result.second[i] == second[own]
+    } else {
+      result.second[i].on_and == second[own].on_beat
+        and result.second[i].on_beat == second[before(own, second.size)].on_and
+    }
   }
 
+  turn: List<Beat> = if entrance.half == :on_and { half_a_beat_later(second) } else { second }
   size = common_length(first.size, second.size)
   prove if first.size == second.size { first.size % second.size == 0 and size <= first.size }
   Overlay {
     first: List.filled_by(size, i => first[i % first.size]),
-    second: List.filled_by(size, i => second[(i - delay).floor_mod(second.size)]),
+    second: List.filled_by(size, i => turn[(i - entrance.position).floor_mod(second.size)]),
+  }
+}
+
+fn half_a_beat_later(beats: [Beat]) -> List<Beat> {
+  List.filled_by(beats.size, i => beat_of(beats[before(i, beats.size)].on_and, beats[i].on_beat))
+}
+
+fn before(position: Int, size: Int) -> Int {
+  if position == 0 { size - 1 } else { position - 1 }
+}
+
+// Which of the second pattern's own beats or ands is laid on this spot.
+pub fn Spot.in_second(self, size: Int, entrance: Spot) -> Spot {
+  own = (@position - entrance.position).floor_mod(size)
+  match (entrance.half, @half) {
+    (:on_beat, _) => Spot { position: own, half: @half }
+    (:on_and, :on_and) => Spot { position: own, half: :on_beat }
+    (:on_and, :on_beat) => Spot { position: before(own, size), half: :on_and }
   }
 }
 

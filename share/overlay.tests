@@ -1,7 +1,7 @@
 import ./matching
 
 fn laid(first: Str, second: Str, delay: Int = 0) -> Overlay {
-  lay(cycle.of(first), cycle.of(second), delay)
+  lay(cycle.of(first), cycle.of(second), Spot { position: delay })
 }
 
 // These are numbered from 1.
@@ -22,7 +22,8 @@ test "each pair of beats meets in its own way" {
 }
 
 test "an accent may be shared on an and, and a clap there doesn't fill its beat" {
-  overlay = lay(cycle.of("X.o.", ands: ".X.."), cycle.of("X...", ands: ".Xo."), 0)
+  overlay =
+    lay(cycle.of("X.o.", ands: ".X.."), cycle.of("X...", ands: ".Xo."), Spot { position: 0 })
   expect names(overlay.shared_accents()) == "1 2&"
   expect names(overlay.unfilled(:on_beat)) == "2 4" and names(overlay.unfilled(:on_and)) == "1& 4&"
 }
@@ -40,8 +41,31 @@ test "patterns of different lengths repeat until they come round together" {
 
 test "a match that's delayed by its shift lies exactly on the other" (beats: Beats, start: u8) {
   recounted = Beats.of(matching.started_at(beats, start % beats.size)) else never
-  overlay = lay(beats, recounted, matching.shift_between(beats, recounted) else never)
+  shift = matching.shift_between(beats, recounted) else never
+  overlay = lay(beats, recounted, Spot { position: shift })
   expect overlay.second == overlay.first
+}
+
+// One mark for each beat and one for each and.
+fn written_out(beats: [Beat]) -> Text {
+  beats.map(beat => "{beat.on_beat.mark}{beat.on_and.mark}").join("")
+}
+
+// This is a different way to the same answer: the second is written out, and cut where it's needed.
+test "each pattern's claps are laid in order, from wherever the second comes in" (
+  first: Beats,
+  second: Beats,
+  start: u8,
+  is_half_later: Bool,
+) {
+  position = start % second.size
+  overlay =
+    lay(first, second, Spot { position, half: if is_half_later { :on_and } else { :on_beat } })
+  expect written_out(overlay.first) == written_out(first).repeat(overlay.size() / first.size)
+
+  cut = 2 * (second.size - position) - if is_half_later { 1 } else { 0 }
+  expect written_out(overlay.second)
+    == written_out(second).repeat(33)[cut..cut + 2 * overlay.size()]
 }
 
 fn greatest_divisor(a: Int, b: Int) -> Int {

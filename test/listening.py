@@ -112,6 +112,13 @@ def check_two_together(tab):
     open_player(tab, f"/together?first={first}&second={add('Xo..', 100)}")
     check_sound(tab, 1.4, first={0: "X", 0.8: "o"}, second={0: "X", 0.4: "o"})
 
+    open_player(tab, f"/together?first={first}&second={first}&half=true")
+    check_sound(tab, 1.4, first={0: "X", 0.8: "o"}, second={0.2: "X", 1.0: "o"})
+
+    # The second's last and comes round to the first beat.
+    open_player(tab, f"/together?first={first}&second={add('o...', 100, ands='.o.X')}&half=true")
+    check_sound(tab, 1.4, first={0: "X", 0.8: "o"}, second={0: "X", 0.2: "o", 0.8: "o"})
+
     # Three beats against four, with the second coming in on beat 2.
     open_player(tab, f"/together?first={first}&second={add('Xo.', 100)}&delay=1")
     check_sound(

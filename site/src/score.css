@@ -27,7 +27,7 @@ li.gap.on_and { border-style: dotted }
 /* With their ands, fewer beats fit on a line. */
 .score.with-ands { grid-template-columns: repeat(min(2 * var(--columns), 2 * var(--most)), minmax(0, 5.75rem)) }
 .with-ands { --most: 12 }
-.on_and .count, .on_and .place { font-size: 0.65rem; font-weight: 400 }
+.count.off-beat, .on_and .place { font-size: 0.65rem; font-weight: 400 }
 .with-ands .count, .with-ands .place { line-height: 1.1rem; white-space: nowrap }
 @media (max-width: 70rem) {
   .with-ands { --most: 6 }

@@ -1,12 +1,14 @@
 // Two patterns written one above the other, each with its own count.
-import ../../share/cycle { Half }
-import ../../share/overlay { Overlay }
+import ../../share/cycle
+import ../../share/overlay { Overlay, Spot }
 import ./strip { Mark }
 
-pub view Score(overlay: Overlay, first_size: Int, second_size: Int, delay: Int, current: Int?) {
+pub view Score(overlay: Overlay, first_size: Int, second_size: Int, entrance: Spot, current: Int?) {
   // A line holds whole turns of the first pattern, about a dozen beats in all.
   live columns = min(overlay.size(), first_size * max(1, 12 / first_size))
-  live with_ands = overlay.has_ands()
+
+  // Half a beat later, the second's beats are on the ands, even if all its claps are then on beats.
+  live with_ands = overlay.has_ands() or entrance.half == :on_and
 
   <ol
     class="score"
@@ -22,12 +24,12 @@ pub view Score(overlay: Overlay, first_size: Int, second_size: Int, delay: Int, 
           // Once the first pattern repeats, its own count no longer says where a beat is.
           if overlay.size() > first_size { <span class="place">"{i + 1}{half.suffix}"</span> }
           <span class="first-voice">
-            <Number position={i % first_size} half={half}/>
+            <Number spot={Spot { position: i % first_size, half }}/>
             <Mark clap={above} half={half}/>
           </span>
           <span class="second-voice">
             <Mark clap={below} half={half}/>
-            <Number position={(i - delay).floor_mod(second_size)} half={half}/>
+            <Number spot={Spot { position: i, half }.in_second(second_size, entrance)}/>
           </span>
           <span class="sr-only">"{above.label} and {below.label}: {meeting.label}"</span>
         </li>
@@ -36,8 +38,12 @@ pub view Score(overlay: Overlay, first_size: Int, second_size: Int, delay: Int, 
   </ol>
 }
 
-view Number(position: Int, half: Half) {
-  <span class="count" class.start={position == 0 and half == :on_beat}>
-    "{position + 1}{half.suffix}"
+view Number(spot: Spot) {
+  <span
+    class="count"
+    class.start={spot == Spot { position: 0 }}
+    class.off-beat={spot.half == :on_and}
+  >
+    "{spot.position + 1}{spot.half.suffix}"
   </span>
 }

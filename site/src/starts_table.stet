@@ -1,16 +1,16 @@
 // Every beat on which the second pattern could come in, to help find where two interlock best.
 import fields
 import extra/data_table
-import ../../share/cycle { Beats }
-import ../../share/overlay
+import ../../share/cycle { Beats, Half }
+import ../../share/overlay { Spot }
 
 data Start { beat: Int, shared_accents: Int, gaps: Int, unfilled_ands: Int }
 
 Start is fields.Fields
 
-fn starts(first: Beats, second: Beats) -> List<Start> {
+fn starts(first: Beats, second: Beats, half: Half) -> List<Start> {
   List.filled_by(second.size, delay => {
-    laid = overlay.lay(first, second, delay)
+    laid = overlay.lay(first, second, Spot { position: delay, half })
     Start {
       beat: delay + 1,
       shared_accents: laid.shared_accents().size,
@@ -20,9 +20,9 @@ fn starts(first: Beats, second: Beats) -> List<Start> {
   })
 }
 
-pub view StartsTable(first: Beats, second: Beats, delay: Int, with_ands: Bool, on.delay: Int) {
+pub view StartsTable(first: Beats, second: Beats, entrance: Spot, with_ands: Bool, on.delay: Int) {
   var query = data_table.Query { page_size: 50 }  // One page holds every start.
-  live rows = starts(first, second)
+  live rows = starts(first, second, entrance.half)
   live columns = [
     data_table.column("beat", "Comes in on"),
     data_table.column("shared_accents", "Shared accents", numeric: true),
@@ -50,10 +50,10 @@ pub view StartsTable(first: Beats, second: Beats, delay: Int, with_ands: Bool, o
         if field == "beat" {
           <button
             class="small"
-            aria-pressed={start.beat == delay + 1}
+            aria-pressed={start.beat == entrance.position + 1}
             on.click={on.delay(start.beat - 1)}
           >
-            "Beat {start.beat}"
+            "Beat {start.beat}{entrance.half.suffix}"
           </button>
         } else {
           "{@table.cell_text(start, field)}"

@@ -18,13 +18,14 @@ view TogetherScreen(
   edit first: Text = "",
   edit second: Text = "",
   edit delay: Int = 0,
+  edit half: Bool = false,
 ) at "/together" in Shell {
   live entries = await Server.patterns.list()
   live first_entry = @entries.first_where(entry => entry.id == @first)
   live second_entry = @entries.first_where(entry => entry.id == @second)
 
   fn choose(first_id: Text, second_id: Text) {
-    (@first, @second, @delay) = (first_id, second_id, 0)
+    (@first, @second, @delay, @half) = (first_id, second_id, 0, false)
   }
 
   <title>"Lay two together"</title>
@@ -50,11 +51,15 @@ view TogetherScreen(
   </div>
   if @first_entry is some(above) and @second_entry is some(below) {
     // The address can hold any number, and the second pattern may have been shortened since.
+    size = below.details.beats.size
     <Together
       first={above}
       second={below}
-      delay={@delay.floor_mod(below.details.beats.size)}
-      on.delay={@delay = value.floor_mod(below.details.beats.size)}
+      entrance={Spot {
+        position: @delay.floor_mod(size),
+        half: if @half { :on_and } else { :on_beat },
+      }}
+      on.move={(@delay, @half) = (value.position.floor_mod(size), value.half == :on_and)}
     />
   } else if (@first != "" and @first_entry is none) or (@second != "" and @second_entry is none) {
     <p class="empty">"One of those patterns isn't in the book any more. Choose another."</p>
@@ -65,25 +70,47 @@ view TogetherScreen(
   }
 }
 
-view Together(first: Entry, second: Entry, delay: Int, on.delay: Int) {
-  live laid = overlay.lay(first.details.beats, second.details.beats, delay)
+view Together(first: Entry, second: Entry, entrance: Spot, on.move: Spot) {
+  live laid = overlay.lay(first.details.beats, second.details.beats, entrance)
   live sizes = (first.details.beats.size, second.details.beats.size)
   live has_dial = @laid.size() <= most_beats_on_a_dial
   var current: Int? = none
+
+  fn come_in_on(position: Int) { on.move(Spot { ..entrance, position }) }
 
   <article class="card" class.stage={@has_dial}>
     if @has_dial { <DoubleDial overlay={@laid} current={@current}/> }
     <div class="stack">
       <div class="row spread">
         <div class="stepper">
-          <button class="icon" aria-label="Come in earlier" on.click={on.delay(delay - 1)}>
+          <button
+            class="icon"
+            aria-label="Come in earlier"
+            on.click={come_in_on(entrance.position - 1)}
+          >
             <Icon name={icons.chevron_left}/>
           </button>
-          <output>"The second comes in on beat " <strong>"{delay + 1}"</strong></output>
-          <button class="icon" aria-label="Come in later" on.click={on.delay(delay + 1)}>
+          <output>
+            "The second comes in on beat "
+            <strong>"{entrance.position + 1}{entrance.half.suffix}"</strong>
+          </output>
+          <button
+            class="icon"
+            aria-label="Come in later"
+            on.click={come_in_on(entrance.position + 1)}
+          >
             <Icon name={icons.chevron_right}/>
           </button>
         </div>
+        <label>
+          <input
+            type="checkbox"
+            role="switch"
+            checked={entrance.half == :on_and}
+            on.change={on.move(Spot { ..entrance, half: if checked { :on_and } else { :on_beat } })}
+          />
+          "Half a beat later"
+        </label>
         <Player
           voices={[@laid.first, @laid.second]}
           tempo={first.details.tempo}
@@ -110,27 +137,27 @@ view Together(first: Entry, second: Entry, delay: Int, on.delay: Int) {
         overlay={@laid}
         first_size={@sizes.0}
         second_size={@sizes.1}
-        delay={delay}
+        entrance={entrance}
         current={@current}
       />
     </div>
   </article>
   if matching.shift_between(first.details.beats, second.details.beats) is some(shift) {
     <div class="row same-cycle">
-      if @laid.first == @laid.second {
+      if entrance.half == :on_beat and @laid.first == @laid.second {
         <p>"These are the same cycle, and from here every beat agrees."</p>
       } else {
         <p>"These are the same cycle, from a different start."</p>
-        <button class="small" on.click={on.delay(shift)}>"Line them up"</button>
+        <button class="small" on.click={on.move(Spot { position: shift })}>"Line them up"</button>
       }
     </div>
   }
   <StartsTable
     first={first.details.beats}
     second={second.details.beats}
-    delay={delay}
+    entrance={entrance}
     with_ands={@laid.has_ands()}
-    on.delay={on.delay(value)}
+    on.delay={come_in_on(value)}
   />
 }
 

@@ -145,7 +145,9 @@ test "laying two patterns together changes neither, even for their contributor" 
     (base, contra) = (write_down(lola, "Base", "Xoo."), write_down(lola, "Contra", "o.Xo"))
     as_written = lola.send(Server.patterns.list())
     tab = lola.open_tab("/together?first={base}&second={contra}")
-    for button in ["Come in later", "Line them up", "Come in earlier", "Beat 4"] {
+    for button in [
+      "Half a beat later", "Come in later", "Line them up", "Come in earlier", "Beat 4",
+    ] {
       tab.click(button)
       expect lola.send(Server.patterns.list()) == as_written
     }
