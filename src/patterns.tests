@@ -20,6 +20,11 @@ pub fn change_beats(member: TestClient, id: Str, marks: Str, ands: Str? = none) 
   _ = member.send(Server.patterns.update(id, Edit.of(saved, changed)))
 }
 
+pub fn renumber(member: TestClient, id: Str, first_number: Int) {
+  saved = member.send(Server.patterns.one(id)).details
+  _ = member.send(Server.patterns.update(id, Edit.of(saved, Details { ..saved, first_number })))
+}
+
 pub fn take_out(member: TestClient, id: Str) {
   member.send(Server.patterns.remove(id, Seen.of(member.send(Server.patterns.one(id)).details)))
 }
@@ -66,6 +71,22 @@ test "a request that's written by hand can't skip the form's checks" with scenar
   })
 }
 
+test "a first number has to be from 1 to the pattern's length" with scenarios {
+  play(() => {
+    lola = joined("lola")
+    twelve = "[{List.filled(12, Text(`"soft"`)).join(",")}]"
+    for number in [0, 13, -1] {
+      expect post_by_hand(lola, "Manuela", "{twelve},\"first_number\":{number}")
+        .contains("Number the first beat from 1")
+    }
+
+    expect lola.send(Server.patterns.list()).is_empty()
+    expect post_by_hand(lola, "Manuela", "{twelve},\"first_number\":12").status() == 200
+    [entry] = lola.send(Server.patterns.list()) else never
+    expect entry.details.first_number == 12
+  })
+}
+
 test "no member, director or admin can change or remove another's pattern" with scenarios {
   play(() => {
     lola = joined("lola")
@@ -73,6 +94,8 @@ test "no member, director or admin can change or remove another's pattern" with 
     for other in [joined("rocio"), invited("pilar", :director).0, signed_in("admin")] {
       expect change_beats(other, id, "Xo") fails e
         and e.message == "Only the member who wrote this pattern down can change it."
+      expect change_beats(other, id, ".XXX", ands: "o...") fails e and e.kind is :forbidden
+      expect renumber(other, id, 2) fails e and e.kind is :forbidden
       expect take_out(other, id) fails e and e.kind is :forbidden
       expect other.send(Server.patterns.own(id)) fails e and e.kind is :forbidden
     }

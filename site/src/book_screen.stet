@@ -60,7 +60,7 @@ view BookCard(card: Card) {
   live reference = Reference.of(card.entries[0])
 
   <article class="card with-dial">
-    <Dial beats={@reference.beats}/>
+    <Dial beats={@reference.beats} count={@reference.count}/>
     <div class="stack body">
       <div class="row">
         <span class="kind">"{card.palos()} · {@reference.beats.size} beats"</span>

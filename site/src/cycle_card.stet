@@ -27,7 +27,7 @@ pub view CycleCard(cycle: Cycle, may_decide: Bool) {
   }
 
   <article class="card with-dial" tabindex="-1">
-    <Dial beats={@reference.beats}/>
+    <Dial beats={@reference.beats} count={@reference.count}/>
     <div class="groups">
       for family in cycle.families {
         <div class="group" class.linked={family.entries.size > 1}>

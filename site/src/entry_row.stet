@@ -1,15 +1,22 @@
 // An entry's name, its credits and its beats, as lists show them.
 import locale
+import ../../share/counting { Count }
 import ../../share/cycle { Beat }
 import ../../share/entry { Decision, Entry }
 import ../../share/matching
 import ./strip { Strip }
 
 // The count that a list's rows are lined up under. `name` finishes "Starts on beat 8 of".
-pub data Reference { entry_id: Text?, name: Text, beats: List<Beat> }
+pub data Reference { entry_id: Text?, name: Text, beats: List<Beat>, count: Count }
 
 pub fn Reference.of(entry: Entry) -> Reference {
-  Reference { entry_id: entry.id, name: "“{entry.details.name}”", beats: entry.details.beats }
+  details = entry.details
+  Reference {
+    entry_id: entry.id,
+    name: "“{details.name}”",
+    beats: details.beats,
+    count: details.count(),
+  }
 }
 
 // The entry is drawn so that its beats fall under the reference's, and it keeps its own numbers.
@@ -23,13 +30,18 @@ pub view EntryRow(entry: Entry, reference: Reference, children: view()) {
       <p class="credit">"{entry.contributor}, taught by {@details.teacher}"</p>
     </div>
     <div class="beats">
-      <Strip beats={@details.beats} delay={@shift else 0} label="The beats of {@details.name}"/>
+      <Strip
+        beats={@details.beats}
+        count={@details.count()}
+        delay={@shift else 0}
+        label="The beats of {@details.name}"
+      />
       if reference.entry_id != entry.id and @shift is some(beats_in) {
         <p class="shift">
           if beats_in == 0 {
             "Starts on the same beat as {reference.name}"
           } else {
-            "Starts on beat {beats_in + 1} of {reference.name}"
+            "Starts on beat {reference.count.number_at(beats_in)} of {reference.name}"
           }
         </p>
       }

@@ -2,6 +2,7 @@
 import editing { Draft }
 import text_search
 import widgets/combobox { Combobox }
+import ../../share/counting { Count }
 import ../../share/cycle { Beat }
 import ../../share/cycles
 import ../../share/details { Details, Palo, usual_tempo }
@@ -17,10 +18,11 @@ const most_suggestions = 8
 // `others` is the rest of the book.
 pub view PatternFields(edit draft: Draft<Details>, others: [Entry]) {
   live beats = marked(@draft.beats)
+  live count = Count { size: @beats.size }
   var current: Int? = none
 
   <div class="card stage">
-    <Dial beats={@beats} current={@current}/>
+    <Dial beats={@beats} count={@count} current={@current}/>
     <div class="stack">
       <BeatPad draft={edit @draft.beats} current={@current}>
         <PlayButton
@@ -31,7 +33,7 @@ pub view PatternFields(edit draft: Draft<Details>, others: [Entry]) {
       </BeatPad>
     </div>
   </div>
-  <AlreadyInTheBook beats={@beats} others={others}/>
+  <AlreadyInTheBook beats={@beats} count={@count} others={others}/>
   <div class="card fields">
     <Field label="Name" value={edit @draft.name} placeholder="What you call it"/>
     <TeacherField draft={edit @draft} others={others}/>
@@ -56,9 +58,9 @@ pub view PatternFields(edit draft: Draft<Details>, others: [Entry]) {
   </div>
 }
 
-view AlreadyInTheBook(beats: [Beat], others: [Entry]) {
+view AlreadyInTheBook(beats: [Beat], count: Count, others: [Entry]) {
   live found = cycles.matching_entries(others, beats)
-  live reference = Reference { entry_id: none, name: "your count", beats }
+  live reference = Reference { entry_id: none, name: "your count", beats, count }
 
   if not @found.is_empty() {
     <div class="card entries known">

@@ -31,9 +31,14 @@ view PatternScreen(id: Text) at "/patterns/{id}" in Shell {
     <a class="button" href="/together?first={id}"><Icon name={icons.blend}/>"Lay with another"</a>
   </header>
   <article class="card stage">
-    <Dial beats={@details.beats} current={@current}/>
+    <Dial beats={@details.beats} count={@details.count()} current={@current}/>
     <div class="stack">
-      <Strip beats={@details.beats} label="The beats of {@details.name}" current={@current}/>
+      <Strip
+        beats={@details.beats}
+        count={@details.count()}
+        label="The beats of {@details.name}"
+        current={@current}
+      />
       <div class="row spread">
         <Player voices={[@details.beats]} tempo={@details.tempo} current={edit @current}/>
         <Legend/>

@@ -1,9 +1,10 @@
 // A cycle drawn as a row of beats, each with the number that its contributor gives it.
+import ../../share/counting { Count }
 import ../../share/cycle { Beat, Clap, Half }
 
 // With a `delay`, its first beat is drawn that many places along, and its last ones come round to
 // the front.
-pub view Strip(beats: [Beat], label: Str, delay: Int = 0, current: Int? = none) {
+pub view Strip(beats: [Beat], count: Count, label: Str, delay: Int = 0, current: Int? = none) {
   live has_ands = cycle.has_ands(beats)
 
   <ol class="strip" class.with-ands={@has_ands} aria-label={label} style.--beats={beats.size}>
@@ -17,7 +18,7 @@ pub view Strip(beats: [Beat], label: Str, delay: Int = 0, current: Int? = none) 
           class.sounding={current == position and half == :on_beat}
         >
           <Mark clap={clap} half={half}/>
-          <span class="count">"{position + 1}{half.suffix}"</span>
+          <span class="count">{count.name_at(position, half)}</span>
           <span class="sr-only">" {clap.label}"</span>
         </li>
       }

@@ -19,6 +19,7 @@ test "a book from before ands has the same beats, numbers, credits, decisions an
     lola = signed_in("lola")
     expect lola.send(Server.patterns.list()).map(it => it.details.beats)
       == ["Xoo.", "oo.X", ".Xoo", "X.oX..", "X.X.o."].map(marks => cycle.of(marks))
+    expect lola.send(Server.patterns.list()).all(it => it.details.first_number == 1)
     expect outline(lola) == ["AB|C?"]
 
     tab = lola.open_tab("/matches")

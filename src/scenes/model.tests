@@ -5,7 +5,7 @@ import ../../share/cycles { Cycle }
 import ../account { joined, signed_in }
 import ../decisions { link_with, outline, reopen, set_apart }
 import ../main { play }
-import ../patterns { change_beats, take_out, write_down }
+import ../patterns { change_beats, renumber, take_out, write_down }
 
 with scenarios
 
@@ -26,6 +26,7 @@ table Count | marks: Str | ands: Str | cycle: Int {
 type Step =
   | add(Count)
   | change(u8, Count)
+  | renumber(u8, u8)
   | remove(u8)
   | link(u8, u8)
   | keep_apart(u8)
@@ -40,6 +41,7 @@ data Row {
   id: Text,
   name: Text,
   cycle: Int,
+  first_number: Int = 1,
   family: Int? = none,
   reason: Text = "",
   about: List<Text> = [],
@@ -93,6 +95,11 @@ fn Model.take_step(edit self, step: Step, lola: TestClient, director: TestClient
       change_beats(lola, @rows[at].id, count.marks, ands: count.ands)
       if count.cycle != @rows[at].cycle { @unplace(at) }
       @rows[at].cycle = count.cycle
+    }
+    :renumber(number, first) => {
+      at = @pick(number, _ => true) else return
+      @rows[at].first_number = first % 3 + 1
+      renumber(lola, @rows[at].id, @rows[at].first_number)
     }
     :remove(number) => {
       at = @pick(number, _ => true) else return
@@ -174,6 +181,8 @@ test "the server's matches agree with a plain list, whatever is done to the book
     for step in Count.all.map(count => Step.add(count)) + steps {
       model.take_step(step, lola, director)
       expect outline(lola) == model.outline()
+      expect lola.send(Server.patterns.list()).map(entry => entry.details.first_number)
+        == model.rows.map(row => row.first_number)
       expect lola.send(Server.decisions.waiting_count())
         == model.rows.count(row => model.is_waiting(row))
       for cycle in lola.send(Server.decisions.list()).cycles { model.check_reasons(cycle) }
