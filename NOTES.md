@@ -56,6 +56,7 @@ Listening:
 - The and after 3 is written "3&". A pattern's ands are drawn, as diamonds, if any is clapped. The form also shows them when she asks.
 - The contributor gives her first beat's number, from 1 to the pattern's length, and any other is refused. The numbers run on and wrap, as in 12, 1, 2 … 11, on every screen. The dial has the highest on top, and marks her first beat.
 - "Move the start" keeps each clap's number. Shortening a pattern below its first number resets that to 1.
+- If she changes a pattern on two devices, its beats and ands are kept or replaced together. Its first number is a field of its own, so the form says if that has changed meanwhile, and takes the new one unless she has changed it too.
 - A blank or traditional pattern starts on 1, with silent ands. So does one from before the book had ands and numbers.
 - A pattern that she hasn't saved yet, or a change to one, stays on that device until she saves or cancels it. It's there when she comes back to its form, even after signing out, and isn't shown to another member.
 - Variants form a family: a pattern that's linked with one of them is linked with all, and is kept apart from the cycle's other families.

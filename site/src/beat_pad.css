@@ -13,6 +13,8 @@
 .pad button.on_and { border-style: dashed }
 .on_and .count { font-size: 0.7rem }
 .count { color: var(--muted-foreground); font-size: 0.8rem }
+.first-number { display: flex; align-items: center; gap: 0.5rem; font-weight: inherit }
+.first-number select { width: auto }
 .tools { --gap: 0.75rem 2rem }
 @media (max-width: 36rem) {
   .pad { grid-template-columns: repeat(6, minmax(0, 1fr)) }

@@ -1,12 +1,21 @@
 // The part of the form where a member marks her beats.
 import editing { Draft }
 import icons { Icon }
+import ../../share/counting { Count }
 import ../../share/cycle { Beat, Beats, Clap, Half, beat_of, max_beats, min_beats }
+import ../../share/details { Details }
 import ../../share/matching
 import ./strip { Legend, Mark }
 
 // The beats so far, which may still be all silent.
 pub fn marked(draft: Draft<Beats>) -> List<Beat> { draft.map(beat => beat.value() else :silent) }
+
+// Her count so far. It starts again from 1 if the pattern has become too short for its first
+// number.
+pub fn counted(draft: Draft<Details>) -> Count {
+  (size, first_number) = (draft.beats.size, draft.first_number.value() else 1)
+  Count { size, first_number: if 1 <= first_number <= size { first_number } else { 1 } }
+}
 
 table after_tap(clap: Clap) -> Clap {
   :silent   => :soft
@@ -22,24 +31,25 @@ fn tapped(beat: Beat, half: Half) -> Beat {
 }
 
 // The children go beside the pad's own buttons.
-pub view BeatPad(edit draft: Draft<Beats>, current: Int?, children: view()) {
+pub view BeatPad(edit draft: Draft<Details>, current: Int?, children: view()) {
   var wants_ands = false
-  live beats = marked(@draft)
+  live beats = marked(@draft.beats)
+  live count = counted(@draft)
   live has_ands = cycle.has_ands(@beats)
   live shows_ands = @wants_ands or @has_ands
 
   fn tap(position: Int, half: Half) {
-    @draft[position].set(tapped(@beats[position], half))
+    @draft.beats[position].set(tapped(@beats[position], half))
 
     // Otherwise the ands would vanish under her finger as she silences the last one.
     if half == :on_and { @wants_ands = true }
   }
 
-  <div class="pad" role="group" aria-label="Beats" tabindex="-1" form-part={edit @draft}>
+  <div class="pad" role="group" aria-label="Beats" tabindex="-1" form-part={edit @draft.beats}>
     for position, beat in @beats key position {
       for half in cycle.halves(@shows_ands) key half {
         clap = beat.at(half)
-        number = "{position + 1}{half.suffix}"
+        number = @count.name_at(position, half)
         <button
           type="button"
           class="plain {clap.name} {half.name}"
@@ -70,38 +80,52 @@ pub view BeatPad(edit draft: Draft<Beats>, current: Int?, children: view()) {
   <div class="row tools">
     <Length draft={edit @draft}/>
     <Start draft={edit @draft}/>
+    <label class="first-number">
+      "Count from"
+      <select value={edit @draft.first_number}>
+        for number in 1..=@beats.size { <option value={number}>"{number}"</option> }
+      </select>
+    </label>
     children()
   </div>
 }
 
-view Length(edit draft: Draft<Beats>) {
+view Length(edit draft: Draft<Details>) {
+  fn shorten() {
+    _ = @draft.beats.remove(@draft.beats.size - 1)
+    @draft.first_number.set(counted(@draft).first_number)
+  }
+
   <div class="stepper">
     <button
       type="button"
       class="icon"
       aria-label="One beat fewer"
-      disabled={@draft.size <= min_beats}
-      on.click={_ = @draft.remove(@draft.size - 1)}
+      disabled={@draft.beats.size <= min_beats}
+      on.click={shorten()}
     >
       <Icon name={icons.minus}/>
     </button>
-    <output>"{@draft.size} beats"</output>
+    <output>"{@draft.beats.size} beats"</output>
     <button
       type="button"
       class="icon"
       aria-label="One beat more"
-      disabled={@draft.size >= max_beats}
-      on.click={@draft.add().set(:silent)}
+      disabled={@draft.beats.size >= max_beats}
+      on.click={@draft.beats.add().set(:silent)}
     >
       <Icon name={icons.plus}/>
     </button>
   </div>
 }
 
-// Moves the start of the count, and leaves the cycle as it is.
-view Start(edit draft: Draft<Beats>) {
+// Moves the start of the count, and leaves the cycle and each clap's number as they are.
+view Start(edit draft: Draft<Details>) {
   fn start_at(shift: Int) {
-    for position, beat in matching.started_at(marked(@draft), shift) { @draft[position].set(beat) }
+    @draft.first_number.set(counted(@draft).number_at(shift))
+    for position, beat in matching.started_at(marked(@draft.beats), shift) {
+      @draft.beats[position].set(beat)
+    }
   }
 
   <div class="stepper">
@@ -109,7 +133,7 @@ view Start(edit draft: Draft<Beats>) {
       type="button"
       class="icon"
       aria-label="Start one beat earlier"
-      on.click={start_at(@draft.size - 1)}
+      on.click={start_at(@draft.beats.size - 1)}
     >
       <Icon name={icons.chevron_left}/>
     </button>

@@ -7,7 +7,7 @@ import ../../share/cycle { Beat }
 import ../../share/cycles
 import ../../share/details { Details, Palo, usual_tempo }
 import ../../share/entry { Entry }
-import ./beat_pad { BeatPad, marked }
+import ./beat_pad { BeatPad, counted, marked }
 import ./dial { Dial }
 import ./entry_row { EntryRow, Reference }
 import ./layout { Field }
@@ -18,13 +18,13 @@ const most_suggestions = 8
 // `others` is the rest of the book.
 pub view PatternFields(edit draft: Draft<Details>, others: [Entry]) {
   live beats = marked(@draft.beats)
-  live count = Count { size: @beats.size }
+  live count = counted(@draft)
   var current: Int? = none
 
   <div class="card stage">
     <Dial beats={@beats} count={@count} current={@current}/>
     <div class="stack">
-      <BeatPad draft={edit @draft.beats} current={@current}>
+      <BeatPad draft={edit @draft} current={@current}>
         <PlayButton
           voices={[@beats]}
           tempo={@draft.tempo.value() else usual_tempo}

@@ -21,6 +21,7 @@ view NewPatternScreen() at "/new" in Shell {
 
   fn start_from(compas: Compas) {
     @draft.beats.set(cycle.of(compas.marks))
+    @draft.first_number.set(1)
     @draft.palo.set(compas.palo)
     @draft.tempo.set(compas.tempo)
   }

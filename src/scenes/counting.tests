@@ -1,6 +1,7 @@
 // Numbering a pattern's beats as its contributor counts them.
 import test_tabs { BrowserTab, css }
 import server/scenarios
+import ../../share/cycle
 import ../account { joined }
 import ../decisions { link_with, outline }
 import ../main { play }
@@ -35,10 +36,13 @@ test "a new number keeps a link and everyone else's count, and a changed and end
     b = write_down(rocio, "B", "o.X.", ands: "...o")
     _ = write_down(lola, "D", "X.o.")
     link_with(pilar, b, a)
-    renumber(rocio, b, 3)
+    tab = rocio.open_tab("/patterns/{b}/edit")
+    tab.type("Count from", "3")
+    expect tab.texts(css(".shift")) == ["Starts on beat 1 of your count"]
+    expect tab.count(css(".alert")) == 0
+    tab.click("Save")
     expect outline(lola) == ["AB?"]
 
-    tab = rocio.open_tab("/patterns/{b}")
     expect numbers_of(tab, "B") == "3 4 1 2"
     expect tab.texts(css(".shift")) == ["Starts on beat 1 of this count"]
     for path in ["/", "/matches", "/patterns/{a}"] {
@@ -53,5 +57,68 @@ test "a new number keeps a link and everyone else's count, and a changed and end
     expect tab.has_text(css(".alert"), "decision to link it or keep it apart will end")
     tab.click("Save")
     expect outline(lola) == ["B?D"] and lola.send(Server.patterns.one(b)).family_id is none
+  })
+}
+
+fn on_the_pad(tab: BrowserTab, kind: Str) -> Text {
+  tab.texts(css(".pad .plain{kind} .count")).join(" ")
+}
+
+test "moving the start keeps each clap's number, and shortening may reset the count" {
+  play(() => {
+    tab = joined("lola").open_tab("/new")
+    for button in ["Soleá", "Show the ands", "Beat 12&, silent", "Start one beat earlier"] {
+      tab.click(button)
+    }
+
+    match each(0..3) {
+      0 => {}
+      1 => tab.reload()
+      else => {
+        tab.click("Together")
+        tab.visit("/new")
+      }
+    }
+
+    expect on_the_pad(tab, ".on_beat") == "12 1 2 3 4 5 6 7 8 9 10 11"
+    expect on_the_pad(tab, ".accented") == "12 3 6 8 10"
+      and on_the_pad(tab, ".on_and.soft") == "12&"
+    expect tab.value("Count from") == "12" and tab.texts(css(".dial .start")) == ["12"]
+
+    tab.click("One beat fewer")
+    expect on_the_pad(tab, ".on_beat") == "1 2 3 4 5 6 7 8 9 10 11"
+    expect on_the_pad(tab, ".accented") == "1 4 7 9 11" and on_the_pad(tab, ".on_and.soft") == "1&"
+    tab.click("One beat more")
+    expect tab.value("Count from") == "1"
+  })
+}
+
+test "a first number stays while it fits, and a traditional pattern starts on 1" {
+  play(() => {
+    tab = joined("lola").open_tab("/new")
+    tab.click("Tangos")
+    expect tab.texts(css(".first-number option")) == ["1", "2", "3", "4"]
+    tab.type("Count from", "3")
+    tab.click("One beat fewer")
+    expect on_the_pad(tab, "") == "3 1 2"
+    tab.click("Sevillanas")
+    expect on_the_pad(tab, "") == "1 2 3 4 5 6"
+  })
+}
+
+test "a start that's moved on another device doesn't part an and from its beat, and she's told" {
+  play(() => {
+    lola = joined("lola")
+    id = write_down(lola, "Tangos", ".oXo")
+    laptop = lola.open_tab("/patterns/{id}/edit")
+    phone = lola.open_tab("/patterns/{id}/edit", browser: "phone")
+    for button in ["Show the ands", "Beat 3&, silent"] { phone.click(button) }
+    for button in ["Start one beat later", "Save"] { laptop.click(button) }
+    phone.click("Save")
+    expect lola.send(Server.patterns.own(id)).beats == cycle.of("oXo.")
+    expect phone.has_text(css("form"), "This changed to “2” while you were editing.")
+
+    for button in ["Keep mine", "Save"] { phone.click(button) }
+    expect lola.send(Server.patterns.own(id)).beats == cycle.of(".oXo", ands: "..o.")
   })
 }

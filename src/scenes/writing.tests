@@ -46,11 +46,12 @@ test "she starts from a traditional pattern, and moves the start of its count" {
     tab.click("Soleá")
     expect tab.texts(css(".pad .accented .count")) == ["3", "6", "8", "10", "12"]
     tab.click("Start one beat earlier")
-    expect tab.texts(css(".pad .accented .count")) == ["1", "4", "7", "9", "11"]
+    expect tab.texts(css(".pad .accented .count")) == ["12", "3", "6", "8", "10"]
     for _ in 0..3 { tab.click("Start one beat later") }
     fill_in(tab, "From the three")
     tab.click("Add to the book")
-    expect lola.send(Server.patterns.list())[0].details.beats == cycle.of("XooXoXoXoXoo")
+    saved = lola.send(Server.patterns.list())[0].details
+    expect saved.beats == cycle.of("XooXoXoXoXoo") and saved.first_number == 3
   })
 }
 
@@ -165,7 +166,7 @@ test "she's warned before a change ends a link, and not when it only moves her s
     tab = lola.open_tab("/patterns/{a}/edit")
     tab.click("Start one beat later")
     expect tab.texts(css(".known h3")) == ["B", "C"] and tab.count(css(".alert")) == 0
-    tab.click("Beat 1, soft")
+    tab.click("Beat 2, soft")
     expect tab.has_text(
       css(".alert"),
       "the director's decision to link it or keep it apart will end",
@@ -215,12 +216,12 @@ test "the beats that she has marked are still there when she comes back to a new
     tab.click("Start one beat later")
     fill_in(tab, "From the two")
     go_and_return(tab)
-    expect tab.texts(css(".pad .accented .count")) == ["2"]
+    expect tab.texts(css(".pad .accented .count")) == ["3"]
 
     tab.click("Add to the book")
     saved = lola.send(Server.patterns.list())[1].details
     expect (saved.name, saved.teacher, saved.palo) == ("From the two", "La Tati", :tangos)
-    expect saved.beats == cycle.of("oXo.")
+    expect saved.beats == cycle.of("oXo.") and saved.first_number == 2
   })
 }
 
