@@ -16,3 +16,22 @@ pub fn Count.number_at(self, position: Int) -> Int {
 pub fn Count.name_at(self, position: Int, half: Half) -> Text {
   "{@number_at(position)}{half.suffix}"
 }
+
+pub fn Count.position_of(self, number: Int) -> Int {
+  require 1 <= number <= @size
+
+  if number >= @first_number { number - @first_number } else { @size - @first_number + number }
+}
+
+// Numbers another stretch of beats that begins on this one's first, so that its 1 is this count's
+// first 1. A 12 that's counted from 12 reads 24, 1, 2 … 23 over 24 beats.
+pub fn Count.over(self, size: Int) -> Count {
+  require size > 0
+
+  Count { size, first_number: (-@position_of(1)).floor_mod(size) + 1 }
+}
+
+// How many beats after the first pattern's first beat the second comes in, until someone moves it.
+pub fn opening_delay(first: Count, second: Count) -> Int {
+  first.over(second.size).position_of(second.first_number)
+}

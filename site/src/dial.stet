@@ -21,8 +21,7 @@ pub view Dial(beats: [Beat], count: Count, current: Int? = none) {
 }
 
 // A spoke runs through each shared accent, and a dashed one through each beat that nobody fills.
-pub view DoubleDial(overlay: Overlay, current: Int?) {
-  live places = Count { size: overlay.size() }
+pub view DoubleDial(overlay: Overlay, places: Count, current: Int?) {
   live spoke_width =
     min(19.0, (if overlay.has_ands() { 130.0 } else { 260.0 }) / F64(overlay.size()))
 
@@ -32,12 +31,12 @@ pub view DoubleDial(overlay: Overlay, current: Int?) {
     aria-hidden="true"
     style.--spoke="{@spoke_width}px"
   >
-    <Spokes spots={overlay.shared_accents()} count={@places} meeting={:shared_accent}/>
-    <Spokes spots={overlay.unfilled(:on_beat)} count={@places} meeting={:gap}/>
-    <Ring beats={overlay.first} count={@places} radius={70.0}/>
-    <g class="second-voice"><Ring beats={overlay.second} count={@places} radius={47.0}/></g>
-    <Counts count={@places}/>
-    <Hand count={@places} current={current}/>
+    <Spokes spots={overlay.shared_accents()} count={places} meeting={:shared_accent}/>
+    <Spokes spots={overlay.unfilled(:on_beat)} count={places} meeting={:gap}/>
+    <Ring beats={overlay.first} count={places} radius={70.0}/>
+    <g class="second-voice"><Ring beats={overlay.second} count={places} radius={47.0}/></g>
+    <Counts count={places}/>
+    <Hand count={places} current={current}/>
   </svg>
 }
 

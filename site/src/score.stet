@@ -1,11 +1,13 @@
 // Two patterns written one above the other, each with its own count.
+import ../../share/counting { Count }
 import ../../share/cycle
 import ../../share/overlay { Overlay, Spot }
 import ./strip { Mark }
 
-pub view Score(overlay: Overlay, first_size: Int, second_size: Int, entrance: Spot, current: Int?) {
+pub view Score(overlay: Overlay, first: Count, second: Count, entrance: Spot, current: Int?) {
   // A line holds whole turns of the first pattern, about a dozen beats in all.
-  live columns = min(overlay.size(), first_size * max(1, 12 / first_size))
+  live columns = min(overlay.size(), first.size * max(1, 12 / first.size))
+  live places = first.over(overlay.size())
 
   // Half a beat later, the second's beats are on the ands, even if all its claps are then on beats.
   live with_ands = overlay.has_ands() or entrance.half == :on_and
@@ -22,14 +24,17 @@ pub view Score(overlay: Overlay, first_size: Int, second_size: Int, entrance: Sp
         meeting = overlay.meeting_at(i, half)
         <li class="{meeting.name} {half.name}" class.sounding={current == i and half == :on_beat}>
           // Once the first pattern repeats, its own count no longer says where a beat is.
-          if overlay.size() > first_size { <span class="place">"{i + 1}{half.suffix}"</span> }
+          if overlay.size() > first.size { <span class="place">{@places.name_at(i, half)}</span> }
           <span class="first-voice">
-            <Number spot={Spot { position: i % first_size, half }}/>
+            <Number count={first} spot={Spot { position: i % first.size, half }}/>
             <Mark clap={above} half={half}/>
           </span>
           <span class="second-voice">
             <Mark clap={below} half={half}/>
-            <Number spot={Spot { position: i, half }.in_second(second_size, entrance)}/>
+            <Number
+              count={second}
+              spot={Spot { position: i, half }.in_second(second.size, entrance)}
+            />
           </span>
           <span class="sr-only">"{above.label} and {below.label}: {meeting.label}"</span>
         </li>
@@ -38,12 +43,12 @@ pub view Score(overlay: Overlay, first_size: Int, second_size: Int, entrance: Sp
   </ol>
 }
 
-view Number(spot: Spot) {
+view Number(count: Count, spot: Spot) {
   <span
     class="count"
     class.start={spot == Spot { position: 0 }}
     class.off-beat={spot.half == :on_and}
   >
-    "{spot.position + 1}{spot.half.suffix}"
+    {count.name_at(spot.position, spot.half)}
   </span>
 }

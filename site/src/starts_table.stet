@@ -1,6 +1,7 @@
 // Every beat on which the second pattern could come in, to help find where two interlock best.
 import fields
 import extra/data_table
+import ../../share/counting { Count }
 import ../../share/cycle { Beats, Half }
 import ../../share/overlay { Spot }
 
@@ -8,11 +9,11 @@ data Start { beat: Int, shared_accents: Int, gaps: Int, unfilled_ands: Int }
 
 Start is fields.Fields
 
-fn starts(first: Beats, second: Beats, half: Half) -> List<Start> {
+fn starts(first: Beats, second: Beats, places: Count, half: Half) -> List<Start> {
   List.filled_by(second.size, delay => {
     laid = overlay.lay(first, second, Spot { position: delay, half })
     Start {
-      beat: delay + 1,
+      beat: places.number_at(delay),
       shared_accents: laid.shared_accents().size,
       gaps: laid.unfilled(:on_beat).size,
       unfilled_ands: laid.unfilled(:on_and).size,
@@ -20,9 +21,17 @@ fn starts(first: Beats, second: Beats, half: Half) -> List<Start> {
   })
 }
 
-pub view StartsTable(first: Beats, second: Beats, entrance: Spot, with_ands: Bool, on.delay: Int) {
+// `places` numbers the beats on which the second can come in.
+pub view StartsTable(
+  first: Beats,
+  second: Beats,
+  places: Count,
+  entrance: Spot,
+  with_ands: Bool,
+  on.delay: Int,
+) {
   var query = data_table.Query { page_size: 50 }  // One page holds every start.
-  live rows = starts(first, second, entrance.half)
+  live rows = starts(first, second, places, entrance.half)
   live columns = [
     data_table.column("beat", "Comes in on"),
     data_table.column("shared_accents", "Shared accents", numeric: true),
@@ -50,8 +59,8 @@ pub view StartsTable(first: Beats, second: Beats, entrance: Spot, with_ands: Boo
         if field == "beat" {
           <button
             class="small"
-            aria-pressed={start.beat == entrance.position + 1}
-            on.click={on.delay(start.beat - 1)}
+            aria-pressed={start.beat == places.number_at(entrance.position)}
+            on.click={on.delay(places.position_of(start.beat))}
           >
             "Beat {start.beat}{entrance.half.suffix}"
           </button>

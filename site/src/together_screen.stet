@@ -1,5 +1,6 @@
 // Where anyone lays two patterns together. The choice is in the address, so it can be shared.
 import icons { Icon }
+import ../../share/counting { Count }
 import ../../share/entry { Entry }
 import ../../share/matching
 import ../../share/overlay { Spot }
@@ -17,7 +18,7 @@ const most_beats_on_a_dial = 36
 view TogetherScreen(
   edit first: Text = "",
   edit second: Text = "",
-  edit delay: Int = 0,
+  edit delay: Int? = none,
   edit half: Bool = false,
 ) at "/together" in Shell {
   live entries = await Server.patterns.list()
@@ -25,7 +26,7 @@ view TogetherScreen(
   live second_entry = @entries.first_where(entry => entry.id == @second)
 
   fn choose(first_id: Text, second_id: Text) {
-    (@first, @second, @delay, @half) = (first_id, second_id, 0, false)
+    (@first, @second, @delay, @half) = (first_id, second_id, none, false)
   }
 
   <title>"Lay two together"</title>
@@ -52,13 +53,12 @@ view TogetherScreen(
   if @first_entry is some(above) and @second_entry is some(below) {
     // The address can hold any number, and the second pattern may have been shortened since.
     size = below.details.beats.size
+    position = (@delay
+      else counting.opening_delay(above.details.count(), below.details.count())).floor_mod(size)
     <Together
       first={above}
       second={below}
-      entrance={Spot {
-        position: @delay.floor_mod(size),
-        half: if @half { :on_and } else { :on_beat },
-      }}
+      entrance={Spot { position, half: if @half { :on_and } else { :on_beat } }}
       on.move={(@delay, @half) = (value.position.floor_mod(size), value.half == :on_and)}
     />
   } else if (@first != "" and @first_entry is none) or (@second != "" and @second_entry is none) {
@@ -73,13 +73,19 @@ view TogetherScreen(
 view Together(first: Entry, second: Entry, entrance: Spot, on.move: Spot) {
   live laid = overlay.lay(first.details.beats, second.details.beats, entrance)
   live sizes = (first.details.beats.size, second.details.beats.size)
+  live places = first.details.count().over(@laid.size())
+
+  // The second repeats, so it comes in on a place from 1 to its own length.
+  live entrances = first.details.count().over(@sizes.1)
   live has_dial = @laid.size() <= most_beats_on_a_dial
   var current: Int? = none
 
   fn come_in_on(position: Int) { on.move(Spot { ..entrance, position }) }
 
   <article class="card" class.stage={@has_dial}>
-    if @has_dial { <DoubleDial overlay={@laid} current={@current}/> }
+    if @has_dial {
+      <DoubleDial overlay={@laid} places={@places} current={@current}/>
+    }
     <div class="stack">
       <div class="row spread">
         <div class="stepper">
@@ -92,7 +98,7 @@ view Together(first: Entry, second: Entry, entrance: Spot, on.move: Spot) {
           </button>
           <output>
             "The second comes in on beat "
-            <strong>"{entrance.position + 1}{entrance.half.suffix}"</strong>
+            <strong>{@entrances.name_at(entrance.position, entrance.half)}</strong>
           </output>
           <button
             class="icon"
@@ -123,11 +129,22 @@ view Together(first: Entry, second: Entry, entrance: Spot, on.move: Spot) {
         </p>
       }
       <dl class="findings">
-        <Finding spots={@laid.shared_accents()} kind="shared_accent" title="Shared accents"/>
-        <Finding spots={@laid.unfilled(:on_beat)} kind="gap" title="Beats that nobody fills"/>
+        <Finding
+          spots={@laid.shared_accents()}
+          places={@places}
+          kind="shared_accent"
+          title="Shared accents"
+        />
+        <Finding
+          spots={@laid.unfilled(:on_beat)}
+          places={@places}
+          kind="gap"
+          title="Beats that nobody fills"
+        />
         if @laid.has_ands() {
           <Finding
             spots={@laid.unfilled(:on_and)}
+            places={@places}
             kind="gap on_and"
             title="Ands that nobody fills"
           />
@@ -135,8 +152,8 @@ view Together(first: Entry, second: Entry, entrance: Spot, on.move: Spot) {
       </dl>
       <Score
         overlay={@laid}
-        first_size={@sizes.0}
-        second_size={@sizes.1}
+        first={first.details.count()}
+        second={second.details.count()}
         entrance={entrance}
         current={@current}
       />
@@ -155,14 +172,15 @@ view Together(first: Entry, second: Entry, entrance: Spot, on.move: Spot) {
   <StartsTable
     first={first.details.beats}
     second={second.details.beats}
+    places={@entrances}
     entrance={entrance}
     with_ands={@laid.has_ands()}
     on.delay={come_in_on(value)}
   />
 }
 
-view Finding(spots: [Spot], kind: Literal, title: Str) {
-  live names = spots.map(spot => "{spot.position + 1}{spot.half.suffix}")
+view Finding(spots: [Spot], places: Count, kind: Literal, title: Str) {
+  live names = spots.map(spot => places.name_at(spot.position, spot.half))
 
   <div class={kind}>
     <dt>{title}</dt>
