@@ -3,7 +3,7 @@ import icons { Icon }
 import ../../share/counting { Count }
 import ../../share/entry { Entry }
 import ../../share/matching
-import ../../share/overlay { Spot }
+import ../../share/overlay { Overlay, Spot }
 import ../../src/patterns
 import ./dial { DoubleDial }
 import ./layout { Shell }
@@ -53,8 +53,8 @@ view TogetherScreen(
   if @first_entry is some(above) and @second_entry is some(below) {
     // The address can hold any number, and the second pattern may have been shortened since.
     size = below.details.beats.size
-    position = (@delay
-      else counting.opening_delay(above.details.count(), below.details.count())).floor_mod(size)
+    opening = counting.opening_delay(above.details.count(), below.details.count())
+    position = (@delay else opening).floor_mod(size)
     <Together
       first={above}
       second={below}
@@ -80,76 +80,23 @@ view Together(first: Entry, second: Entry, entrance: Spot, on.move: Spot) {
   live has_dial = @laid.size() <= most_beats_on_a_dial
   var current: Int? = none
 
-  fn come_in_on(position: Int) { on.move(Spot { ..entrance, position }) }
-
   <article class="card" class.stage={@has_dial}>
     if @has_dial {
       <DoubleDial overlay={@laid} places={@places} current={@current}/>
     }
     <div class="stack">
-      <div class="row spread">
-        <div class="stepper">
-          <button
-            class="icon"
-            aria-label="Come in earlier"
-            on.click={come_in_on(entrance.position - 1)}
-          >
-            <Icon name={icons.chevron_left}/>
-          </button>
-          <output>
-            "The second comes in on beat "
-            <strong>{@entrances.name_at(entrance.position, entrance.half)}</strong>
-          </output>
-          <button
-            class="icon"
-            aria-label="Come in later"
-            on.click={come_in_on(entrance.position + 1)}
-          >
-            <Icon name={icons.chevron_right}/>
-          </button>
-        </div>
-        <label>
-          <input
-            type="checkbox"
-            role="switch"
-            checked={entrance.half == :on_and}
-            on.change={on.move(Spot { ..entrance, half: if checked { :on_and } else { :on_beat } })}
-          />
-          "Half a beat later"
-        </label>
-        <Player
-          voices={[@laid.first, @laid.second]}
-          tempo={first.details.tempo}
-          current={edit @current}
-        />
-      </div>
+      <Entrance entrance={entrance} places={@entrances} on.move={on.move(value)}/>
       if @sizes.0 != @sizes.1 {
         <p class="muted">
           "With {@sizes.0} beats against {@sizes.1}, they come round together every {@laid.size()}."
         </p>
       }
-      <dl class="findings">
-        <Finding
-          spots={@laid.shared_accents()}
-          places={@places}
-          kind="shared_accent"
-          title="Shared accents"
-        />
-        <Finding
-          spots={@laid.unfilled(:on_beat)}
-          places={@places}
-          kind="gap"
-          title="Beats that nobody fills"
-        />
-        if @laid.has_ands() {
-          <Finding
-            spots={@laid.unfilled(:on_and)}
-            places={@places}
-            kind="gap on_and"
-            title="Ands that nobody fills"
-          />
-        }
-      </dl>
+      <Findings laid={@laid} places={@places}/>
+      <Player
+        voices={[@laid.first, @laid.second]}
+        tempo={first.details.tempo}
+        current={edit @current}
+      />
       <Score
         overlay={@laid}
         first={first.details.count()}
@@ -175,8 +122,52 @@ view Together(first: Entry, second: Entry, entrance: Spot, on.move: Spot) {
     places={@entrances}
     entrance={entrance}
     with_ands={@laid.has_ands()}
-    on.delay={come_in_on(value)}
+    on.delay={on.move(Spot { ..entrance, position: value })}
   />
+}
+
+view Entrance(entrance: Spot, places: Count, on.move: Spot) {
+  fn step(beats: Int) {
+    on.move(Spot { ..entrance, position: entrance.position + beats })
+  }
+
+  <div class="row spread">
+    <div class="stepper">
+      <button class="icon" aria-label="Come in earlier" on.click={step(-1)}>
+        <Icon name={icons.chevron_left}/>
+      </button>
+      <output>
+        "The second comes in on beat "
+        <strong>{places.name_at(entrance.position, entrance.half)}</strong>
+      </output>
+      <button class="icon" aria-label="Come in later" on.click={step(1)}>
+        <Icon name={icons.chevron_right}/>
+      </button>
+    </div>
+    <label>
+      <input
+        type="checkbox"
+        role="switch"
+        checked={entrance.half == :on_and}
+        on.change={on.move(Spot { ..entrance, half: if checked { :on_and } else { :on_beat } })}
+      />
+      "Half a beat later"
+    </label>
+  </div>
+}
+
+view Findings(laid: Overlay, places: Count) {
+  live shared = laid.shared_accents()
+  live beats = laid.unfilled(:on_beat)
+  live ands = laid.unfilled(:on_and)
+
+  <dl class="findings">
+    <Finding spots={@shared} places={places} kind="shared_accent" title="Shared accents"/>
+    <Finding spots={@beats} places={places} kind="gap" title="Beats that nobody fills"/>
+    if laid.has_ands() {
+      <Finding spots={@ands} places={places} kind="gap on_and" title="Ands that nobody fills"/>
+    }
+  </dl>
 }
 
 view Finding(spots: [Spot], places: Count, kind: Literal, title: Str) {
