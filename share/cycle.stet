@@ -34,7 +34,15 @@ pub fn beat_of(on_beat: Clap, on_and: Clap) -> Beat {
 }
 
 pub fn Beat.at(self, half: Half) -> Clap {
+  claim (half == :on_beat and result == @on_beat) or (half == :on_and and result == @on_and)
+
   if half == :on_beat { @on_beat } else { @on_and }
+}
+
+// So to compare two beats is to compare both of their claps, and nothing else.
+pub proof fn a_beat_is_its_two_claps(one: Beat, other: Beat) {
+  claim (one == other) == (one.on_beat == other.on_beat and one.on_and == other.on_and)
+  claim (one == :silent) == (one.on_beat == :silent and one.on_and == :silent)
 }
 
 pub const min_beats = 2

@@ -1,5 +1,5 @@
 // Recognizing the same cycle when it's counted from a different beat.
-import ./cycle { Beat, Beats }
+import ./cycle { Beat, Beats, Clap, Half }
 
 // The brief's rule. The two have the same length, and if `theirs` starts `shift` beats into `mine`,
 // every beat agrees. A Beat holds its and, so those agree too.
@@ -100,6 +100,16 @@ pub proof fn matching_carries_over(a: [Beat], b: [Beat], c: [Beat]) {
 pub proof fn a_match_has_the_same_claps(a: [Beat], b: [Beat], kind: Beat) {
   claim if matches(a, b) {
     a.count(beat => beat == kind) == b.count(beat => beat == kind)
+  }
+
+  if shift_between(a, b) is some(shift) { prove b == a[shift..] + a[..shift] }
+}
+
+// Nor does it take a clap on an and for one on a beat. That goes for `started_at` too, since what
+// it gives is a match.
+pub proof fn a_match_keeps_beats_and_ands_apart(a: [Beat], b: [Beat], half: Half, kind: Clap) {
+  claim if matches(a, b) {
+    a.count(beat => beat.at(half) == kind) == b.count(beat => beat.at(half) == kind)
   }
 
   if shift_between(a, b) is some(shift) { prove b == a[shift..] + a[..shift] }

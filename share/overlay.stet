@@ -92,16 +92,32 @@ fn common_length(first: Int, second: Int) -> Int {
 pub fn Overlay.size(self) -> Size { @first.size }
 
 // Whether any clap, as it's laid, falls on an and.
-pub fn Overlay.has_ands(self) -> Bool { cycle.has_ands(@first) or cycle.has_ands(@second) }
+pub fn Overlay.has_ands(self) -> Bool {
+  claim result
+    == any i in 0..@first.size { @first[i].on_and != :silent or @second[i].on_and != :silent }
+
+  cycle.has_ands(@first) or cycle.has_ands(@second)
+}
 
 pub fn Overlay.meeting_at(self, position: Int, half: Half) -> Meeting {
   meeting(@first[position].at(half), @second[position].at(half))
 }
 
-pub fn Overlay.shared_accents(self) -> List<Spot> { @spots_with(:shared_accent) }
+pub fn Overlay.shared_accents(self) -> List<Spot> {
+  claim every spot: Spot { result.has(spot) == @both_have(:accented, spot) }
+  claim are_in_order(result)
+
+  @spots_with(:shared_accent)
+}
 
 // The beats that nobody fills, whatever is on their ands, or else the ands that nobody fills.
 pub fn Overlay.unfilled(self, half: Half) -> List<Spot> {
+  claim every spot: Spot {
+    result.has(spot) == (spot.half == half and @both_have(:silent, spot))
+  }
+
+  claim are_in_order(result)
+
   @spots_with(:gap).filter(spot => spot.half == half)
 }
 
@@ -112,7 +128,7 @@ fn Overlay.spots_with(self, wanted: Meeting) -> List<Spot> {
       == (0 <= spot.position < @first.size and @meeting_at(spot.position, spot.half) == wanted)
   }
 
-  claim every i in 1..result.size { result[i - 1].half_beats_in() < result[i].half_beats_in() }
+  claim are_in_order(result)
 
   var spots = List<Spot>()
   for position in 0..@size() {
@@ -121,6 +137,21 @@ fn Overlay.spots_with(self, wanted: Meeting) -> List<Spot> {
   }
 
   spots
+}
+
+pub spec fn Overlay.both_have(self, clap: Clap, spot: Spot) -> Bool {
+  0 <= spot.position < @first.size
+    and @first[spot.position].at(spot.half) == clap
+    and @second[spot.position].at(spot.half) == clap
+}
+
+// So none is counted twice.
+pub spec fn are_in_order(spots: [Spot]) -> Bool {
+  every later in 0..spots.size {
+    every earlier in 0..later {
+      spots[earlier].half_beats_in() < spots[later].half_beats_in()
+    }
+  }
 }
 
 spec fn Spot.half_beats_in(self) -> Int {
@@ -132,4 +163,28 @@ pub proof fn meetings_are_as_the_brief_says(first: Clap, second: Clap) {
   claim (meeting(first, second) == :shared_accent) == (first == :accented and second == :accented)
   claim (meeting(first, second) == :gap) == (first == :silent and second == :silent)
   claim meeting(first, second) == meeting(second, first)
+}
+
+// The score prints the second pattern's own number beside the clap that has that number.
+pub proof fn the_second_keeps_its_numbers(first: Beats, second: Beats, entrance: Spot, spot: Spot) {
+  require 0 <= entrance.position < second.size
+  require 0 <= spot.position < lay(first, second, entrance).size()
+
+  spec own = spot.in_second(second.size, entrance)
+  claim lay(first, second, entrance).second[spot.position].at(spot.half)
+    == second[own.position].at(own.half)
+}
+
+// Half a beat later, all of the claps change between beats and ands, and none is lost or added.
+pub proof fn half_a_beat_moves_every_clap(beats: Beats, kind: Clap) {
+  spec later = half_a_beat_later(beats)
+  claim later.count(beat => beat.on_and == kind) == beats.count(beat => beat.on_beat == kind)
+  claim later.count(beat => beat.on_beat == kind) == beats.count(beat => beat.on_and == kind)
+
+  // The last and comes round to the front.
+  last = beats.size - 1
+  ands = beats.map(beat => beat.on_and)
+  prove later.map(beat => beat.on_beat) == ands[last..] + ands[..last]
+  prove later.map(beat => beat.on_beat).count(clap => clap == kind)
+    == ands.count(clap => clap == kind)
 }

@@ -45,6 +45,13 @@ export mutation update(user: User, edit db: State, id: Text, change: Edit<Detail
 
   claim db.patterns.differs_only_at(old db.patterns, id)
 
+  // New numbers, or new words, leave every decision as it was.
+  claim if succeeds
+      and (old db).is_valid()
+      and (old db).patterns.row(id)?.details.beats == some(result.beats) {
+    identical(db.placings, old db.placings)
+  }
+
   saved = access.own_pattern(db, user, id)
   details = change.over(saved.details)
   visible.check_pattern_names(details)

@@ -122,7 +122,7 @@ view Length(edit draft: Draft<Details>) {
 // Moves the start of the count, and leaves the cycle and each clap's number as they are.
 view Start(edit draft: Draft<Details>) {
   fn start_at(shift: Int) {
-    @draft.first_number.set(counted(@draft).number_at(shift))
+    @draft.first_number.set(counted(@draft).started_at(shift).first_number)
     for position, beat in matching.started_at(marked(@draft.beats), shift) {
       @draft.beats[position].set(beat)
     }
