@@ -89,6 +89,10 @@ fn sort_out(oldest: Entry, entries: [Entry]) -> Cycle {
     }
   }
 
+  prove families.is_empty() == every entry in entries { entry.family_id is none } by {
+    if families.first() is some(family) { prove entries.has(family.entries[0]) }
+  }
+
   // Until the first decision, the oldest entry is the one that the others are compared with.
   if families.is_empty() {
     families.push(Family { id: oldest.id, entries: [waiting.remove(0)] })
