@@ -17,7 +17,7 @@ chance = random.Random(1)
 
 
 def any_beats(count):
-    return chance.choices(["silent", "soft", "accented"], k=count)
+    return chance.choices(list(server.BEATS), k=count)
 
 
 def recounted(beats):

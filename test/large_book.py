@@ -1,16 +1,17 @@
 #!/usr/bin/env python3
 """Fills the built server with a far larger book than a troupe would write, and checks its matches.
 
-There are 1,000 patterns of the greatest length, and 60 of them are one cycle with the longest
+There are 1,000 patterns of the greatest length, with ands, and 60 of them are one cycle with the longest
 notes, since the director's decisions send a whole cycle back to the server. Then it goes through
 each screen in Chromium, and prints how long that took.
 """
+import math
 import os
 import random
 
 import chromium
 import server
-from server import URL, add, call, cookies, timed
+from server import BEATS, URL, add, call, cookies, timed
 
 
 def names(numbers):
@@ -34,6 +35,15 @@ def fill_and_check(cycles):
     assert len(call("patterns/list")) == 1000
 
 
+def figures(first, second, half_beats_later=0):
+    """Counts the shared accents, the unfilled beats and the unfilled ands, half a beat at a time."""
+    above, below = ([clap for beat in beats for clap in BEATS[beat]] for beats in (first, second))
+    span = math.lcm(len(above), len(below))
+    pairs = [(above[i % len(above)], below[(i - half_beats_later) % len(below)]) for i in range(span)]
+    gap = ("silent", "silent")
+    return [str(total) for total in (pairs.count(("accented", "accented")), pairs[::2].count(gap), pairs[1::2].count(gap))]
+
+
 def check_reading(tab, cycles):
     with timed("Opening the book"):
         tab.visit(URL)
@@ -51,8 +61,7 @@ def check_reading(tab, cycles):
 
     with timed("Laying two together"):
         tab.visit(f"{URL}/together?first={ids[0]}&second={ids[939]}")
-        pairs = list(zip(cycles[1], cycles[940]))
-        tab.wait_for(".findings .total", [str(pairs.count((beat, beat))) for beat in ["accented", "silent"]])
+        tab.wait_for(".findings .total", figures(cycles[1], cycles[940]))
 
     with timed("Picking another"):
         tab.type(".picker input", "palmas 777")
@@ -61,6 +70,22 @@ def check_reading(tab, cycles):
     with timed("Finding a match as it's written down"):
         tab.visit(f"{URL}/patterns/{ids[-1]}/edit")
         tab.wait_for(".known h3", ["Popular"] * 59)
+
+
+def check_longest_span(tab, cycles):
+    first, second = cycles[0], cycles[1][:31]
+    path = f"/together?first={add('Thirty-two', first)}&second={add('Thirty-one', second)}"
+    with timed("Laying 32 beats against 31"):
+        tab.visit(URL + path)
+        tab.wait_for(".findings .total", figures(first, second))
+
+    tab.wait_for(".play:not([data-stet-presses])", ["Listen"])
+    with timed("Bringing the second in half a beat later"):
+        tab.click("[role=switch]")
+        tab.wait_for(".findings .total", figures(first, second, 1))
+
+    rows = [[f"Beat {delay + 1}&", *figures(first, second, 2 * delay + 1)] for delay in range(31)]
+    tab.wait_for(".starts tbody tr > *", [cell for row in rows for cell in row])
 
 
 def check_deciding(tab, cycles):
@@ -88,10 +113,11 @@ def check_page(cycles):
             tab.send("Network.setCookie", name=cookie.name, value=cookie.value, url=URL)
         check_reading(tab, cycles)
         check_deciding(tab, cycles)
+        check_longest_span(tab, cycles)
 
 
 with server.running():
     chance = random.Random(1)
-    drawn = [chance.choices(["silent", "soft", "accented"], k=32) for _ in range(941)]
+    drawn = [chance.choices(list(BEATS), k=32) for _ in range(941)]
     fill_and_check(drawn)
     check_page(drawn)

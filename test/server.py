@@ -39,9 +39,15 @@ def wait_for_server():
     raise SystemExit("the server didn't start")
 
 
+CLAPS = ["silent", "soft", "accented"]
+
+
 def beat(on_beat, on_and):
     """Names a beat by its own clap and its and's."""
     return on_beat if on_and == "silent" else f"{on_beat}_and_{on_and}"
+
+
+BEATS = {beat(on_beat, on_and): (on_beat, on_and) for on_beat in CLAPS for on_and in CLAPS}
 
 
 def add(name, beats, notes="", tempo=150):
