@@ -63,6 +63,8 @@ fn half_a_beat_later(beats: [Beat]) -> List<Beat> {
 }
 
 fn before(position: Int, size: Int) -> Int {
+  claim if 0 <= position < size { result == (position - 1).floor_mod(size) }
+
   if position == 0 { size - 1 } else { position - 1 }
 }
 

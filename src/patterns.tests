@@ -84,6 +84,17 @@ test "a first number has to be from 1 to the pattern's length" with scenarios {
     expect post_by_hand(lola, "Manuela", "{twelve},\"first_number\":12").status() == 200
     [entry] = lola.send(Server.patterns.list()) else never
     expect entry.details.first_number == 12
+
+    // A change is held to the same rule.
+    change = Edit.of(entry.details, Details { ..entry.details, first_number: 5 })
+    call = lola.new_call(Server.patterns.update(entry.id, change))
+    for number in [0, 13] {
+      body = call.body.replace(`"first_number":5`, "\"first_number\":{number}")
+      expect lola.post(call.path, body).status() == 400
+    }
+
+    expect lola.send(Server.patterns.own(entry.id)) == entry.details
+    expect call.send().status() == 200
   })
 }
 
