@@ -1,7 +1,7 @@
 # Notes
 
 ## Open questions
-None.
+- Should a teacher's correction reach other members' patterns? The ticket says "other patterns" without saying whose, and the brief lets only its contributor change a pattern. The brief's rule is kept, so the box counts and corrects only her own. The slip stays in the search and the suggestions until each member who copied it has corrected hers.
 
 ## Rules that always hold
 Getting in:
@@ -22,6 +22,11 @@ Patterns:
 - A pattern is always in the name of the member who wrote it down.
 - Only its contributor can change or remove a pattern. Not even the director or an admin can, and nobody can hide it. So the patterns of someone who has left stay in the book, under her name.
 - A member's name is her credit, and once she has joined only she can change it. The director or an admin only chooses the name on an invitation.
+
+Correcting a teacher's name:
+- A correction is saved whole or not at all, with the rest of the form.
+- It reaches only her own patterns, whatever her role, and only those whose teacher is this pattern's saved one, character for character.
+- On the other patterns only the teacher changes. Their claps, numbers, other words, dates and decisions stay.
 
 Matches:
 - Two patterns match only when they have the same length, and shifting the start by whole beats makes every beat and every and agree. A soft clap doesn't agree with an accent.
@@ -52,6 +57,9 @@ Listening:
 - A pattern's contributor is shown by her current name, which she sets on her account. Two members may have the same name, and that gives neither any right to the other's patterns.
 - A pattern has a palo, a tempo of 40 to 400 beats a minute, and notes if she wants them.
 - The name of a teacher, a pattern or a member, and the name on an invitation, is refused if it has nothing but white space and Unicode's default ignorable characters. Any other is saved as it was typed. An older name like that stays, but a change to its pattern has to replace it.
+- While the teacher on a saved pattern's form differs from the saved one, and other patterns of hers credit that, a box under it offers to correct those too. It's unticked whenever it appears, even when an unsaved change comes back, and again if this pattern is given another teacher on another device.
+- A correction goes by the book as it is when she saves. So it leaves out a pattern that has been removed or given another teacher, and takes in one that has gained the old spelling. Its message counts those that it changed, with this one.
+- A correction is refused, and says why, if one of the other patterns has an older name that doesn't show. She has to name that one first.
 - A pattern has 2 to 32 beats, and at least one clap, which may be on an and. Its length and tempo count whole beats, and an and is moved or removed with its beat.
 - The and after 3 is written "3&". A pattern's ands are drawn, as diamonds, if any is clapped. The form also shows them when she asks.
 - The contributor gives her first beat's number, from 1 to the pattern's length, and any other is refused. The numbers run on and wrap, as in 12, 1, 2 … 11, on every screen. The dial has the highest on top, and marks her first beat.
