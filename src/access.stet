@@ -55,6 +55,12 @@ pub fn own_pattern(db: State, user: User, id: Str) -> Pattern {
   saved
 }
 
+// Returns the ids of the patterns whose teacher she may correct, which are only ever her own.
+pub fn own_ids_crediting(db: State, user: User, teacher: Str) -> List<Text> {
+  ids = db.patterns.all_with_key(it => it.contributor, user.id).keys()
+  ids.filter(id => db.patterns.get(id)?.details.teacher == some(teacher))
+}
+
 // For staff who are about to set or remove someone's name. The library refuses to invite or
 // withdraw a member who has joined, but her credit shouldn't rest on that alone.
 pub fn check_may_name(db: State, tx: Tx, member_id: Str) {

@@ -5,7 +5,7 @@ import ../share/details { Details, Palo }
 import ./account { joined, mailed_code, signed_in }
 import ./decisions { link_with, reopen, set_apart }
 import ./main { play }
-import ./patterns { details_of, write_down }
+import ./patterns { correct, details_of, write_down }
 import ./people { invited }
 import ./reset
 
@@ -31,6 +31,7 @@ test "only staff can tell what a member's email address is" with scenarios {
   two_worlds.run(play, worlds => {
     (admin, (bo, _)) = (signed_in("admin"), invited("bo"))
     (first, second) = (write_down(bo, "Tangos", ".XXX"), write_down(bo, "Tientos", "XXX."))
+    expect correct(bo, first, "La Tati") == 2
     expect link_with(bo, second, first) fails _
     expect set_apart(bo, second) fails _ and reopen(bo, second) fails _
     _ = worlds.secretly_either(
@@ -58,6 +59,7 @@ test "nor can a member tell the address of a contributor, or of the director" wi
         () => take_part(admin, "amy", first),
       )
       expect set_apart(bo, first) fails _ and reopen(bo, first) fails _
+      expect correct(bo, first, "La Tati") == 1
     },
     except: ["POST /_calls/account/sign_in"],
   )
@@ -107,7 +109,8 @@ fn set_up_users(name: Str) -> Customer {
       ["Xo.", "oX.", ".oX"][i % 3],
       ands: ["...", "o..", "X.."][i / 3 % 3],
     )
-    _ = user.send(Server.patterns.add(Details { ..details, palo }))
+    id = user.send(Server.patterns.add(Details { ..details, palo }))
+    _ = correct(user, id, "{name}'s teacher")
   }
 
   set_apart(clerk, second)

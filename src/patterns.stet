@@ -60,6 +60,32 @@ export mutation update(user: User, edit db: State, id: Text, change: Edit<Detail
   details
 }
 
+// Saves her form as `update` does, and gives its teacher to her other patterns that have the old
+// spelling. Returns how many were corrected, with this one. That's why it doesn't take an Edit,
+// since a mutation that does can only return the saved value.
+export mutation correct_teacher(
+  user: User,
+  edit db: State,
+  id: Text,
+  seen: Seen<Details>,
+  details: Details,
+) -> Int {
+  // This refuses the call unless what she saw is what's saved.
+  _ = update(user, edit db, id, Edit.of(seen.value, details))
+  old_spelling = seen.value.teacher
+  if details.teacher == old_spelling { return 0 }
+
+  other_ids = access.own_ids_crediting(db, user, old_spelling)
+  for other_id in other_ids {
+    var other = access.own_pattern(db, user, other_id)
+    visible.check_may_correct(other.details)
+    other.details.teacher = details.teacher
+    db.patterns.put(other_id, other)
+  }
+
+  other_ids.size + 1
+}
+
 export mutation remove(user: User, edit db: State, id: Text, seen: Seen<Details>) {
   claim if succeeds { db.patterns.row(id) is none }
   claim db.patterns.differs_only_at(old db.patterns, id)

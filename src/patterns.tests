@@ -132,3 +132,60 @@ test "a screen that's behind can't overwrite or remove a newer pattern" with sce
     expect lola.send(Server.patterns.list()).is_empty()
   })
 }
+
+// Corrects the teacher on this pattern and her others, and returns how many that was.
+pub fn correct(member: TestClient, id: Str, teacher: Str) -> Int {
+  saved = member.send(Server.patterns.one(id)).details
+  member.send(Server.patterns.correct_teacher(id, Seen.of(saved), Details { ..saved, teacher }))
+}
+
+// The oldest pattern's is first.
+pub fn teachers(member: TestClient) -> List<Text> {
+  member.send(Server.patterns.list()).map(entry => Text(entry.details.teacher))
+}
+
+test "a correction reaches her patterns with just that spelling, and counts those it changed"
+    with scenarios {
+  play(() => {
+    lola = joined("lola")
+    spellings: List<Text> = ["La Niña", "La Niña", "La Niña ", "La Nin\u{303}a", "La Nina", "Tati"]
+    ids = spellings.map(teacher => lola.send(Server.patterns.add(details_of("A", "Xo", teacher))))
+    expect correct(lola, ids[0], "La Niña") == 0 and teachers(lola) == spellings
+    expect correct(lola, ids[1], "Tati") == 2
+    expect teachers(lola) == ["Tati", "Tati", "La Niña ", "La Nin\u{303}a", "La Nina", "Tati"]
+    expect correct(lola, ids[4], "Concha") == 1
+  })
+}
+
+test "no member, director or admin can correct the teacher on another's pattern" with scenarios {
+  play(() => {
+    lola = joined("lola")
+    lolas = write_down(lola, "Tangos", ".XXX")
+    for other in [joined("rocio"), invited("pilar", :director).0, signed_in("admin")] {
+      expect correct(other, lolas, "La Tati") fails e and e.kind is :forbidden
+      (own, _) = (write_down(other, "One", "Xo"), write_down(other, "Two", "Xo"))
+      expect correct(other, own, "La Tati") == 2
+    }
+
+    expect teachers(lola) == [Text("Manuela")] + List.filled(6, Text("La Tati"))
+  })
+}
+
+test "a correction saves nothing if its teacher doesn't show, or its screen is behind"
+    with scenarios {
+  play(() => {
+    lola = joined("lola")
+    (id, _) = (write_down(lola, "Tangos", ".XXX"), write_down(lola, "Tientos", "Xo"))
+    expect correct(lola, id, "\u{ad}") fails e and e.field == "teacher"
+
+    change_beats(lola, id, ".oXo")
+    seen = Seen.of(details_of("Tangos", ".XXX"))
+    late = Server.patterns.correct_teacher(id, seen, details_of("Tangos", ".XXX", "La Tati"))
+    expect lola.send(late) fails e and e.code == "changed_elsewhere"
+    expect teachers(lola) == ["Manuela", "Manuela"]
+
+    take_out(lola, id)
+    expect lola.send(late) fails e and e.kind is :not_found
+    expect teachers(lola) == ["Manuela"]
+  })
+}

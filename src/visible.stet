@@ -28,3 +28,12 @@ pub fn check_pattern_names(details: Details) {
     fail calls.invalid("Say who taught you, in up to 80 characters.", field: "teacher")
   }
 }
+
+// A change to a pattern has to replace a name that doesn't show, and a correction can't.
+pub fn check_may_correct(other: Details) {
+  if not is_visible(other.name) {
+    fail calls.invalid(
+      "Another of your patterns that credits “{other.teacher}” has a name that doesn't show. Name it first, or untick the box."
+    )
+  }
+}

@@ -2,12 +2,14 @@
 // - Lola, who joined by a code, and her pattern "Tangos", whose teacher is a soft hyphen.
 // - Pilar, the director, and her pattern that matches it. Both are named by a Hangul filler.
 // - The admin, and open invitations for x and y as members.
+import calls { Edit }
 import test_tabs { css }
 import server/scenarios { anonymous, checkpoint, move_clock, start }
+import ../../share/details { Details }
 import ../account { mailed_code, signed_in }
 import ../decisions { link_with }
 import ../main
-import ../patterns { change_beats, take_out }
+import ../patterns { change_beats, correct, details_of, take_out, teachers }
 import ../people { id_of, invited }
 import ../reset
 import ./inviting { accepts, invite, still_invited }
@@ -107,5 +109,22 @@ test "old names that don't show can be decided on, replaced and removed" with te
     tab.type("Who taught you?", "La Tati")
     tab.click("Save")
     expect lola.send(Server.patterns.list()).map(it => it.details.teacher) == ["La Tati"]
+  })
+}
+
+test "a correction is refused whole while one of its patterns has an old name that doesn't show" {
+  play_old_book(() => {
+    pilar = signed_in("pilar")
+    unnamed = copy pilar.send(Server.patterns.list())[1]
+    (was, teacher) = (unnamed.details, unnamed.details.teacher)
+    id = pilar.send(Server.patterns.add(details_of("Tientos", "Xo", teacher)))
+    expect correct(pilar, id, "La Tati") fails e
+      and e.message
+        == "Another of your patterns that credits “{teacher}” has a name that doesn't show. Name it first, or untick the box."
+    expect teachers(pilar) == ["\u{ad}", teacher, teacher]
+
+    _ = pilar.send(Server.patterns.update(unnamed.id, Edit.of(was, Details { ..was, name: "B" })))
+    expect correct(pilar, id, "La Tati") == 2
+    expect teachers(pilar) == ["\u{ad}", "La Tati", "La Tati"]
   })
 }
