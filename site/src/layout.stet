@@ -68,7 +68,7 @@ pub view Shell(children: view()) in Layout {
     <main class="flow">children() <drafts.UnsavedDrafts/></main>
   </div>
   <dialog.ConfirmDialog/>
-  <toasts.ToastList/>
+  <toasts.ToastList class="messages"/>
 }
 
 // This isn't awaited, so that every screen still opens if the book can't be searched.

@@ -15,8 +15,8 @@ import ./player { PlayButton }
 
 const most_suggestions = 8
 
-// `others` is the rest of the book.
-pub view PatternFields(edit draft: Draft<Details>, others: [Entry]) {
+// `others` is the rest of the book, and the children go under the teacher.
+pub view PatternFields(edit draft: Draft<Details>, others: [Entry], children: view()) {
   live beats = marked(@draft.beats)
   live count = counted(@draft)
   var current: Int? = none
@@ -36,7 +36,7 @@ pub view PatternFields(edit draft: Draft<Details>, others: [Entry]) {
   <AlreadyInTheBook beats={@beats} count={@count} others={others}/>
   <div class="card fields">
     <Field label="Name" value={edit @draft.name} placeholder="What you call it"/>
-    <TeacherField draft={edit @draft} others={others}/>
+    <div class="stack teacher"><TeacherField draft={edit @draft} others={others}/> children()</div>
     <label>
       "Palo"
       <select value={edit @draft.palo}>

@@ -1,9 +1,13 @@
 // Where a member writes down a pattern, or changes one of hers.
+import calls { Edit, Seen }
 import drafts
 import editing { Draft }
+import form_state
 import router
+import widgets/toasts
 import ../../share/cycle
 import ../../share/details { Details }
+import ../../share/entry { Entry }
 import ../../share/matching
 import ../../src/decisions
 import ../../src/patterns
@@ -72,6 +76,19 @@ view EditPatternScreen(id: Text) at "/patterns/{id}/edit" in Shell {
   var draft = Draft.of(@saved)
   live cycle = await Server.decisions.cycle_of(id)
   live is_decided = @cycle.family_of(id) is not none and @cycle.settled().size > 1
+  live others = @entries.filter(entry => entry.id != id)
+
+  fn save(change: Edit<Details>, also_correct: Bool = false) {
+    if not also_correct {
+      await Server.patterns.update(id, change)
+      return
+    }
+
+    sent = form_state.for_later(change)
+    count = await Server.patterns.correct_teacher(id, Seen.of(sent.was), sent.now)
+    corrected = count.with_noun("pattern", "patterns")
+    toasts.show("The teacher is now “{sent.now.teacher}” on {corrected}")
+  }
 
   <title>"Change “{@saved.name}”"</title>
   <h1>"Change “{@saved.name}”"</h1>
@@ -80,11 +97,17 @@ view EditPatternScreen(id: Text) at "/patterns/{id}/edit" in Shell {
     edits={edit @draft}
     key={id}
     on.submit={
-      await Server.patterns.update(id, form)
+      await save(form)
+      form.reset()
       router.push("/patterns/{id}")
     }
   >
-    <PatternFields draft={edit @draft} others={@entries.filter(entry => entry.id != id)}/>
+    <PatternFields draft={edit @draft} others={@others}>
+      if @draft.teacher.text() != @saved.teacher {
+        // The key keeps a tick for one spelling from passing to another that's saved meanwhile.
+        <CorrectionBox key={@saved.teacher} old_spelling={@saved.teacher} others={@others}/>
+      }
+    </PatternFields>
     if @is_decided and not matching.matches(@saved.beats, marked(@draft.beats)) {
       <p class="alert warning" role="status">
         "This is now a different cycle. If you save it, the director's decision to link it or keep it apart will end."
@@ -104,4 +127,17 @@ view EditPatternScreen(id: Text) at "/patterns/{id}/edit" in Shell {
       </button>
     </footer>
   </form>
+}
+
+// Only her own patterns count, since she can't change anyone else's.
+view CorrectionBox(old_spelling: Str, others: [Entry]) {
+  live count = others.count(entry => entry.is_mine and entry.details.teacher == old_spelling)
+  live which = @count.with_noun("other pattern that credits", "other patterns that credit")
+
+  if @count > 0 {
+    <label>
+      <input type="checkbox" name="also_correct"/>
+      "Also correct {@which} “{old_spelling}”"
+    </label>
+  }
 }

@@ -3,7 +3,8 @@ import test_tabs { BrowserTab, css }
 import server/scenarios { TestClient }
 import ../account { joined }
 import ../main { play }
-import ../patterns { write_down }
+import ../patterns { details_of, write_down }
+import ./correcting { teacher_field }
 
 with scenarios, test_tabs
 
@@ -51,5 +52,25 @@ test "32 beats with all 64 claps can be written, read and laid against 31" {
     for row in [".place", ".first-voice .count", ".second-voice .count"] {
       expect_legible(tab, ".score {row}", 2 * 32 * 31)
     }
+  })
+}
+
+test "the offer to correct the longest name fits under the teacher, and so does its message" {
+  play(() => {
+    lola = joined("lola")
+    add = Server.patterns.add(details_of("Tangos", ".XXX", "W".repeat(80)))
+    (id, _) = (lola.send(add), lola.send(add))
+    tab = open_on_a_phone(lola, "/patterns/{id}/edit")
+    tab.type(teacher_field, "M".repeat(80))
+    expect_legible(tab, "label:has({correcting.box})", 1)
+    (field, tick) = (tab.bounding_box(teacher_field), tab.bounding_box(css(correcting.box)))
+    expect field.y + field.height <= tick.y and tick.width == tick.height
+
+    tab.click(css(correcting.box))
+    tab.click("Save")
+    expect tab.is_visible("The teacher is now “{"M".repeat(80)}” on 2 patterns")
+    message = tab.bounding_box(css("[data-kind]"))
+    expect 0.0 <= message.x and message.x + message.width <= F64(width)
+    expect not tab.overflows_horizontally(css("[data-kind]"))
   })
 }

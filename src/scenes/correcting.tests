@@ -1,0 +1,212 @@
+// Correcting a teacher's name on all of a member's patterns at once.
+import test_tabs { BrowserTab, css }
+import server/scenarios { TestClient, kill, start, wait }
+import ../../share/cycle
+import ../../share/details { Details }
+import ../../share/entry { Entry }
+import ../account { joined }
+import ../decisions { link_with, outline }
+import ../main { play }
+import ../patterns { details_of, teachers }
+import ../people { invited }
+
+with scenarios, test_tabs
+
+pub const teacher_field = "Who taught you?"
+pub const box = "[name=also_correct]"
+
+pub const as_written: List<Text> = [
+  "La Tatti", "La Tatti", "La Tatti", "la tatti", "La Tatti de Madrid", "Manuela",
+]
+
+pub const all_corrected: List<Text> = [
+  "La Tati", "La Tati", "La Tati", "la tatti", "La Tatti de Madrid", "Manuela",
+]
+
+// Lola has A to E and Rocío has F, taught as in `as_written`. The director has linked B with F.
+pub data Book { lola: TestClient, rocio: TestClient, a: Text, b: Text, c: Text, d: Text }
+
+pub fn misspelt_book() -> Book {
+  (lola, rocio, (pilar, _)) = (joined("lola"), joined("rocio"), invited("pilar", :director))
+  var ids = List<Text>()
+  for i, marks in ["Xo..", "XXo.o", "Xoo", "Xo", "XXo", "o.oXX"] {
+    name = ["A", "B", "C", "D", "E", "F"][i]
+    details = Details {
+      ..details_of(name, marks, as_written[i]),
+      notes: "On {name}",
+      tempo: 90 + i,
+    }
+
+    ids.push((if name == "F" { rocio } else { lola }).send(Server.patterns.add(details)))
+  }
+
+  link_with(pilar, ids[5], ids[1], "One llamada")
+  wait(48h)  // so that a new date would show
+  Book { lola, rocio, a: ids[0], b: ids[1], c: ids[2], d: ids[3] }
+}
+
+// Opens a pattern's form, changes its teacher, and ticks the box.
+pub fn ticked_form(member: TestClient, id: Str, teacher: Str = "La Tati") -> BrowserTab {
+  tab = member.open_tab("/patterns/{id}/edit")
+  tab.type(teacher_field, teacher)
+  tab.press("escape")  // This closes any suggestions.
+  tab.click(css(box))
+  tab
+}
+
+pub fn offers(tab: BrowserTab) -> List<Text> { tab.texts(css("label:has({box})")) }
+
+fn taught_by(entry: Entry, teacher: Str) -> Entry {
+  Entry { ..entry, details: Details { ..entry.details, teacher } }
+}
+
+test "one save corrects three patterns, and the search and the suggestions follow" {
+  play(() => {
+    Book { lola, a, .. } = misspelt_book()
+    tab = lola.open_tab("/patterns/{a}/edit")
+    expect offers(tab).is_empty()
+    tab.type(teacher_field, "La Tati")
+    offer = "Also correct 2 other patterns that credit “La Tatti”"
+    expect offers(tab) == [offer] and not tab.is_checked(offer)
+    tab.click(offer)
+    tab.click("Save")
+    expect tab.is_visible("The teacher is now “La Tati” on 3 patterns")
+    expect tab.address() == "/patterns/{a}" and tab.texts(css(".credits dd"))[0] == "La Tati"
+
+    if each(false, true) {
+      kill()
+      start([])
+      tab.reload()
+    }
+
+    expect teachers(lola) == all_corrected
+    tab.click("Book")
+    tab.type("Search", "Tati")
+    expect tab.texts(css("article h3")) == ["A", "B", "F", "C"]
+    tab.click("Write down a pattern")
+    tab.type(teacher_field, "La Tat")
+    expect tab.texts(css("[role=option]")) == ["La Tati", "la tatti", "La Tatti de Madrid"]
+  })
+}
+
+test "unticked, only that pattern changes, and the rest can be corrected from another" {
+  play(() => {
+    Book { lola, a, b, .. } = misspelt_book()
+    tab = lola.open_tab("/patterns/{a}/edit")
+    tab.type(teacher_field, "La Tati")
+    if each(false, true) {
+      for _ in 0..2 { tab.click(css(box)) }
+    }
+
+    tab.click("Save")
+    expect teachers(lola) == [Text("La Tati")] + as_written[1..]
+    expect tab.address() == "/patterns/{a}" and not tab.screen().contains("The teacher is now")
+
+    tab.visit("/patterns/{b}/edit")
+    tab.type(teacher_field, "La Tati")
+    tab.press("escape")
+    tab.click("Also correct 1 other pattern that credits “La Tatti”")
+    tab.click("Save")
+    expect tab.is_visible("The teacher is now “La Tati” on 2 patterns")
+    expect teachers(lola) == all_corrected
+  })
+}
+
+test "only the teacher carries over, and a link stays with its reason" {
+  play(() => {
+    Book { lola, a, .. } = misspelt_book()
+    var book = lola.send(Server.patterns.list())
+    tab = ticked_form(lola, a)
+    tab.type("Beats a minute", "200")
+    tab.type("Count from", "4")
+    tab.click("Show the ands")
+    tab.click("Beat 1&, silent")
+    tab.click("Save")
+
+    for i in 0..3 { book[i] = taught_by(book[i], "La Tati") }
+    beats = cycle.of("Xo..", ands: ".o..")
+    book[0].details = Details { ..book[0].details, tempo: 200, first_number: 4, beats }
+    expect lola.send(Server.patterns.list()) == book
+    expect outline(lola) == ["BF?"] and book[5].decision?.reason == "One llamada"
+
+    // Nothing is left over as an unsaved change.
+    tab.click("Change")
+    expect tab.value(teacher_field) == "La Tati" and offers(tab).is_empty()
+    expect tab.count(css("form [role=status]", text: "saved")) == 0
+  })
+}
+
+test "the box goes when she types the old name again, and comes back unticked" {
+  play(() => {
+    Book { lola, a, .. } = misspelt_book()
+    tab = ticked_form(lola, a)
+    tab.type(teacher_field, "La Tatti")
+    expect offers(tab).is_empty()
+    teacher: Text = each("La Tatti", "Concha")
+    tab.type(teacher_field, teacher)
+    if teacher == "Concha" { expect not tab.is_checked(css(box)) }
+    tab.press("escape")
+    tab.click("Save")
+    expect tab.address() == "/patterns/{a}" and not tab.screen().contains("The teacher is now")
+    expect teachers(lola) == [teacher] + as_written[1..]
+  })
+}
+
+test "there's no box for a spelling that nothing else has, or on a new pattern's form" {
+  play(() => {
+    Book { lola, d, .. } = misspelt_book()
+    tab = lola.open_tab(each("/patterns/{d}/edit", "/new"))
+    for teacher in ["La Tatti", "La Tati"] {
+      tab.type(teacher_field, teacher)
+      expect offers(tab).is_empty()
+    }
+  })
+}
+
+test "a save that's refused corrects nothing, and keeps the tick for when she has mended it" {
+  play(() => {
+    Book { lola, a, .. } = misspelt_book()
+    teacher: Text = each("La Tati", "   ", "\u{ad}", "x".repeat(81))
+    tab = ticked_form(lola, a, teacher)
+    var why = "Say who taught you, in up to 80 characters."
+    if teacher == "La Tati" {
+      for tap in ["1, accented", "2, soft", "2, accented"] { tab.click("Beat {tap}") }
+      why = "A pattern has 2 to 32 beats, and at least one of them is clapped, on the beat or on its and."
+    }
+
+    tab.click("Save")
+    expect tab.texts(css(".field-error")) == [why] and teachers(lola) == as_written
+
+    tab.type(teacher_field, "La Tati")
+    tab.click("Beat 3, silent")
+    tab.click("Save")
+    expect teachers(lola) == all_corrected
+  })
+}
+
+test "canceling corrects nothing" {
+  play(() => {
+    Book { lola, a, .. } = misspelt_book()
+    tab = ticked_form(lola, a)
+    tab.click("Cancel")
+    expect teachers(lola) == as_written
+    tab.click("Change")
+    expect tab.value(teacher_field) == "La Tatti" and offers(tab).is_empty()
+  })
+}
+
+test "another member's pattern with that spelling is neither counted nor corrected" {
+  play(() => {
+    Book { lola, rocio, a, .. } = misspelt_book()
+    g = rocio.send(Server.patterns.add(details_of("G", "X.", "La Tatti")))
+    rocios = rocio.open_tab("/patterns/{g}/edit", browser: "rocio")
+    rocios.type(teacher_field, "La Tati")
+    expect offers(rocios).is_empty()
+
+    tab = ticked_form(lola, a, "Manuela")
+    expect offers(tab) == ["Also correct 2 other patterns that credit “La Tatti”"]
+    tab.click("Save")
+    expect tab.is_visible("The teacher is now “Manuela” on 3 patterns")
+    expect teachers(lola) == List.filled(3, Text("Manuela")) + as_written[3..] + [Text("La Tatti")]
+  })
+}
