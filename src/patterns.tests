@@ -25,6 +25,11 @@ pub fn renumber(member: TestClient, id: Str, first_number: Int) {
   _ = member.send(Server.patterns.update(id, Edit.of(saved, Details { ..saved, first_number })))
 }
 
+pub fn change_teacher(member: TestClient, id: Str, teacher: Str) {
+  saved = member.send(Server.patterns.one(id)).details
+  _ = member.send(Server.patterns.update(id, Edit.of(saved, Details { ..saved, teacher })))
+}
+
 pub fn take_out(member: TestClient, id: Str) {
   member.send(Server.patterns.remove(id, Seen.of(member.send(Server.patterns.one(id)).details)))
 }

@@ -5,7 +5,9 @@ import ../../share/cycles { Cycle }
 import ../account { joined, signed_in }
 import ../decisions { link_with, outline, reopen, set_apart }
 import ../main { play }
-import ../patterns { change_beats, renumber, take_out, write_down }
+import ../patterns {
+  change_beats, change_teacher, correct, renumber, take_out, teachers, write_down,
+}
 
 with scenarios
 
@@ -22,11 +24,20 @@ table Count | marks: Str | ands: Str | cycle: Int {
   late      | "..."      | "Xo."     | 4
 }
 
+// Each pattern begins with the first of these.
+table Spelling | text: Str {
+  usual        | "Manuela"
+  lower        | "manuela"
+  longer       | "Manuela Carrasco"
+}
+
 // A number picks one of the patterns that the step could be about.
 type Step =
   | add(Count)
   | change(u8, Count)
   | renumber(u8, u8)
+  | credit(u8, Spelling)
+  | correct(u8, Spelling)
   | remove(u8)
   | link(u8, u8)
   | keep_apart(u8)
@@ -42,6 +53,7 @@ data Row {
   name: Text,
   cycle: Int,
   first_number: Int = 1,
+  teacher: Spelling = :usual,
   family: Int? = none,
   reason: Text = "",
   about: List<Text> = [],
@@ -100,6 +112,19 @@ fn Model.take_step(edit self, step: Step, lola: TestClient, director: TestClient
       at = @pick(number, _ => true) else return
       @rows[at].first_number = first % 3 + 1
       renumber(lola, @rows[at].id, @rows[at].first_number)
+    }
+    :credit(number, teacher) => {
+      at = @pick(number, _ => true) else return
+      @rows[at].teacher = teacher
+      change_teacher(lola, @rows[at].id, teacher.text)
+    }
+    :correct(number, teacher) => {
+      at = @pick(number, row => row.teacher != teacher) else return
+      slip = @rows[at].teacher
+      expect correct(lola, @rows[at].id, teacher.text) == @rows.count(row => row.teacher == slip)
+      for edit row in @rows {
+        if row.teacher == slip { row.teacher = teacher }
+      }
     }
     :remove(number) => {
       at = @pick(number, _ => true) else return
@@ -183,6 +208,7 @@ test "the server's matches agree with a plain list, whatever is done to the book
       expect outline(lola) == model.outline()
       expect lola.send(Server.patterns.list()).map(entry => entry.details.first_number)
         == model.rows.map(row => row.first_number)
+      expect teachers(lola) == model.rows.map(row => Text(row.teacher.text))
       expect lola.send(Server.decisions.waiting_count())
         == model.rows.count(row => model.is_waiting(row))
       for cycle in lola.send(Server.decisions.list()).cycles { model.check_reasons(cycle) }
