@@ -4,8 +4,9 @@ import tasks
 import test_tabs { BrowserTab, becomes_true, css }
 import server/scenarios { TestClient, kill, start, wait }
 import ../../share/details { Details }
+import ../account { signed_in }
 import ../main { play }
-import ../patterns { take_out, teachers }
+import ../patterns { details_of, take_out, teachers }
 import ./correcting {
   Book, all_corrected, as_written, box, misspelt_book, offers, teacher_field, ticked_form,
 }
@@ -189,27 +190,27 @@ test "a correction is saved whole or not at all, even if the server crashes or i
 
 test "of two corrections at once only one is saved, and a new tempo beside them isn't lost" {
   play(() => {
-    Book { lola, a, b, c, .. } = misspelt_book()
-    [was_a, was_b, was_c, ..] = lola.send(Server.patterns.list()).map(it => it.details) else never
+    (lola, was) = (signed_in("admin"), details_of("A", "Xo", "La Tatti"))
+    [a, b, c] = List.filled_by(3, _ => lola.send(Server.patterns.add(was))) else never
     simulate(only: [], () => {
       replies = tasks.map_index(3, i => match i {
-        0 => lola.post_call(Server.patterns.correct_teacher(a, Seen.of(was_a), Details {
-          ..was_a,
+        0 => lola.post_call(Server.patterns.correct_teacher(a, Seen.of(was), Details {
+          ..was,
           teacher: "La Tati",
         }))
-        1 => lola.post_call(Server.patterns.correct_teacher(b, Seen.of(was_b), Details {
-          ..was_b,
+        1 => lola.post_call(Server.patterns.correct_teacher(b, Seen.of(was), Details {
+          ..was,
           teacher: "Concha",
         }))
         else =>
-          lola.post_call(Server.patterns.update(c, Edit.of(was_c, Details { ..was_c, tempo: 200 })))
+          lola.post_call(Server.patterns.update(c, Edit.of(was, Details { ..was, tempo: 200 })))
       })
 
       [is_tati, is_concha, is_faster] = replies.map(reply => reply.status() == 200) else never
       expect is_tati != is_concha
       winner: Text = if is_tati { "La Tati" } else { "Concha" }
-      expect teachers(lola) == List.filled(3, winner) + as_written[3..]
-      expect lola.send(Server.patterns.own(c)).tempo == if is_faster { 200 } else { was_c.tempo }
+      expect teachers(lola) == List.filled(3, winner)
+      expect lola.send(Server.patterns.own(c)).tempo == if is_faster { 200 } else { was.tempo }
     })
   })
 }
