@@ -57,6 +57,17 @@ pub fn own_pattern(db: State, user: User, id: Str) -> Pattern {
 
 // Returns the ids of the patterns whose teacher she may correct, which are only ever her own.
 pub fn own_ids_crediting(db: State, user: User, teacher: Str) -> List<Text> {
+  claim every id: Text {
+    result.has(id)
+      == (db.patterns.row(id) is some(row)
+        and row.contributor_id == user.id
+        and row.details.teacher == teacher)
+  }
+
+  claim every i in 0..result.size {
+    every j in 0..i { result[i] != result[j] }
+  }
+
   ids = db.patterns.all_with_key(it => it.contributor, user.id).keys()
   ids.filter(id => db.patterns.get(id)?.details.teacher == some(teacher))
 }

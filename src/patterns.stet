@@ -2,7 +2,7 @@
 import calls { Edit, Seen }
 import server/backend { Tx, User }
 import ../share/cycles
-import ../share/details { Details }
+import ../share/details { Details, Teacher }
 import ../share/entry { Entry }
 import ./access
 import ./state { Pattern, State }
@@ -70,13 +70,63 @@ export mutation correct_teacher(
   seen: Seen<Details>,
   details: Details,
 ) -> Int {
+  // This pattern is saved as she sent it, and the old spelling is the one that it had.
+  claim if succeeds {
+    (old db).patterns.row(id) is some(was)
+      and was.details == seen.value
+      and db.patterns.row(id) == some(Pattern { ..was, details })
+  }
+
+  // Each of her others with that spelling gets the new name, and the rest keep their teacher.
+  claim if succeeds {
+    every other_id: Text {
+      if other_id != id and (old db).patterns.row(other_id) is some(was) {
+        db.patterns.row(other_id)?.details.teacher == some(
+          if was.contributor_id == user.id and was.details.teacher == seen.value.teacher {
+            details.teacher
+          } else {
+            was.details.teacher
+          }
+        )
+      }
+    }
+  }
+
+  // Whichever of the others it picks, each keeps its decision and all but its teacher.
+  claim every other_id: Text {
+    other_id == id
+      or differ_only_in_teacher((old db).patterns.row(other_id), db.patterns.row(other_id))
+  }
+
+  claim db.placings.differs_only_at(old db.placings, id)
+  claim if succeeds and (old db).is_valid() and details.beats == seen.value.beats {
+    identical(db.placings, old db.placings)
+  }
+
+  // The count is how many more patterns credit the new name than did before.
+  claim if succeeds {
+    result == db.patterns.sum_change(old db.patterns, row => credits(row, details.teacher))
+  }
+
   // This refuses the call unless what she saw is what's saved.
   _ = update(user, edit db, id, Edit.of(seen.value, details))
   old_spelling = seen.value.teacher
   if details.teacher == old_spelling { return 0 }
 
   other_ids = access.own_ids_crediting(db, user, old_spelling)
-  for other_id in other_ids {
+  spec before = db.patterns
+  for done, other_id in other_ids {
+    invariant every any_id: Text {
+      db.patterns.row(any_id)
+        == if other_ids[..done].has(any_id) {
+          before.row(any_id).map(row => taught_by(row, details.teacher))
+        } else {
+          before.row(any_id)
+        }
+    }
+
+    invariant db.patterns.sum_change(before, row => credits(row, details.teacher)) == done
+
     var other = access.own_pattern(db, user, other_id)
     visible.check_may_correct(other.details)
     other.details.teacher = details.teacher
@@ -84,6 +134,20 @@ export mutation correct_teacher(
   }
 
   other_ids.size + 1
+}
+
+spec fn credits(pattern: Pattern, teacher: Str) -> Int {
+  if pattern.details.teacher == teacher { 1 } else { 0 }
+}
+
+spec fn taught_by(pattern: Pattern, teacher: Teacher) -> Pattern {
+  Pattern { ..pattern, details: Details { ..pattern.details, teacher } }
+}
+
+spec fn differ_only_in_teacher(before: Pattern?, after: Pattern?) -> Bool {
+  was = before else return after is none
+  now = after else return false
+  now == taught_by(was, now.details.teacher)
 }
 
 export mutation remove(user: User, edit db: State, id: Text, seen: Seen<Details>) {

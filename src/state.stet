@@ -175,8 +175,11 @@ pub State is saved_state.Stored {
     checks.guard_rule("a pattern only joins a family that it matches", placings_fit)
 
     // A pattern that's new can only have a placing that's new too, which the first rule covers.
+    // One that keeps its beats, as when its teacher is corrected, fits as well as it did.
     patterns_fit = patterns.all_changes(before.patterns, (id, old_pattern, new_pattern) => {
-      old_pattern is none or (placings.get(id) else return true).fits(new_pattern)
+      old_pattern is none
+        or old_pattern?.details.beats == new_pattern?.details.beats
+        or (placings.get(id) else return true).fits(new_pattern)
     })
 
     kept_patterns =

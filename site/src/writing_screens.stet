@@ -85,6 +85,8 @@ view EditPatternScreen(id: Text) at "/patterns/{id}/edit" in Shell {
     }
 
     sent = form_state.for_later(change)
+
+    // allow(unchecked-edit): The form has already stopped her to show any change since she began.
     count = await Server.patterns.correct_teacher(id, Seen.of(sent.was), sent.now)
     corrected = count.with_noun("pattern", "patterns")
     toasts.show("The teacher is now “{sent.now.teacher}” on {corrected}")
