@@ -45,6 +45,17 @@ def seconds_for(export, **arguments):
     return min(one_try() for _ in range(3))
 
 
+def seconds_to_correct(id, size):
+    """Gives the best of three corrections, each of which changes the whole book."""
+    def one_try(teacher):
+        seen = call("patterns/own", id=id)
+        started = time.monotonic()
+        assert call("patterns/correct_teacher", id=id, seen=seen, details={**seen, "teacher": teacher}) == size
+        return time.monotonic() - started
+
+    return min(one_try(teacher) for teacher in ["La Tatti", "La Tati", "Concha"])
+
+
 def check(kind, book):
     with server.running():
         with ThreadPoolExecutor(8) as callers:
@@ -61,6 +72,10 @@ def check(kind, book):
             cost = seconds_for(export, **arguments) / yardstick
             print(f"With {kind}, {export} cost {cost:.1f} times as much as sending the book.")
             assert cost <= MOST_COST
+
+        cost = seconds_to_correct(last_id, len(book)) / yardstick
+        print(f"With {kind}, correcting every teacher cost {cost:.1f} times as much as sending the book.")
+        assert cost <= MOST_COST
 
 
 check("no matches", [any_beats(32) for _ in range(20_000)])

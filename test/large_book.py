@@ -103,6 +103,24 @@ def check_deciding(tab, cycles):
     tab.wait_for("nav .badge", ["499 waiting"])
 
 
+def check_correcting(tab):
+    book = call("patterns/list")
+    tab.visit(f"{URL}/patterns/{book[0]['id']}/edit")
+    tab.wait_for("h1", ["Change “Palmas 001”"])
+    tab.wait_for(".play:not([data-stet-presses])", ["Listen"])
+    with timed("Offering to correct a teacher"):
+        tab.run("document.querySelector('#teacher').select()")
+        tab.type("#teacher", "La Tati")
+        tab.wait_for("label:has([name=also_correct])", ["Also correct 1,501 other patterns that credit “Manuela”"])
+
+    with timed("Correcting her on every pattern"):
+        tab.click("[name=also_correct]")
+        tab.click("form .primary")
+        tab.wait_for("h1", ["Palmas 001"])
+    assert "The teacher is now “La Tati” on 1,502 patterns" in tab.texts("[data-kind]")[0]
+    assert call("patterns/list") == [{**it, "details": {**it["details"], "teacher": "La Tati"}} for it in book]
+
+
 def check_page(cycles):
     if not chromium.PATH:
         with open(os.environ["SKIP_FILE"], "w") as reason:
@@ -114,6 +132,7 @@ def check_page(cycles):
         check_reading(tab, cycles)
         check_deciding(tab, cycles)
         check_longest_span(tab, cycles)
+        check_correcting(tab)
 
 
 with server.running():
