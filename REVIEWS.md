@@ -32,3 +32,38 @@ Two bugs, both on the pattern form. I found no way to lose a pattern, change ano
 - A director inviting over an admin's invitation or a member's address, and disabled and expired invitations.
 - Values beyond each limit, sent straight to the server. A second server on the same data, and a journal cut short, both refuse to start.
 - I didn't listen to the sound, or use a real mail relay.
+
+## 2027-01-09, a second review, at 3fbc6ab
+Two more bugs, both in what the screens do. The program hasn't changed, so the two above are still open. I found nothing wrong in the server.
+
+### Bugs, worst first
+**1. The director can decide on a match that she hasn't seen, if it arrives as she reaches for a button.**
+- Input: Lola writes down "Guajira", `XooXooXoXoXX`, and then "Soleá", `ooXooXoXoXoX`. Rocío adds "Soleá de Rocío", `XooXooXoXoXo`. The director opens Matches, which has that one card, and starts to move the mouse to its "Keep apart". Rocío now saves "Guajira de Rocío", `XXooXooXoXoX`. A tenth of a second later, the pointer reaches the spot and the director clicks.
+- Right answer: the soleás are kept apart, or the press is stopped. NOTES.md says "The director never decides on something that she hasn't seen."
+- What it did: the guajiras' card had taken the soleás' place, with its buttons in the same spots. The guajiras were kept apart in her name, and the soleás still wait. The message "“Guajira de Rocío” is kept apart." is the only sign, and "Reconsider" undoes it. "Link with" does the same.
+- The press was stopped if the pointer was already resting on the button, or if it was a tablet's tap within 0.6 seconds. A tap after 1.2 seconds went through.
+
+**2. With high contrast turned on, an accent looks the same as a silence.**
+- Input: turn on forced colors, as Windows' contrast themes do. I used Chromium's emulation of `forced-colors: active`. Open the book, a pattern's form, or two patterns laid together.
+- Right answer: silent, soft and accented beats can be told apart, since they're what the book records.
+- What it did: the rows of beats, the form's pad, the score and the legend draw only the soft claps. The seguiriya `X.X.X..X..X.` is twelve empty beats, and the soleá has nothing on its five accents. On the pad, a second tap seems to erase the clap that it has accented. The score doesn't mark shared accents either. The dials and the figures are right.
+
+### For the owner to decide
+- **An invitation can be dead while People says "invited".** Disabling an invitee and enabling her again ends her link, and sends no new one. If the relay refuses her address, only the server's log says so.
+- **"Disable" doesn't ask first.** On a tablet, two taps half a second apart on an invitation's "Delete" disabled the director, whose row had moved up. That ends her open invitations for good. A quick double click is ignored.
+- **The invitation's mail doesn't say what it's for.** It has the subject "You're invited" and a link, and names neither the book nor who invited her.
+- **"Start from" can't be undone.** On a new pattern, pressing "Bulerías" replaces the claps that she has marked and her tempo, without asking. The buttons have the palos' names, so she could take one for choosing the palo.
+- **Back loses her page of the book.** If she opens a pattern from page 2, Back shows page 1, scrolled down.
+- **Listen can stumble on a slow device,** which README.md says isn't tested. With the processor slowed four times, 32 beats against 31 with ands, at 220 a minute, had gaps of 31 to 378 ms where each should be 136. Twelve beats stalled now and then. At full speed only that longest span slipped, once, at 400 a minute.
+- **Two things linger on Together.** A tempo from the slider stays when she picks another first pattern, though NOTES.md says that they go at the first one's. And if she clicks a picker again straight after picking, her typing is added to the name, so "Soleá 12tan" finds nothing.
+
+### What I tried
+All of it was on the built server, with Chromium for the screens.
+- 75 forms filled by random steps, with reloads, links and Back between them. Each came back and was saved as she'd left it, unless it had no clap. Also drafts that met another device's beats, and typing during a slow save or before the script had come.
+- Accents typed with a dead key, odd tempos, markup in the notes, another time zone, and widths from 320 to 1,024 pixels. A pattern's page scrolls sideways a little at 360 and below.
+- When each clap is booked on the real audio clock, for one pattern and for two. I didn't listen to it.
+- Mail through a small relay of my own: refused and odd addresses, an outage with a restart, and invitations that were deleted or sent again meanwhile.
+- Tabs left open through being disabled, demoted, signed out, replaced by another member, and a restart. None showed what it shouldn't.
+- Two admins demoting or disabling each other at once, and starts with ADMIN_EMAIL set to a disabled admin, a member or an invitee.
+- Decisions on a slow network, and searching 1,500 patterns with the longest notes, which took up to 0.4 seconds a key.
+- `stet release` passes. I couldn't try `--verify`, `stet deploy docker` or a backup, since this copy of Stet lacks their tools.
