@@ -1,0 +1,100 @@
+// A pattern's beats, ands and first number, when she changes it on two devices.
+import test_tabs { BrowserTab, css }
+import server/scenarios { TestClient, wait }
+import ../../share/cycle
+import ../account { joined }
+import ../main { play }
+import ../patterns { write_down }
+
+with scenarios, test_tabs
+
+data Devices { lola: TestClient, id: Text, laptop: BrowserTab, phone: BrowserTab }
+
+fn open_on_both(marks: Str) -> Devices {
+  lola = joined("lola")
+  id = write_down(lola, "Soleá", marks)
+  laptop = lola.open_tab("/patterns/{id}/edit")
+  phone = lola.open_tab("/patterns/{id}/edit", browser: "phone")
+  Devices { lola, id, laptop, phone }
+}
+
+// Saves on the first device, and presses Save on the second. With `closes`, the second's form is
+// closed meanwhile, and her change comes back when she opens it again.
+fn save_in_turn(first: BrowserTab, second: BrowserTab, closes: Bool) {
+  form = second.address()
+  if closes { second.click("Together") }
+  first.click("Save")
+  expect first.address() != form
+  if closes { second.visit(form) }
+  wait(2s)
+  second.click("Save")
+}
+
+// Has each save second, and gives each answer. Returns whether she chose the phone's.
+fn Devices.save_both_and_choose(self) -> Bool {
+  (is_phone_second, keeps_mine) = (each(false, true), each(false, true))
+  (first, second) = if is_phone_second { (@laptop, @phone) } else { (@phone, @laptop) }
+  save_in_turn(first, second, each(false, true))
+  expect second.count(css("button", text: "Keep mine")) == 1
+  expect second.value("Count from") != ""
+  expect not second.screen().contains("Choose one of the options.")
+
+  second.click(if keeps_mine { "Keep mine" } else { "Use theirs" })
+  second.click("Save")
+  expect second.address() == "/patterns/{@id}"
+  is_phone_second == keeps_mine
+}
+
+fn Devices.expect_saved(self, marks: Str, first_number: Int) {
+  saved = @lola.send(Server.patterns.own(@id))
+  expect (saved.beats, saved.first_number) == (cycle.of(marks), first_number)
+}
+
+test "a start that's moved on one device and an accent on the other aren't mixed" {
+  play(() => {
+    devices = open_on_both("ooXooXoXoXoX")
+    devices.laptop.click("Start one beat earlier")
+    devices.phone.click("Beat 1, soft")
+    chose_phone = devices.save_both_and_choose()
+
+    wait(2s)
+    accents = devices.laptop.texts(css(".strip .accented .count")).join(" ")
+    if chose_phone {
+      devices.expect_saved("XoXooXoXoXoX", 1)
+      expect accents == "1 3 6 8 10 12"
+    } else {
+      devices.expect_saved("XooXooXoXoXo", 12)
+      expect accents == "12 3 6 8 10"
+    }
+  })
+}
+
+test "a first number isn't left beyond the end of a pattern that the other device shortened" {
+  play(() => {
+    devices = open_on_both("XoXooXoo")
+    devices.laptop.type("Count from", "6")
+    for _ in 0..4 { devices.phone.click("One beat fewer") }
+    if devices.save_both_and_choose() {
+      devices.expect_saved("XoXo", 1)
+    } else {
+      devices.expect_saved("XoXooXoo", 6)
+    }
+  })
+}
+
+test "a new tempo on the other device leaves her no claps to choose between" {
+  play(() => {
+    devices = open_on_both("XoXooXoo")
+    Devices { lola, id, laptop, phone } = devices
+    laptop.type("Count from", "6")
+    phone.type("Beats a minute", "200")
+    (first, second) = each((laptop, phone), (phone, laptop))
+    save_in_turn(first, second, each(false, true))
+    expect not second.is_visible("Keep mine")
+
+    // As for any field, she may be stopped once to see what has changed.
+    if second.is_visible("Save") { second.click("Save") }
+    devices.expect_saved("XoXooXoo", 6)
+    expect lola.send(Server.patterns.own(id)).tempo == 200
+  })
+}
