@@ -1,7 +1,7 @@
 // A pattern's beats, ands and first number, when she changes it on two devices.
 import test_tabs { BrowserTab, css }
 import server/scenarios { TestClient, wait }
-import ../../share/cycle
+import ../../share/cycle { Half }
 import ../account { joined }
 import ../main { play }
 import ../patterns { write_down }
@@ -10,9 +10,9 @@ with scenarios, test_tabs
 
 data Devices { lola: TestClient, id: Text, laptop: BrowserTab, phone: BrowserTab }
 
-fn open_on_both(marks: Str) -> Devices {
+fn open_on_both(marks: Str, ands: Str? = none) -> Devices {
   lola = joined("lola")
-  id = write_down(lola, "Soleá", marks)
+  id = write_down(lola, "Soleá", marks, ands: ands)
   laptop = lola.open_tab("/patterns/{id}/edit")
   phone = lola.open_tab("/patterns/{id}/edit", browser: "phone")
   Devices { lola, id, laptop, phone }
@@ -97,4 +97,63 @@ test "a new tempo on the other device leaves her no claps to choose between" {
     devices.expect_saved("XoXooXoo", 6)
     expect lola.send(Server.patterns.own(id)).tempo == 200
   })
+}
+
+type Step = tap(u8, Half) | start_earlier | start_later | count_from(u8) | shorten | lengthen
+type Steps = List<Step> where it.size <= 3
+
+fn take_step(tab: BrowserTab, step: Step) {
+  size = tab.count(css(".pad .plain.on_beat"))
+  match step {
+    :tap(beat, half) => tab.click(css(".pad > :nth-child({2 * (beat % size) + Int(half) + 1})"))
+    :start_earlier => tab.click("Start one beat earlier")
+    :start_later => tab.click("Start one beat later")
+    :count_from(number) => tab.type("Count from", "{number % size + 1}")
+    :shorten => tab.click("One beat fewer")
+    :lengthen => tab.click("One beat more")
+  }
+}
+
+// Each beat and each and, with its number, as in "12& soft".
+fn on_the_pad(tab: BrowserTab) -> List<Text> {
+  List.filled_by(tab.count(css(".pad > *")), i => {
+    tab.name_of(css(".pad > :nth-child({i + 1})")).replace("Beat ", "").replace(",", "")
+  })
+}
+
+// What's saved is what one device's pad showed, and she chooses which if both were changed.
+fn expect_no_mixture(laptop_steps: [Step], phone_steps: [Step], closes: Bool, keeps_mine: Bool) {
+  // No three steps silence all of these ands, so they're always drawn.
+  Devices { id, laptop, phone, .. } = open_on_both("Xo.XoX", ands: "oo.oXo")
+  at_first = on_the_pad(phone)
+  for step in laptop_steps { take_step(laptop, step) }
+  for step in phone_steps { take_step(phone, step) }
+  (theirs, mine) = (on_the_pad(laptop), on_the_pad(phone))
+
+  save_in_turn(laptop, phone, closes)
+  must_choose = mine != at_first and theirs != at_first and mine != theirs
+  expect phone.count(css("button", text: "Keep mine")) == if must_choose { 1 } else { 0 }
+  if must_choose {
+    phone.click(if keeps_mine { "Keep mine" } else { "Use theirs" })
+  }
+
+  if phone.is_visible("Save") { phone.click("Save") }
+
+  is_mine = if must_choose { keeps_mine } else { mine != at_first }
+  expect phone.address() == "/patterns/{id}"
+  expect phone.texts(css(".strip li")) == if is_mine { mine } else { theirs }
+}
+
+fn each_change() -> List<Step> {
+  each([], [:tap(0, :on_and)], [:start_later], [:count_from(5)], [:shorten], [:lengthen])
+}
+
+test "no kind of change to the claps or the numbers is mixed with another device's" {
+  set_time_limit(2m)
+  play(() => expect_no_mixture(each_change(), each_change(), each(false, true), each(false, true)))
+}
+
+test "nor are several" (laptop_steps: Steps, phone_steps: Steps, closes: Bool, keeps_mine: Bool) {
+  set_time_limit(2m)
+  play(() => expect_no_mixture(laptop_steps, phone_steps, closes, keeps_mine))
 }
