@@ -1,7 +1,7 @@
 # Notes
 
 ## Open questions
-- Should a teacher's correction reach other members' patterns? The ticket says "other patterns" without saying whose, and the brief lets only its contributor change a pattern. The brief's rule is kept, so the box counts and corrects only her own. The slip stays in the search and the suggestions until each member who copied it has corrected hers.
+None.
 
 ## Rules that always hold
 Getting in:
@@ -19,6 +19,7 @@ Who may do what:
 Patterns:
 - Every beat is silent, soft or accented, and so is its "and", halfway to the next. Every pattern credits a teacher.
 - No clap is lost, added, or moved between a beat and an and, whether a pattern is saved, restarted on another beat or sounded.
+- A saved pattern's claps and numbers are, together, what one of her devices had. They're never a mixture of two.
 - A pattern is always in the name of the member who wrote it down.
 - Only its contributor can change or remove a pattern. Not even the director or an admin can, and nobody can hide it. So the patterns of someone who has left stay in the book, under her name.
 - A member's name is her credit, and once she has joined only she can change it. The director or an admin only chooses the name on an invitation.
@@ -64,7 +65,7 @@ Listening:
 - The and after 3 is written "3&". A pattern's ands are drawn, as diamonds, if any is clapped. The form also shows them when she asks.
 - The contributor gives her first beat's number, from 1 to the pattern's length, and any other is refused. The numbers run on and wrap, as in 12, 1, 2 … 11, on every screen. The dial has the highest on top, and marks her first beat.
 - "Move the start" keeps each clap's number. Shortening a pattern below its first number resets that to 1.
-- If she changes a pattern on two devices, its beats and ands are kept or replaced together. Its first number is a field of its own, so the form says if that has changed meanwhile, and takes the new one unless she has changed it too.
+- If she changes a pattern on two devices, its beats, ands and first number are kept or replaced together. If both devices changed any of them and they differ, she's asked, and "Keep mine" or "Use theirs" takes all three from that device. Each of her other fields is kept or replaced by itself.
 - A blank or traditional pattern starts on 1, with silent ands. So does one from before the book had ands and numbers.
 - A pattern that she hasn't saved yet, or a change to one, stays on that device until she saves or cancels it. It's there when she comes back to its form, even after signing out, and isn't shown to another member.
 - Variants form a family: a pattern that's linked with one of them is linked with all, and is kept apart from the cycle's other families.

@@ -5,7 +5,7 @@ import ../share/details { Details, Palo }
 import ./account { joined, mailed_code, signed_in }
 import ./decisions { link_with, reopen, set_apart }
 import ./main { play }
-import ./patterns { correct, details_of, write_down }
+import ./patterns { correct, details_of, renumber, write_down }
 import ./people { invited }
 import ./reset
 
@@ -32,6 +32,7 @@ test "only staff can tell what a member's email address is" with scenarios {
     (admin, (bo, _)) = (signed_in("admin"), invited("bo"))
     (first, second) = (write_down(bo, "Tangos", ".XXX"), write_down(bo, "Tientos", "XXX."))
     expect correct(bo, first, "La Tati") == 2
+    renumber(bo, first, 2)
     expect link_with(bo, second, first) fails _
     expect set_apart(bo, second) fails _ and reopen(bo, second) fails _
     _ = worlds.secretly_either(
@@ -60,6 +61,7 @@ test "nor can a member tell the address of a contributor, or of the director" wi
       )
       expect set_apart(bo, first) fails _ and reopen(bo, first) fails _
       expect correct(bo, first, "La Tati") == 1
+      renumber(bo, first, 2)
     },
     except: ["POST /_calls/account/sign_in"],
   )
@@ -111,6 +113,7 @@ fn set_up_users(name: Str) -> Customer {
     )
     id = user.send(Server.patterns.add(Details { ..details, palo }))
     _ = correct(user, id, "{name}'s teacher")
+    renumber(user, id, 2)
   }
 
   set_apart(clerk, second)

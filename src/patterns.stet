@@ -4,6 +4,7 @@ import server/backend { Tx, User }
 import ../share/cycles
 import ../share/details { Details, Teacher }
 import ../share/entry { Entry }
+import ../share/revision { Revision }
 import ./access
 import ./state { Pattern, State }
 import ./visible { is_visible }
@@ -37,10 +38,10 @@ export query own(user: User, db: State, id: Text) -> Details {
 }
 
 // An Edit can't overwrite a change that she has made on another device.
-export mutation update(user: User, edit db: State, id: Text, change: Edit<Details>) -> Details {
-  claim if succeeds { db.patterns.row(id)?.details == some(result) }
+export mutation update(user: User, edit db: State, id: Text, change: Edit<Revision>) -> Revision {
+  claim if succeeds { db.patterns.row(id)?.details == some(result.details()) }
   claim if succeeds {
-    (old db).patterns.row(id) is some(was) and result == change.over(was.details)
+    (old db).patterns.row(id) is some(was) and result == change.over(Revision.of(was.details))
   }
 
   claim db.patterns.differs_only_at(old db.patterns, id)
@@ -48,16 +49,17 @@ export mutation update(user: User, edit db: State, id: Text, change: Edit<Detail
   // New numbers, or new words, leave every decision as it was.
   claim if succeeds
       and (old db).is_valid()
-      and (old db).patterns.row(id)?.details.beats == some(result.beats) {
+      and (old db).patterns.row(id)?.details.beats == some(result.details().beats) {
     identical(db.placings, old db.placings)
   }
 
   saved = access.own_pattern(db, user, id)
-  details = change.over(saved.details)
+  revised = change.over(Revision.of(saved.details))
+  details = revised.details()
   visible.check_pattern_names(details)
   db.patterns.put(id, Pattern { ..saved, details })
   drop_lapsed_placing(edit db, id)
-  details
+  revised
 }
 
 // Saves her form as `update` does, and gives its teacher to her other patterns that have the old
@@ -109,7 +111,7 @@ export mutation correct_teacher(
   }
 
   // This refuses the call unless what she saw is what's saved.
-  _ = update(user, edit db, id, Edit.of(seen.value, details))
+  _ = update(user, edit db, id, Edit.of(Revision.of(seen.value), Revision.of(details)))
   old_spelling = seen.value.teacher
   if details.teacher == old_spelling { return 0 }
 

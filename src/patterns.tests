@@ -14,20 +14,24 @@ pub fn write_down(member: TestClient, name: Str, marks: Str, ands: Str? = none) 
   member.send(Server.patterns.add(details_of(name, marks, ands: ands)))
 }
 
+pub fn edit_of(was: Details, now: Details) -> Edit<Revision> {
+  Edit.of(Revision.of(was), Revision.of(now))
+}
+
 pub fn change_beats(member: TestClient, id: Str, marks: Str, ands: Str? = none) {
   saved = member.send(Server.patterns.one(id)).details
   changed = Details { ..saved, beats: cycle.of(marks, ands: ands) }
-  _ = member.send(Server.patterns.update(id, Edit.of(saved, changed)))
+  _ = member.send(Server.patterns.update(id, edit_of(saved, changed)))
 }
 
 pub fn renumber(member: TestClient, id: Str, first_number: Int) {
   saved = member.send(Server.patterns.one(id)).details
-  _ = member.send(Server.patterns.update(id, Edit.of(saved, Details { ..saved, first_number })))
+  _ = member.send(Server.patterns.update(id, edit_of(saved, Details { ..saved, first_number })))
 }
 
 pub fn change_teacher(member: TestClient, id: Str, teacher: Str) {
   saved = member.send(Server.patterns.one(id)).details
-  _ = member.send(Server.patterns.update(id, Edit.of(saved, Details { ..saved, teacher })))
+  _ = member.send(Server.patterns.update(id, edit_of(saved, Details { ..saved, teacher })))
 }
 
 pub fn take_out(member: TestClient, id: Str) {
@@ -91,7 +95,7 @@ test "a first number has to be from 1 to the pattern's length" with scenarios {
     expect entry.details.first_number == 12
 
     // A change is held to the same rule.
-    change = Edit.of(entry.details, Details { ..entry.details, first_number: 5 })
+    change = edit_of(entry.details, Details { ..entry.details, first_number: 5 })
     call = lola.new_call(Server.patterns.update(entry.id, change))
     for number in [0, 13] {
       body = call.body.replace(`"first_number":5`, "\"first_number\":{number}")
@@ -126,7 +130,7 @@ test "a screen that's behind can't overwrite or remove a newer pattern" with sce
     (id, as_it_was) = (write_down(lola, "Tangos", ".XXX"), details_of("Tangos", ".XXX"))
     change_beats(lola, id, ".oXo")
 
-    late_edit = Edit.of(as_it_was, details_of("Tangos", "Xo"))
+    late_edit = edit_of(as_it_was, details_of("Tangos", "Xo"))
     expect lola.send(Server.patterns.update(id, late_edit)) fails e
       and e.code == "changed_elsewhere"
     expect lola.send(Server.patterns.remove(id, Seen.of(as_it_was))) fails e

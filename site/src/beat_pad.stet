@@ -3,7 +3,6 @@ import editing { Draft }
 import icons { Icon }
 import ../../share/counting { Count }
 import ../../share/cycle { Beat, Beats, Clap, Half, beat_of, max_beats, min_beats }
-import ../../share/details { Details }
 import ../../share/matching
 import ./strip { Legend, Mark }
 
@@ -12,9 +11,9 @@ pub fn marked(draft: Draft<Beats>) -> List<Beat> { draft.map(beat => beat.value(
 
 // Her count so far. It starts again from 1 if the pattern has become too short for its first
 // number.
-pub fn counted(draft: Draft<Details>) -> Count {
-  (size, first_number) = (draft.beats.size, draft.first_number.value() else 1)
-  Count { size, first_number: if 1 <= first_number <= size { first_number } else { 1 } }
+pub fn counted(beats: Draft<Beats>, first_number: Draft<Int>) -> Count {
+  (size, chosen) = (beats.size, first_number.value() else 1)
+  Count { size, first_number: if 1 <= chosen <= size { chosen } else { 1 } }
 }
 
 table after_tap(clap: Clap) -> Clap {
@@ -31,22 +30,27 @@ fn tapped(beat: Beat, half: Half) -> Beat {
 }
 
 // The children go beside the pad's own buttons.
-pub view BeatPad(edit draft: Draft<Details>, current: Int?, children: view()) {
+pub view BeatPad(
+  edit beats: Draft<Beats>,
+  edit first_number: Draft<Int>,
+  current: Int?,
+  children: view(),
+) {
   var wants_ands = false
-  live beats = marked(@draft.beats)
-  live count = counted(@draft)
-  live has_ands = cycle.has_ands(@beats)
+  live marks = marked(@beats)
+  live count = counted(@beats, @first_number)
+  live has_ands = cycle.has_ands(@marks)
   live shows_ands = @wants_ands or @has_ands
 
   fn tap(position: Int, half: Half) {
-    @draft.beats[position].set(tapped(@beats[position], half))
+    @beats[position].set(tapped(@marks[position], half))
 
     // Otherwise the ands would vanish under her finger as she silences the last one.
     if half == :on_and { @wants_ands = true }
   }
 
-  <div class="pad" role="group" aria-label="Beats" tabindex="-1" form-part={edit @draft.beats}>
-    for position, beat in @beats key position {
+  <div class="pad" role="group" aria-label="Beats" tabindex="-1" form-part={edit @beats}>
+    for position, beat in @marks key position {
       for half in cycle.halves(@shows_ands) key half {
         clap = beat.at(half)
         number = @count.name_at(position, half)
@@ -78,11 +82,11 @@ pub view BeatPad(edit draft: Draft<Details>, current: Int?, children: view()) {
     <small class="muted">"Tap a beat to change it."</small>
   </div>
   <div class="row tools">
-    <Length draft={edit @draft}/>
-    <Start draft={edit @draft}/>
+    <Length beats={edit @beats} first_number={edit @first_number}/>
+    <Start beats={edit @beats} first_number={edit @first_number}/>
     <label class="first-number">
       "Count from"
-      <select value={edit @draft.first_number}>
+      <select value={edit @first_number}>
         for number in 1..=@beats.size { <option value={number}>"{number}"</option> }
       </select>
     </label>
@@ -90,10 +94,10 @@ pub view BeatPad(edit draft: Draft<Details>, current: Int?, children: view()) {
   </div>
 }
 
-view Length(edit draft: Draft<Details>) {
+view Length(edit beats: Draft<Beats>, edit first_number: Draft<Int>) {
   fn shorten() {
-    _ = @draft.beats.remove(@draft.beats.size - 1)
-    @draft.first_number.set(counted(@draft).first_number)
+    _ = @beats.remove(@beats.size - 1)
+    @first_number.set(counted(@beats, @first_number).first_number)
   }
 
   <div class="stepper">
@@ -101,18 +105,18 @@ view Length(edit draft: Draft<Details>) {
       type="button"
       class="icon"
       aria-label="One beat fewer"
-      disabled={@draft.beats.size <= min_beats}
+      disabled={@beats.size <= min_beats}
       on.click={shorten()}
     >
       <Icon name={icons.minus}/>
     </button>
-    <output>"{@draft.beats.size} beats"</output>
+    <output>"{@beats.size} beats"</output>
     <button
       type="button"
       class="icon"
       aria-label="One beat more"
-      disabled={@draft.beats.size >= max_beats}
-      on.click={@draft.beats.add().set(:silent)}
+      disabled={@beats.size >= max_beats}
+      on.click={@beats.add().set(:silent)}
     >
       <Icon name={icons.plus}/>
     </button>
@@ -120,12 +124,10 @@ view Length(edit draft: Draft<Details>) {
 }
 
 // Moves the start of the count, and leaves the cycle and each clap's number as they are.
-view Start(edit draft: Draft<Details>) {
+view Start(edit beats: Draft<Beats>, edit first_number: Draft<Int>) {
   fn start_at(shift: Int) {
-    @draft.first_number.set(counted(@draft).started_at(shift).first_number)
-    for position, beat in matching.started_at(marked(@draft.beats), shift) {
-      @draft.beats[position].set(beat)
-    }
+    @first_number.set(counted(@beats, @first_number).started_at(shift).first_number)
+    for position, beat in matching.started_at(marked(@beats), shift) { @beats[position].set(beat) }
   }
 
   <div class="stepper">
@@ -133,7 +135,7 @@ view Start(edit draft: Draft<Details>) {
       type="button"
       class="icon"
       aria-label="Start one beat earlier"
-      on.click={start_at(@draft.beats.size - 1)}
+      on.click={start_at(@beats.size - 1)}
     >
       <Icon name={icons.chevron_left}/>
     </button>

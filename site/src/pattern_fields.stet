@@ -3,9 +3,9 @@ import editing { Draft }
 import text_search
 import widgets/combobox { Combobox }
 import ../../share/counting { Count }
-import ../../share/cycle { Beat }
+import ../../share/cycle { Beat, Beats }
 import ../../share/cycles
-import ../../share/details { Details, Palo, usual_tempo }
+import ../../share/details { Notes, Palo, PatternName, Teacher, Tempo, usual_tempo }
 import ../../share/entry { Entry }
 import ./beat_pad { BeatPad, counted, marked }
 import ./dial { Dial }
@@ -15,42 +15,58 @@ import ./player { PlayButton }
 
 const most_suggestions = 8
 
-// `others` is the rest of the book, and the children go under the teacher.
-pub view PatternFields(edit draft: Draft<Details>, others: [Entry], children: view()) {
-  live beats = marked(@draft.beats)
-  live count = counted(@draft)
+// `others` is the rest of the book. Any other attributes go to the card that has the pad.
+pub view ClapFields(
+  edit beats: Draft<Beats>,
+  edit first_number: Draft<Int>,
+  tempo: Tempo?,
+  others: [Entry],
+  ...div,
+) {
+  live marks = marked(@beats)
+  live count = counted(@beats, @first_number)
   var current: Int? = none
 
-  <div class="card stage">
-    <Dial beats={@beats} count={@count} current={@current}/>
+  <div class="card stage" ...>
+    <Dial beats={@marks} count={@count} current={@current}/>
     <div class="stack">
-      <BeatPad draft={edit @draft} current={@current}>
-        <PlayButton
-          voices={[@beats]}
-          tempo={@draft.tempo.value() else usual_tempo}
-          current={edit @current}
-        />
+      <BeatPad beats={edit @beats} first_number={edit @first_number} current={@current}>
+        <PlayButton voices={[@marks]} tempo={tempo else usual_tempo} current={edit @current}/>
       </BeatPad>
     </div>
   </div>
-  <AlreadyInTheBook beats={@beats} count={@count} others={others}/>
+  <AlreadyInTheBook beats={@marks} count={@count} others={others}/>
+}
+
+// The children go under the teacher.
+pub view OtherFields(
+  edit name: Draft<PatternName>,
+  edit teacher: Draft<Teacher>,
+  edit palo: Draft<Palo>,
+  edit tempo: Draft<Tempo>,
+  edit notes: Draft<Notes>,
+  others: [Entry],
+  children: view(),
+) {
   <div class="card fields">
-    <Field label="Name" value={edit @draft.name} placeholder="What you call it"/>
-    <div class="stack teacher"><TeacherField draft={edit @draft} others={others}/> children()</div>
+    <Field label="Name" value={edit @name} placeholder="What you call it"/>
+    <div class="stack teacher">
+      <TeacherField teacher={edit @teacher} others={others}/> children()
+    </div>
     <label>
       "Palo"
-      <select value={edit @draft.palo}>
-        for palo in Palo.all key palo {
-          <option value={palo}>{palo.label}</option>
+      <select value={edit @palo}>
+        for choice in Palo.all key choice {
+          <option value={choice}>{choice.label}</option>
         }
       </select>
     </label>
-    <Field label="Beats a minute" inputmode="numeric" value={edit @draft.tempo}/>
+    <Field label="Beats a minute" inputmode="numeric" value={edit @tempo}/>
     <div class="whole-row">
       <label>
         "Notes"
         <textarea
-          value={edit @draft.notes}
+          value={edit @notes}
           placeholder="Where it's used, or how you count it aloud"
         ></textarea>
       </label>
@@ -74,8 +90,8 @@ view AlreadyInTheBook(beats: [Beat], count: Count, others: [Entry]) {
 }
 
 // This suggests the teachers who are credited already, so that each keeps one spelling.
-view TeacherField(edit draft: Draft<Details>, others: [Entry]) {
-  live typed = Text(@draft.teacher.text())
+view TeacherField(edit teacher: Draft<Teacher>, others: [Entry]) {
+  live typed = Text(@teacher.text())
 
   <div>
     <label for="teacher">"Who taught you?"</label>
@@ -84,11 +100,11 @@ view TeacherField(edit draft: Draft<Details>, others: [Entry]) {
       text={@typed}
       options={teachers_like(@typed, others)}
       no_options=""
-      form-part={edit @draft.teacher}
-      on.input={editing.enter(edit @draft.teacher, value)}
-      on.pick={editing.enter(edit @draft.teacher, value)}
+      form-part={edit @teacher}
+      on.input={editing.enter(edit @teacher, value)}
+      on.pick={editing.enter(edit @teacher, value)}
     >
-      view row(teacher) { {teacher} }
+      view row(name) { {name} }
     </Combobox>
   </div>
 }

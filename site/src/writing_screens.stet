@@ -9,11 +9,12 @@ import ../../share/cycle
 import ../../share/details { Details }
 import ../../share/entry { Entry }
 import ../../share/matching
+import ../../share/revision { Revision }
 import ../../src/decisions
 import ../../src/patterns
 import ./beat_pad { marked }
 import ./layout { Shell }
-import ./pattern_fields { PatternFields }
+import ./pattern_fields { ClapFields, OtherFields }
 import ./traditional { Compas }
 
 view NewPatternScreen() at "/new" in Shell {
@@ -53,7 +54,20 @@ view NewPatternScreen() at "/new" in Shell {
         </button>
       }
     </div>
-    <PatternFields draft={edit @draft} others={@entries}/>
+    <ClapFields
+      beats={edit @draft.beats}
+      first_number={edit @draft.first_number}
+      tempo={@draft.tempo.value()}
+      others={@entries}
+    />
+    <OtherFields
+      name={edit @draft.name}
+      teacher={edit @draft.teacher}
+      palo={edit @draft.palo}
+      tempo={edit @draft.tempo}
+      notes={edit @draft.notes}
+      others={@entries}
+    />
     <drafts.Autosave name="new pattern"/>
     <footer>
       <button class="primary">"Add to the book"</button>
@@ -73,23 +87,24 @@ view NewPatternScreen() at "/new" in Shell {
 view EditPatternScreen(id: Text) at "/patterns/{id}/edit" in Shell {
   live saved = await Server.patterns.own(id)
   live entries = await Server.patterns.list()
-  var draft = Draft.of(@saved)
+  var draft = Draft.of(Revision.of(@saved))
   live cycle = await Server.decisions.cycle_of(id)
   live is_decided = @cycle.family_of(id) is not none and @cycle.settled().size > 1
   live others = @entries.filter(entry => entry.id != id)
 
-  fn save(change: Edit<Details>, also_correct: Bool = false) {
+  fn save(change: Edit<Revision>, also_correct: Bool = false) {
     if not also_correct {
       await Server.patterns.update(id, change)
       return
     }
 
     sent = form_state.for_later(change)
+    (was, now) = (sent.was.details(), sent.now.details())
 
     // allow(unchecked-edit): The form has already stopped her to show any change since she began.
-    count = await Server.patterns.correct_teacher(id, Seen.of(sent.was), sent.now)
+    count = await Server.patterns.correct_teacher(id, Seen.of(was), now)
     corrected = count.with_noun("pattern", "patterns")
-    toasts.show("The teacher is now “{sent.now.teacher}” on {corrected}")
+    toasts.show("The teacher is now “{now.teacher}” on {corrected}")
   }
 
   <title>"Change “{@saved.name}”"</title>
@@ -104,13 +119,31 @@ view EditPatternScreen(id: Text) at "/patterns/{id}/edit" in Shell {
       router.push("/patterns/{id}")
     }
   >
-    <PatternFields draft={edit @draft} others={@others}>
+    // allow(old-index): The list only ever has this item.
+    <ClapFields
+      beats={edit @draft.claps[0].beats}
+      first_number={edit @draft.claps[0].first_number}
+      tempo={@draft.tempo.value()}
+      others={@others}
+      role="group"
+      aria-label="Beats and numbers"
+      tabindex="-1"
+      form-part={edit @draft.claps}
+    />
+    <OtherFields
+      name={edit @draft.name}
+      teacher={edit @draft.teacher}
+      palo={edit @draft.palo}
+      tempo={edit @draft.tempo}
+      notes={edit @draft.notes}
+      others={@others}
+    >
       if @draft.teacher.text() != @saved.teacher {
         // The key keeps a tick for one spelling from passing to another that's saved meanwhile.
         <CorrectionBox key={@saved.teacher} old_spelling={@saved.teacher} others={@others}/>
       }
-    </PatternFields>
-    if @is_decided and not matching.matches(@saved.beats, marked(@draft.beats)) {
+    </OtherFields>
+    if @is_decided and not matching.matches(@saved.beats, marked(@draft.claps[0].beats)) {
       <p class="alert warning" role="status">
         "This is now a different cycle. If you save it, the director's decision to link it or keep it apart will end."
       </p>

@@ -6,7 +6,7 @@ import server/scenarios { kill, start }
 import ../account { joined, signed_in }
 import ../decisions { Troupe, cycle_with, link_with, outline, set_apart, troupe }
 import ../main { play }
-import ../patterns { change_beats, details_of, write_down }
+import ../patterns { change_beats, details_of, edit_of, write_down }
 import ../people { id_of, invited }
 
 with scenarios
@@ -32,7 +32,7 @@ test "a link that races with a change of beats never leaves different cycles lin
   play(() => {
     Troupe { rocio, pilar, a, b, .. } = troupe()
     linking = Server.decisions.link(b, a, Seen.of(cycle_with(pilar, b)), "")
-    change = Edit.of(details_of("B", "oo.X"), details_of("B", "XXX."))
+    change = edit_of(details_of("B", "oo.X"), details_of("B", "XXX."))
     simulate(only: [], () => {
       replies = tasks.map_index(2, i => match i {
         0 => pilar.post_call(linking)

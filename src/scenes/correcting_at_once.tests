@@ -6,7 +6,7 @@ import server/scenarios { TestClient, kill, start, wait }
 import ../../share/details { Details }
 import ../account { signed_in }
 import ../main { play }
-import ../patterns { details_of, take_out, teachers }
+import ../patterns { details_of, edit_of, take_out, teachers }
 import ./correcting {
   Book, all_corrected, as_written, box, misspelt_book, offers, teacher_field, ticked_form,
 }
@@ -203,7 +203,7 @@ test "of two corrections at once only one is saved, and a new tempo beside them 
           teacher: "Concha",
         }))
         else =>
-          lola.post_call(Server.patterns.update(c, Edit.of(was, Details { ..was, tempo: 200 })))
+          lola.post_call(Server.patterns.update(c, edit_of(was, Details { ..was, tempo: 200 })))
       })
 
       [is_tati, is_concha, is_faster] = replies.map(reply => reply.status() == 200) else never

@@ -116,9 +116,10 @@ test "a start that's moved on another device doesn't part an and from its beat, 
     for button in ["Start one beat later", "Save"] { laptop.click(button) }
     phone.click("Save")
     expect lola.send(Server.patterns.own(id)).beats == cycle.of("oXo.")
-    expect phone.has_text(css("form"), "This changed to “2” while you were editing.")
+    expect phone.has_text(css("form"), "This changed while you were editing.")
 
     for button in ["Keep mine", "Save"] { phone.click(button) }
-    expect lola.send(Server.patterns.own(id)).beats == cycle.of(".oXo", ands: "..o.")
+    saved = lola.send(Server.patterns.own(id))
+    expect saved.beats == cycle.of(".oXo", ands: "..o.") and saved.first_number == 1
   })
 }

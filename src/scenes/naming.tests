@@ -4,7 +4,7 @@ import test_tabs { css }
 import server/scenarios
 import ../account { joined, signed_in }
 import ../main { play }
-import ../patterns { details_of, write_down }
+import ../patterns { details_of, edit_of, write_down }
 import ../people
 
 with scenarios
@@ -66,7 +66,7 @@ test "a name with anything else in it is saved as it was typed" {
     details = details_of(name, "Xo", name)
     _ = admin.send(Server.patterns.add(details))
     id = write_down(admin, "Tangos", "Xo")
-    _ = admin.send(Server.patterns.update(id, Edit.of(details_of("Tangos", "Xo"), details)))
+    _ = admin.send(Server.patterns.update(id, edit_of(details_of("Tangos", "Xo"), details)))
     expect admin.send(Server.patterns.list()).map(it => it.details) == [details, details]
 
     _ = admin.send(Server.account.rename(Edit.of("Admin", name)))

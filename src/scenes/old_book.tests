@@ -9,7 +9,7 @@ import ../../share/details { Details }
 import ../account { mailed_code, signed_in }
 import ../decisions { link_with }
 import ../main
-import ../patterns { change_beats, correct, details_of, take_out, teachers }
+import ../patterns { change_beats, correct, details_of, edit_of, take_out, teachers }
 import ../people { id_of, invited }
 import ../reset
 import ./inviting { accepts, invite, still_invited }
@@ -123,7 +123,7 @@ test "a correction is refused whole while one of its patterns has an old name th
         == "Another of your patterns that credits “{teacher}” has a name that doesn't show. Name it first, or untick the box."
     expect teachers(pilar) == ["\u{ad}", teacher, teacher]
 
-    _ = pilar.send(Server.patterns.update(unnamed.id, Edit.of(was, Details { ..was, name: "B" })))
+    _ = pilar.send(Server.patterns.update(unnamed.id, edit_of(was, Details { ..was, name: "B" })))
     expect correct(pilar, id, "La Tati") == 2
     expect teachers(pilar) == ["\u{ad}", "La Tati", "La Tati"]
   })

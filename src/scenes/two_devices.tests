@@ -99,6 +99,21 @@ test "a new tempo on the other device leaves her no claps to choose between" {
   })
 }
 
+test "she's asked even if the first save only reaches her form as the server refuses hers" {
+  play(() => {
+    devices = open_on_both("ooXooXoXoXoX")
+    Devices { laptop, phone, .. } = devices
+    laptop.click("Start one beat earlier")
+    laptop.set_network(:lost_request(1), only: "/_calls/patterns/update")
+    laptop.click("Save")
+    for button in ["Beat 1, soft", "Save"] { phone.click(button) }
+    wait(10s)
+    laptop.set_network(:ok)
+    for button in ["Save", "Use theirs", "Save"] { laptop.click(button) }
+    devices.expect_saved("XoXooXoXoXoX", 1)
+  })
+}
+
 type Step = tap(u8, Half) | start_earlier | start_later | count_from(u8) | shorten | lengthen
 type Steps = List<Step> where it.size <= 3
 

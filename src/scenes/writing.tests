@@ -237,6 +237,21 @@ test "so is a change that she hasn't saved yet" {
   })
 }
 
+test "if the reply to a change is lost and she reloads, she's told that it was saved" {
+  play(() => {
+    lola = joined("lola")
+    tab = lola.open_tab("/patterns/{write_down(lola, "Tangos", ".oXo")}/edit")
+    tab.click("Start one beat later")
+    tab.set_network(:lost_reply(1_000), only: "/_calls/patterns/update")
+    tab.click("Save")
+    tab.reload()
+    tab.set_network(:ok)
+    wait(30s)
+    expect tab.has_text(css("body"), "The form that you sent before this page loaded was saved.")
+    expect tab.texts(css(".pad .count")) == ["2", "3", "4", "1"]
+  })
+}
+
 test "a form starts afresh once she has saved it or canceled it" {
   play(() => {
     tab = joined("lola").open_tab("/new")
