@@ -1,10 +1,14 @@
 // The director's next decision is stopped once if someone else has changed Matches.
+import calls { Edit }
 import test_tabs { BrowserTab, css }
 import server/scenarios { TestClient, becomes_true, wait }
-import ../account { joined }
-import ../decisions { outline }
+import ../../share/details { Details }
+import ../../share/entry { Entry }
+import ../../share/matching
+import ../account { joined, signed_in }
+import ../decisions { cycle_with, link_with, outline, reopen, set_apart }
 import ../main { play }
-import ../patterns { take_out, write_down }
+import ../patterns { edit_of, take_out, write_down }
 import ../people { invited }
 
 with scenarios, test_tabs
@@ -81,4 +85,98 @@ test "a card that goes stops her first press on another, and not her second" {
     tab.click("Keep apart: Soleá de Rocío")
     expect outline(carmen) == ["Soleá|Soleá de Rocío?"]
   })
+}
+
+// What someone else does to one of Lola's patterns, or to a name that's shown with it.
+type Change =
+  | add_again
+  | remove
+  | move_start
+  | clap_again
+  | renumber
+  | rename
+  | credit
+  | hurry
+  | annotate
+  | decide_or_reconsider
+  | rename_contributor
+  | rename_admin
+
+// A number picks one of the buttons that decide, or one of the patterns.
+type Step = press(u8) | change(Change, u8)
+type Steps = List<Step> where it.size <= 12
+
+fn rename(member: TestClient) {
+  name = member.send(Server.account.my_name())
+  _ = member.send(Server.account.rename(Edit.of(name, "{name}a")))
+}
+
+fn make(change: Change, entry: Entry, lola: TestClient, admin: TestClient, turn: Int) {
+  var details = entry.details
+  match change {
+    :add_again => _ = lola.send(Server.patterns.add(Details { ..details, name: "New {turn}" }))
+    :remove => take_out(lola, entry.id)
+    :move_start => details.beats = matching.started_at(details.beats, 1)
+    :clap_again => details.beats.push(:soft)
+    :renumber => details.first_number = details.first_number % details.beats.size + 1
+    :rename => details.name = "{details.name}'"
+    :credit => details.teacher = "{details.teacher}'"
+    :hurry => details.tempo += 1
+    :annotate => details.notes = "{details.notes}'"
+    :decide_or_reconsider => {
+      is_waiting = cycle_with(admin, entry.id).waiting.any(it => it.id == entry.id)
+      if is_waiting { set_apart(admin, entry.id) } else { reopen(admin, entry.id) }
+    }
+    :rename_contributor => rename(lola)
+    :rename_admin => rename(admin)
+  }
+
+  if details != entry.details {
+    _ = lola.send(Server.patterns.update(entry.id, edit_of(entry.details, details)))
+  }
+}
+
+// The labels of the buttons that decide, from a screen that has each in brackets.
+fn decision_buttons(tab: BrowserTab) -> List<Text> {
+  labels = tab.screen().split('[').list().map(rest => Text(rest.cut(']').0))
+  labels.filter(label => ["Link with", "Keep apart", "Reconsider"].any(it => label.starts_with(it)))
+}
+
+// This goes only by the words on her screen, and ends with two presses.
+fn expect_stops_just_after_changes(steps: [Step]) {
+  (lola, admin, (carmen, _)) = (joined("lola"), signed_in("admin"), invited("carmen", :director))
+  ids = ["Xo.", "o.X", ".Xo", "XXo.", "Xo.X", "XoXoo"].map(marks => write_down(lola, marks, marks))
+  link_with(admin, ids[1], ids[0])
+  tab = carmen.open_tab("/matches")
+
+  var has_changed = false
+  for turn, step in steps + [Step.press(0), :press(0)] {
+    (book, shown) = (lola.send(Server.patterns.list()), tab.texts(css("article")))
+    buttons = decision_buttons(tab)
+    match step {
+      :change(change, which) if not book.is_empty() => {
+        make(change, book[which % book.size], lola, admin, turn)
+        wait(2s)
+        if tab.texts(css("article")) != shown { has_changed = true }
+      }
+      :press(which) if not buttons.is_empty() => {
+        tab.click(buttons[which % buttons.size])
+        wait(2s)
+        expect (lola.send(Server.patterns.list()) == book) == has_changed
+        expect is_told_to_look_again(tab) == has_changed
+        has_changed = false
+      }
+      else => {}
+    }
+  }
+}
+
+test "whatever changes the words on Matches stops her once, and nothing else does" {
+  set_time_limit(2m)
+  play(() => expect_stops_just_after_changes([:change(each(Change.all), each(4, 5, 1))]))
+}
+
+test "that holds however her presses and others' changes follow each other" (steps: Steps) {
+  set_time_limit(2m)
+  play(() => expect_stops_just_after_changes(steps))
 }
