@@ -36,7 +36,7 @@ Matches:
 - Only patterns that match are ever linked.
 - No two patterns are both linked and kept apart.
 - A decision changes nobody's pattern, so each contributor keeps her own count and credit.
-- The director never decides on something that she hasn't seen. If it has changed meanwhile, she's shown it again.
+- The director never decides on something that she hasn't seen. Nobody can know what she has read, so after someone else adds, removes or alters a card while she has Matches open, her next decision there is stopped once, on whichever card. She's told to look again, and her typed reasons stay. Her own decisions don't stop her, and nor does a change that leaves Matches as it was. README.md gives the limits of this.
 
 Laying two together:
 - A shared accent is a beat or an and that both patterns accent. A beat is unfilled if both are silent on it, whatever is on its and, and the same goes for an and.

@@ -1,5 +1,5 @@
 // One cycle's families and the entries that are waiting, with the director's buttons.
-import calls
+import calls { Seen }
 import icons { Icon }
 import widgets/toasts
 import ../../share/cycles { Cycle, Family }
@@ -7,23 +7,35 @@ import ../../share/entry { Entry }
 import ../../src/decisions
 import ./dial { Dial }
 import ./entry_row { DecisionNote, EntryRow, Reference }
+import ./lookout
 
 // What the director chose for a waiting entry. With no family, it's kept apart from them all.
 data Choice { family: Family?, reason: Text }
 
 pub view CycleCard(cycle: Cycle, may_decide: Bool) {
-  live decision = calls.deciding_on(cycle)
+  // allow(unchecked-edit): The lookout has already stopped her to show any change.
+  live seen = Seen.of(cycle)
   live reference = Reference.of(cycle.families[0].entries[0])
 
   fn decide(entry: Entry, choice: Choice) {
     name = entry.details.name
     if choice.family is some(family) {
-      await Server.decisions.link(entry.id, family.id, @decision.seen, choice.reason)
+      await lookout.decide(entry.id, :linked, () => {
+        await Server.decisions.link(entry.id, family.id, @seen, choice.reason)
+      })
+
       toasts.show("“{name}” is now a variant of “{name_of(family)}”.", kind: :success)
     } else {
-      await Server.decisions.keep_apart(entry.id, @decision.seen, choice.reason)
+      await lookout.decide(entry.id, :kept_apart, () => {
+        await Server.decisions.keep_apart(entry.id, @seen, choice.reason)
+      })
+
       toasts.show("“{name}” is kept apart.", kind: :success)
     }
+  }
+
+  fn take_back(id: Text) {
+    await lookout.decide(id, none, () => await Server.decisions.take_back(id, @seen))
   }
 
   <article class="card with-dial" tabindex="-1">
@@ -38,7 +50,7 @@ pub view CycleCard(cycle: Cycle, may_decide: Bool) {
                 entry={entry}
                 cycle={cycle}
                 may_decide={may_decide}
-                on.take_back={await Server.decisions.take_back(entry.id, @decision.seen)}
+                on.take_back={await take_back(entry.id)}
               />
             </EntryRow>
           }
@@ -78,13 +90,13 @@ view Outcome(entry: Entry, cycle: Cycle, may_decide: Bool, on.take_back) {
     <div class="row">
       if @decision is some(made) { <DecisionNote decision={made}/> }
       if @may_take_back {
-        <button
+        <DecisionButton
           class="link reconsider"
           aria-label="Reconsider {entry.details.name}"
-          on.click={await on.take_back()}
+          on.press={await on.take_back()}
         >
           "Reconsider"
-        </button>
+        </DecisionButton>
       }
     </div>
   }
@@ -93,7 +105,13 @@ view Outcome(entry: Entry, cycle: Cycle, may_decide: Bool, on.take_back) {
 // This isn't a form, so that Enter in the reason can't make the decision for her.
 view Choices(entry: Entry, cycle: Cycle, on.choose: Choice) {
   live name = entry.details.name
-  var reason = ""
+  var reason = lookout.reason_for(entry.id)
+
+  task keep_reason {
+    restart on @reason, entry.id
+
+    lookout.keep_reason(entry.id, @reason)
+  }
 
   <div class="row choices">
     <input
@@ -103,20 +121,33 @@ view Choices(entry: Entry, cycle: Cycle, on.choose: Choice) {
       value={edit @reason}
     />
     for family in cycle.families {
-      <button
+      <DecisionButton
         aria-label="Link with “{name_of(family)}”: {@name}"
-        on.click={await on.choose(Choice { family, reason: @reason })}
+        on.press={await on.choose(Choice { family, reason: @reason })}
       >
         <Icon name={icons.link_2}/>
         <span>"Link with “{name_of(family)}”"</span>
-      </button>
+      </DecisionButton>
     }
-    <button
+    <DecisionButton
       aria-label="Keep apart: {@name}"
-      on.click={await on.choose(Choice { family: none, reason: @reason })}
+      on.press={await on.choose(Choice { family: none, reason: @reason })}
     >
       <Icon name={icons.split}/>
       "Keep apart"
-    </button>
+    </DecisionButton>
   </div>
+}
+
+view DecisionButton(on.press, children: view(), ...button) {
+  <button
+    on.pointerup={lookout.check_release(event)}
+    on.click={
+      lookout.check_click(event)
+      await on.press()
+    }
+    ...
+  >
+    children()
+  </button>
 }

@@ -3,6 +3,7 @@ import ../../share/cycles { Cycle }
 import ../../src/decisions
 import ./cycle_card { CycleCard }
 import ./layout { Shell }
+import ./lookout { Lookout }
 import ./paged { Paged }
 
 view MatchesScreen() at "/matches" in Shell {
@@ -11,6 +12,7 @@ view MatchesScreen() at "/matches" in Shell {
   live decided = @found.cycles.filter(cycle => cycle.waiting.is_empty())
 
   <title>"Matches"</title>
+  <Lookout cycles={@found.cycles}/>
   <hgroup>
     <h1>"Matches"</h1>
     <p>

@@ -8,7 +8,7 @@ import ../../share/matching
 import ../account { joined, signed_in }
 import ../decisions { cycle_with, link_with, outline, reopen, set_apart }
 import ../main { play }
-import ../patterns { edit_of, take_out, write_down }
+import ../patterns { change_teacher, edit_of, take_out, write_down }
 import ../people { invited }
 
 with scenarios, test_tabs
@@ -84,6 +84,101 @@ test "a card that goes stops her first press on another, and not her second" {
     expect outline(carmen) == [soleas] and is_told_to_look_again(tab)
     tab.click("Keep apart: Soleá de Rocío")
     expect outline(carmen) == ["Soleá|Soleá de Rocío?"]
+  })
+}
+
+test "a card that comes and goes again stops her too, and so does one that meets a key or a double click" {
+  play(() => {
+    Members { rocio, carmen, .. } = with_soleas_waiting()
+    tab = carmen.open_tab("/matches")
+    guajira = add_guajira(rocio)
+    wait(5s)
+    take_out(rocio, guajira)
+    wait(5s)
+
+    button = "Keep apart: Soleá de Rocío"
+    if each(false, true) { tab.double_click(button) } else { tab.press_in(button, "enter") }
+    expect outline(carmen) == [soleas] and is_told_to_look_again(tab)
+    wait(1s)
+    if each(false, true) { tab.click(button) } else { tab.press_in(button, "enter") }
+    expect outline(carmen) == ["Soleá|Soleá de Rocío?"]
+  })
+}
+
+test "a change that comes with the answer to her own decision isn't taken for hers" {
+  play(() => {
+    Members { lola, rocio, carmen } = with_soleas_waiting()
+    (guajira, admin) = (add_guajira(rocio), signed_in("admin"))
+    tab = carmen.open_tab("/matches")
+    tab.set_network(:late_reply(1s))
+    tab.click("Keep apart: Guajira de Rocío")
+    match each(0..3) {
+      0 => _ = write_down(lola, "Another", "XooXooXoXoXX")
+      1 => change_teacher(rocio, guajira, "La Tati")
+      else => reopen(admin, cycle_with(admin, guajira).families[0].entries[0].id)
+    }
+
+    wait(5s)
+    tab.click("Keep apart: Soleá de Rocío")
+    expect outline(carmen)[1] == soleas and is_told_to_look_again(tab)
+  })
+}
+
+test "if the server is the one to stop her, her screen doesn't stop her again" {
+  play(() => {
+    Members { lola, carmen, .. } = with_soleas_waiting()
+    tab = carmen.open_tab("/matches")
+    tab.set_network(:late_request(1s))
+    tab.click("Keep apart: Soleá de Rocío")
+    _ = write_down(lola, "X", "ooXooXoXoXoX")
+    wait(5s)
+    expect outline(carmen) == ["{soleas}X"] and is_told_to_look_again(tab)
+    tab.click("Keep apart: Soleá de Rocío")
+    expect outline(carmen) == ["Soleá|Soleá de Rocío?X"]
+  })
+}
+
+test "a card that Back brings stops her, and one that came before she followed a link doesn't" {
+  play(() => {
+    Members { rocio, carmen, .. } = with_soleas_waiting()
+    tab = carmen.open_tab("/matches")
+    tab.type("Reason for Soleá de Rocío", "Hers is slower")
+    tab.click("Soleá")
+    _ = add_guajira(rocio)
+    wait(5s)
+
+    // Back shows the cards that she left, until the server has answered.
+    goes_back = each(false, true)
+    if goes_back { tab.back() } else { tab.click(css("nav [href='/matches']")) }
+    wait(5s)
+    tab.click("Keep apart: Guajira de Rocío")
+    expect (outline(carmen) == [guajiras, soleas]) == goes_back
+    expect is_told_to_look_again(tab) == goes_back
+    if goes_back {
+      expect tab.value("Reason for Soleá de Rocío") == "Hers is slower"
+    }
+  })
+}
+
+test "her reason follows a card that's pushed to the next page, and goes once it's given" {
+  play(() => {
+    admin = signed_in("admin")
+    for size in 2..=32 {
+      _ = write_down(admin, "A{size}", "X{".".repeat(size - 1)}")
+      if size > 2 { _ = write_down(admin, "B{size}", "{".".repeat(size - 1)}X") }
+    }
+
+    tab = admin.open_tab("/matches")
+    tab.type("Reason for B32", "It's slower")
+    tab.reload()
+    _ = write_down(joined("lola"), "B2", ".X")
+    wait(5s)
+    tab.click("Next page")
+    expect tab.value("Reason for B32") == "It's slower"
+    for _ in 0..2 { tab.click("Keep apart: B32") }
+    expect tab.has_text(css(".decision"), "It's slower")
+    tab.click("Reconsider B32")
+    expect tab.value("Reason for B32") == ""
   })
 }
 
