@@ -8,12 +8,9 @@ import chromium
 import server
 from server import URL
 
-CLAPS = {".": "silent", "o": "soft", "X": "accented"}
-
 
 def add(marks, tempo, ands=None):
-    beats = [server.beat(CLAPS[on_beat], CLAPS[on_and]) for on_beat, on_and in zip(marks, ands or "." * len(marks))]
-    return server.add("Palmas", beats, tempo=tempo)
+    return server.add("Palmas", server.beats(marks, ands), tempo=tempo)
 
 
 def open_player(tab, path):

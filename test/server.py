@@ -39,7 +39,8 @@ def wait_for_server():
     raise SystemExit("the server didn't start")
 
 
-CLAPS = ["silent", "soft", "accented"]
+MARKS = {".": "silent", "o": "soft", "X": "accented"}
+CLAPS = list(MARKS.values())
 
 
 def beat(on_beat, on_and):
@@ -48,6 +49,11 @@ def beat(on_beat, on_and):
 
 
 BEATS = {beat(on_beat, on_and): (on_beat, on_and) for on_beat in CLAPS for on_and in CLAPS}
+
+
+def beats(marks, ands=None):
+    """Reads beats that are written as "X.o", and their ands, which are silent if they're left out."""
+    return [beat(MARKS[on_beat], MARKS[on_and]) for on_beat, on_and in zip(marks, ands or "." * len(marks))]
 
 
 def add(name, beats, notes="", tempo=150):

@@ -1,0 +1,75 @@
+#!/usr/bin/env python3
+"""Turns on forced colors in Chromium, and reads the claps back from pictures of the screens."""
+import json
+import os
+import pathlib
+import sys
+
+import chromium
+import server
+from server import URL
+
+SOLEA, SEGUIRIYA = "ooXooXoXoXoX", "X.X.X..X..X."
+EYES = pathlib.Path(__file__).with_name("eyes.js").read_text()
+
+
+def look_at(tab, path, heading):
+    tab.visit("about:blank")
+    tab.wait_for("h1", [])
+    tab.visit(URL + path)
+    tab.wait_for("h1", [heading])
+    look_again(tab)
+
+
+def look_again(tab):
+    screenshot = tab.send("Page.captureScreenshot")["data"]
+    tab.run(f"{EYES}; lookAt({json.dumps(screenshot)})")
+
+
+def expect_claps(tab, selector, expected):
+    seen = tab.run(f"clapsIn({json.dumps(selector)})")
+    assert seen == expected, f"{selector} looks like {seen!r}, and not {expected!r}"
+
+
+def expect_lines(tab, shared, unfilled):
+    """The score's shared accents and unfilled beats are outlined as the figures above it are."""
+    expected = ["solid" if beat in shared else "broken" if beat in unfilled else "none" for beat in range(1, 13)]
+    assert (seen := tab.run("linesAround('.score li')")) == expected, f"the score has {seen}"
+    assert tab.run("linesAround('.findings > div')") == ["solid", "broken"]
+
+
+def check_the_seguiriya(tab, solea, seguiriya):
+    look_at(tab, "/", "The book")
+    expect_claps(tab, "[aria-label='The beats of Seguiriya'] .mark", SEGUIRIYA)
+    expect_claps(tab, "[aria-label='The beats of Soleá'] .mark", SOLEA)
+    expect_claps(tab, ".legend .mark", "Xo.")
+
+    look_at(tab, f"/patterns/{seguiriya}/edit", "Change “Seguiriya”")
+    expect_claps(tab, ".pad .mark", SEGUIRIYA)
+
+    look_at(tab, f"/together?first={solea}&second={seguiriya}", "Lay two together")
+    expect_claps(tab, ".score .first-voice .mark", SOLEA)
+    expect_claps(tab, ".score .second-voice .mark", SEGUIRIYA)
+    expect_lines(tab, shared=[3, 8], unfilled=[])
+
+    look_at(tab, f"/together?first={seguiriya}&second={seguiriya}", "Lay two together")
+    expect_lines(tab, shared=[1, 3, 5, 8, 11], unfilled=[2, 4, 6, 7, 9, 10, 12])
+
+
+def set_theme(tab, scheme, width=1280):
+    features = {"forced-colors": "active", "prefers-color-scheme": scheme}
+    tab.send("Emulation.setEmulatedMedia", features=[{"name": name, "value": it} for name, it in features.items()])
+    tab.send("Emulation.setDeviceMetricsOverride", width=width, height=1600, deviceScaleFactor=2, mobile=False)
+
+
+if not chromium.PATH:
+    pathlib.Path(os.environ["SKIP_FILE"]).write_text("There's no Chromium to look in.")
+    sys.exit()
+
+with server.running(), chromium.Tab(os.path.abspath("profile")) as tab:
+    for cookie in server.cookies:
+        tab.send("Network.setCookie", name=cookie.name, value=cookie.value, url=URL)
+    solea, seguiriya = server.add("Soleá", server.beats(SOLEA)), server.add("Seguiriya", server.beats(SEGUIRIYA))
+    for scheme in ["light", "dark"]:
+        set_theme(tab, scheme)
+        check_the_seguiriya(tab, solea, seguiriya)
