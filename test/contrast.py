@@ -56,10 +56,39 @@ def check_the_seguiriya(tab, solea, seguiriya):
     expect_lines(tab, shared=[1, 3, 5, 8, 11], unfilled=[2, 4, 6, 7, 9, 10, 12])
 
 
-def set_theme(tab, scheme, width=1280):
+def check_every_mark(tab, first, second):
+    """Whatever a screen draws as a clap has to look like that clap, and no other."""
+    for path, heading in [
+        ("/", "The book"),
+        ("/matches", "Matches"),
+        ("/new", "Write down a pattern"),
+        (f"/patterns/{first}", "Every beat"),
+        (f"/patterns/{first}/edit", "Change “Every beat”"),
+        (f"/together?first={first}&second={second}&delay=1", "Lay two together"),
+        (f"/together?first={first}&second={second}&half=true", "Lay two together"),
+    ]:
+        look_at(tab, path, heading)
+        classes = tab.run("[...document.querySelectorAll('.mark')].map(it => [...it.classList])")
+        drawn = "".join(mark for names in classes for mark, clap in server.MARKS.items() if clap in names)
+        assert set(drawn) == set("Xo."), f"{path} only has {drawn}"
+        expect_claps(tab, ".mark", drawn)
+
+        cells = tab.texts(".score li .sr-only")
+        lines = ["solid" if "shared accent" in it else "broken" if "nobody claps" in it else "none" for it in cells]
+        assert (seen := tab.run("linesAround('.score li')")) == lines, f"{path} has {seen} for {cells}"
+
+
+def check_the_sounding_beat(tab, id):
+    look_at(tab, f"/patterns/{id}", "Seguiriya")
+    tab.run("document.querySelectorAll('.strip li')[1].classList.add('sounding')")
+    look_again(tab)
+    assert tab.run("linesAround('.stage .strip li:nth-child(even)')") == ["solid"] + ["none"] * 5
+
+
+def set_theme(tab, scheme, width):
     features = {"forced-colors": "active", "prefers-color-scheme": scheme}
     tab.send("Emulation.setEmulatedMedia", features=[{"name": name, "value": it} for name, it in features.items()])
-    tab.send("Emulation.setDeviceMetricsOverride", width=width, height=1600, deviceScaleFactor=2, mobile=False)
+    tab.send("Emulation.setDeviceMetricsOverride", width=width, height=2400, deviceScaleFactor=2, mobile=False)
 
 
 if not chromium.PATH:
@@ -70,6 +99,11 @@ with server.running(), chromium.Tab(os.path.abspath("profile")) as tab:
     for cookie in server.cookies:
         tab.send("Network.setCookie", name=cookie.name, value=cookie.value, url=URL)
     solea, seguiriya = server.add("Soleá", server.beats(SOLEA)), server.add("Seguiriya", server.beats(SEGUIRIYA))
+    every_beat = list(server.BEATS)
+    first, second = server.add("Every beat", every_beat), server.add("From its third", every_beat[2:] + every_beat[:2])
     for scheme in ["light", "dark"]:
-        set_theme(tab, scheme)
+        for width in [390, 1280]:
+            set_theme(tab, scheme, width)
+            check_every_mark(tab, first, second)
         check_the_seguiriya(tab, solea, seguiriya)
+        check_the_sounding_beat(tab, seguiriya)
