@@ -55,6 +55,7 @@ Listening:
 - An invitation from before the book recorded senders ends when any director or admin is next disabled or demoted. Someone who is only invited as one doesn't count, since she can't have sent it. Until then it works for the rest of its week, even if its sender had been disabled or demoted before the upgrade.
 - Invited members are trusted, so each may add any number of patterns.
 - The screens are in English.
+- With forced colors, light or dark, silent, soft and accented claps each look different wherever they're drawn. The score then gives a shared accent a solid outline, and a broken one to what nobody fills.
 - A pattern's contributor is shown by her current name, which she sets on her account. Two members may have the same name, and that gives neither any right to the other's patterns.
 - A pattern has a palo, a tempo of 40 to 400 beats a minute, and notes if she wants them.
 - The name of a teacher, a pattern or a member, and the name on an invitation, is refused if it has nothing but white space and Unicode's default ignorable characters. Any other is saved as it was typed. An older name like that stays, but a change to its pattern has to replace it.

@@ -50,6 +50,10 @@ a.badge { text-decoration: none }
 .entries > * + * { padding-top: 0.9rem; border-top: 1px solid var(--border) }
 
 .sounding { box-shadow: 0 0 0 2px var(--foreground) }
+@media (forced-colors: active) {
+  .sounding { outline: 2px solid CanvasText }
+}
+
 .spread { justify-content: space-between; row-gap: 0.75rem }
 .stepper { display: flex; align-items: center; gap: 0.75rem }
 

@@ -18,6 +18,10 @@ def look_at(tab, path, heading):
     tab.wait_for("h1", [])
     tab.visit(URL + path)
     tab.wait_for("h1", [heading])
+
+    # The form's controls have that attribute, and are dimmed, until the script has come.
+    tab.wait_for("[data-stet-presses]", [])
+    tab.run("document.getAnimations().forEach(it => it.finish())")
     look_again(tab)
 
 

@@ -24,6 +24,13 @@ li.gap.on_and { border-style: dotted }
 .count.start { background: var(--voice); color: var(--card); font-weight: 700 }
 .place { border-bottom: 1px solid var(--border); font-size: 0.8rem; font-weight: 600; text-align: center }
 
+/* Forced colors would paint every border, and take away the shared accents' background. */
+@media (forced-colors: active) {
+  li { border: 3px solid Canvas }
+  li.shared_accent { border-color: Highlight }
+  li.gap { border-width: 3px; border-color: CanvasText }
+}
+
 /* With their ands, fewer beats fit on a line. */
 .score.with-ands { grid-template-columns: repeat(min(2 * var(--columns), 2 * var(--most)), minmax(0, 5.75rem)) }
 .with-ands { --most: 12 }

@@ -35,6 +35,11 @@ li.start { background: var(--secondary) }
 .mark.on_and:not(.accented)::before { scale: 0.8 }
 .mark::before { print-color-adjust: exact }
 
+/* Forced colors take away any background that isn't one of the system's own colors. */
+@media (forced-colors: active) {
+  .mark.accented::before, .mark.silent::before { background: CanvasText }
+}
+
 .legend, .legend > span { display: flex; align-items: center; gap: 0.3rem }
 .legend { --mark: 16px; gap: 1rem; color: var(--muted-foreground); font-size: 0.85rem }
 

@@ -6,6 +6,10 @@ output strong { display: inline-block; min-width: 3.3ch }
 .shared_accent { background: var(--shared-accent) }
 .gap { border: 1.5px dashed var(--input) }
 .gap.on_and { border-style: dotted }
+@media (forced-colors: active) {
+  .shared_accent { border: 3px solid Highlight }
+  .gap { border-width: 3px }
+}
 dt { color: inherit; font-size: 0.85rem; font-weight: 600 }
 dd { margin: 0 }
 dd.muted { color: inherit; font-size: 0.85rem }
