@@ -38,3 +38,42 @@ test "she can read and tick the offer while the slip, or another teacher, is sug
     expect teachers(lola) == ["Tomás", "Tomás", "Tomás", "Manuela"]
   })
 }
+
+type Height = Int where 360 <= it <= 900
+
+// With the suggestions open, all of the offer is in the window, and nothing is over it or the
+// field.
+fn expect_offer_in_the_clear(width: Int, height: Int, slip: Str, suggestions: Int, scrolled: Int) {
+  lola = joined("lola")
+  (id, _) = (credit(lola, slip), credit(lola, slip))
+  for number in 0..suggestions { _ = credit(lola, "Concha {number}") }
+  tab = lola.open_tab("/patterns/{id}/edit")
+  tab.resize(width, height)
+  tab.scroll_by(css("h1"), 0.0, F64(scrolled))
+  tab.type(teacher_field, "Con")
+  expect tab.count(css("[role=option]")) == suggestions
+
+  offer = tab.bounding_box(css("label:has({box})"))
+  expect 0.0 <= offer.y and offer.y + offer.height <= F64(height)
+  for cover in [".floating-panel", ".shell > header", ".shell > header nav"] {
+    expect not is_offer_under(tab, cover)
+  }
+
+  expect not tab.bounding_box(teacher_field).overlaps(tab.bounding_box(css(".floating-panel")))
+  tab.click(css(box))
+  expect tab.is_checked(css(box)) and tab.value(teacher_field) == "Con"
+}
+
+test "the offer is in the clear on a laptop and a phone, with few suggestions or many" {
+  set_time_limit(2m)
+  play(() => {
+    (width, height) = each((1280, 800), (1280, 520), (390, 800), (390, 420))
+    expect_offer_in_the_clear(width, height, each("Tomas", "W".repeat(80)), each(1, 8), 0)
+  })
+}
+
+test "so it is wherever the field is in the window" (is_phone: Bool, height: Height, scrolled: u8) {
+  set_time_limit(2m)
+  width = if is_phone { 390 } else { 1280 }
+  play(() => expect_offer_in_the_clear(width, height, "Tomas", 8, 4 * Int(scrolled)))
+}
