@@ -59,7 +59,7 @@ Listening:
 - A pattern's contributor is shown by her current name, which she sets on her account. Two members may have the same name, and that gives neither any right to the other's patterns.
 - A pattern has a palo, a tempo of 40 to 400 beats a minute, and notes if she wants them.
 - The name of a teacher, a pattern or a member, and the name on an invitation, is refused if it has nothing but white space and Unicode's default ignorable characters. Any other is saved as it was typed. An older name like that stays, but a change to its pattern has to replace it.
-- While the teacher on a saved pattern's form differs from the saved one, and other patterns of hers credit that, a box under it offers to correct those too. It's unticked whenever it appears, even when an unsaved change comes back, and again if this pattern is given another teacher on another device.
+- While the teacher on a saved pattern's form differs from the saved one, and other patterns of hers credit that, a box under it offers to correct those too. The suggestions open below that offer, or above the field, so they never cover it. It's unticked whenever it appears, even when an unsaved change comes back, and again if this pattern is given another teacher on another device.
 - A correction goes by the book as it is when she saves. So it leaves out a pattern that has been removed or given another teacher, and takes in one that has gained the old spelling. Its message counts those that it changed, with this one.
 - A correction is refused, and says why, if one of the other patterns has an older name that doesn't show. She has to name that one first.
 - A pattern has 2 to 32 beats, and at least one clap, which may be on an and. Its length and tempo count whole beats, and an and is moved or removed with its beat.

@@ -1,7 +1,7 @@
 // The fields that adding a pattern and changing one have in common.
 import editing { Draft }
 import text_search
-import widgets/combobox { Combobox }
+import widgets/combobox
 import ../../share/counting { Count }
 import ../../share/cycle { Beat, Beats }
 import ../../share/cycles
@@ -50,9 +50,7 @@ pub view OtherFields(
 ) {
   <div class="card fields">
     <Field label="Name" value={edit @name} placeholder="What you call it"/>
-    <div class="stack teacher">
-      <TeacherField teacher={edit @teacher} others={others}/> children()
-    </div>
+    <TeacherField teacher={edit @teacher} others={others}>children()</TeacherField>
     <label>
       "Palo"
       <select value={edit @palo}>
@@ -89,23 +87,49 @@ view AlreadyInTheBook(beats: [Beat], count: Count, others: [Entry]) {
   }
 }
 
-// This suggests the teachers who are credited already, so that each keeps one spelling.
-view TeacherField(edit teacher: Draft<Teacher>, others: [Entry]) {
+// This suggests the teachers who are credited already, so that each keeps one spelling. A Combobox
+// would hang its list over the children, so this hangs it from them and the field together.
+view TeacherField(edit teacher: Draft<Teacher>, others: [Entry], children: view()) {
   live typed = Text(@teacher.text())
+  live list =
+    combobox.choices(teachers_like(@typed, others), on.pick: editing.enter(edit @teacher, value))
 
-  <div>
-    <label for="teacher">"Who taught you?"</label>
-    <Combobox
-      id="teacher"
-      text={@typed}
-      options={teachers_like(@typed, others)}
-      no_options=""
-      form-part={edit @teacher}
-      on.input={editing.enter(edit @teacher, value)}
-      on.pick={editing.enter(edit @teacher, value)}
-    >
-      view row(name) { {name} }
-    </Combobox>
+  // The children may appear as she types, below the window's edge or behind a phone's bar.
+  task keep_in_sight {
+    run while @list.is_open
+    restart on @typed
+
+    await next_draw()
+    Window.scroll_into_view("teacher-group")
+  }
+
+  <div id="teacher-group" class="stack teacher">
+    <div>
+      <label for="teacher">"Who taught you?"</label>
+      <input
+        id="teacher"
+        type="text"
+        role="combobox"
+        autocomplete="off"
+        aria-autocomplete="list"
+        aria-expanded={@list.is_showing}
+        aria-controls={@list.id}
+        aria-activedescendant={@list.active_id}
+        value={@typed}
+        form-part={edit @teacher}
+        on.input={
+          editing.enter(edit @teacher, value)
+          @list.start_over()
+        }
+        on.click={@list.open()}
+        on.keydown={_ = @list.press(event)}
+        on.blur={@list.close()}
+      />
+      <combobox.Listbox list={@list} anchor={:element("#teacher-group")}>
+        view row(name) { {name} }
+      </combobox.Listbox>
+    </div>
+    children()
   </div>
 }
 

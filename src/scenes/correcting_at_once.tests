@@ -132,11 +132,19 @@ test "a form that's open on one of the others doesn't put the slip back" {
   })
 }
 
-test "her new spelling comes back after a reload, with the box unticked" {
+test "her new spelling comes back after a reload, Back or a link, with the box unticked" {
   play(() => {
     Book { lola, a, .. } = misspelt_book()
     tab = ticked_form(lola, a)
-    tab.reload()
+    match each(0..3) {
+      0 => tab.reload()
+      1 => {
+        tab.click("Together")
+        tab.back()
+      }
+      else => for link in ["Book", "A", "Change"] { tab.click(link) }
+    }
+
     expect tab.value(teacher_field) == "La Tati" and not tab.is_checked(css(box))
     tab.click(css(box))
     tab.click("Save")

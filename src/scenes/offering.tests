@@ -39,6 +39,19 @@ test "she can read and tick the offer while the slip, or another teacher, is sug
   })
 }
 
+test "the keys pick a suggestion without saving the form" {
+  play(() => {
+    lola = joined("lola")
+    (id, _) = (credit(lola, "Tomas"), credit(lola, "Manuela"))
+    tab = lola.open_tab("/patterns/{id}/edit")
+    tab.type(teacher_field, "manu")
+    for key in ["down", "enter"] { tab.press(key) }
+    expect tab.value(teacher_field) == "Manuela" and teachers(lola) == ["Tomas", "Manuela"]
+    tab.press("enter")
+    expect teachers(lola) == ["Manuela", "Manuela"]
+  })
+}
+
 type Height = Int where 360 <= it <= 900
 
 // With the suggestions open, all of the offer is in the window, and nothing is over it or the
