@@ -1,6 +1,8 @@
 // The page. Each screen is a view with an address. Their files are imported here.
 import calls { CallError }
 import site
+import widgets/dialog
+import ../../src/people
 import ./layout { Layout }
 import ./account_screen
 import ./book_screen
@@ -14,6 +16,14 @@ import ./writing_screens
 
 // The page's settings, which an ordinary app leaves as they are.
 const config = site.Config {}
+
+// No screen disables someone, changes her role or deletes her invitation without asking first.
+claim before Server.people.set_disabled(_, is_disabled) {
+  not is_disabled or dialog.confirm returned true
+}
+
+claim before Server.people.set_role(_, _) { dialog.confirm returned true }
+claim before Server.people.withdraw(_) { dialog.confirm returned true }
 
 // This takes a screen's place if there's no such address, or if a query that the screen awaits is
 // refused.

@@ -1,9 +1,10 @@
 // People asks before anyone is disabled, given another role or uninvited.
-import test_tabs { BrowserTab, css, role }
+import test_tabs { BrowserTab, css }
 import server/scenarios { TestClient, wait }
 import ../account { signed_in }
 import ../main { play }
-import ../people { invited }
+import ../people { Person, invited }
+import ../roles { Role }
 import ./inviting { accepts, invite, still_invited }
 
 with scenarios, test_tabs
@@ -61,5 +62,63 @@ test "disabling the director asks about her by name, and only a yes ends her inv
     is_sure = each(false, true)
     tab.click(if is_sure { "Disable her" } else { "Cancel" })
     expect is_signed_in(carmen) != is_sure and accepts(zoes_code) != is_sure
+  })
+}
+
+// Inviting an address again also sets its role.
+type Act = disable | delete | make(Role) | invite_again(Role)
+
+fn attempt(tab: BrowserTab, act: Act) {
+  match act {
+    :disable => tab.click("Disable ana@example.com")
+    :delete => tab.click("Delete ana@example.com")
+    :make(role) => tab.click("Make ana@example.com {role.name}")
+    :invite_again(role) => {
+      tab.type("Their name", "ana")
+      tab.type("Their email", "Ana@example.com")
+      tab.type("Their role", role.name)
+      tab.click("Invite")
+    }
+  }
+}
+
+fn ana(admin: TestClient) -> Person? {
+  admin.send(Server.people.list()).first_where(it => it.name == "ana")
+}
+
+test "whatever is done to anyone on People asks first, by name, and only a yes changes anything" {
+  set_time_limit(2m)
+  play(() => {
+    (admin, role, has_joined) = (signed_in("admin"), each(Role.all), each(false, true))
+    if has_joined { _ = invited("ana", role) } else { _ = invite(admin, "ana", role) }
+    was = ana(admin) else never
+    new_role = each(Role.all.filter(it => it != role))
+    act: Act = if has_joined {
+      each(:disable, :make(new_role))
+    } else {
+      each(:disable, :make(new_role), :delete, :invite_again(new_role))
+    }
+
+    tab = admin.open_tab("/people")
+    attempt(tab, act)
+    expect ana(admin) == was
+    expect tab.has_text(css("dialog h2"), "ana") and tab.has_text(css("dialog"), was.email)
+    loses_rights = act is :disable or (act is not :delete and Int(new_role) < Int(role))
+    expect tab.has_text(css("dialog"), warning) == (role != :member and loses_rights)
+
+    tab.click("Cancel")
+    expect ana(admin) == was
+    wait(1s)
+    attempt(tab, act)
+    tab.press("escape")
+    expect ana(admin) == was
+    wait(1s)
+    attempt(tab, act)
+    tab.click(css("dialog :is(.primary, .danger)"))
+    expect ana(admin) == match act {
+      :disable => some(Person { ..was, is_disabled: true })
+      :delete => none
+      else => some(Person { ..was, role: new_role })
+    }
   })
 }
