@@ -7,6 +7,7 @@ None.
 Getting in:
 - Nobody new gets into the book without an invitation, apart from an admin named in the server's settings.
 - An invitation can be accepted only while its sender could still send it. The exception is one from before the book recorded senders, whose rule is below.
+- Nobody is disabled, given another role or uninvited on People without a confirmation that names her.
 - Ending an invitation changes no pattern or decision, nor the account or name of anyone who has joined.
 
 Who may do what:
@@ -52,6 +53,7 @@ Listening:
 - A request to join without an invitation is refused, and no code is mailed. The sign-in screen says to ask the musical director for one. Those who joined by a code stay.
 - An invitation's sender is whoever last sent it or set its role. It ends as soon as she's disabled, or is given a role that couldn't send it. So an admin who is made director keeps only her invitations for members.
 - It ends as a deleted one does: its link is refused, it leaves the People screen, and the address can be invited again. Enabling or promoting the sender doesn't bring it back. The People screen says that disabling or demoting someone can end her invitations.
+- On People, "Disable", "Delete" and a change of role ask first, with the person's name and address and what will happen. So does inviting an address again with another role. Disabling or demoting a director or an admin also warns that it can end her invitations, which it doesn't list. Canceling changes nothing, and nor does a yes if her row has changed since it was asked. "Enable" doesn't ask.
 - An invitation from before the book recorded senders ends when any director or admin is next disabled or demoted. Someone who is only invited as one doesn't count, since she can't have sent it. Until then it works for the rest of its week, even if its sender had been disabled or demoted before the upgrade.
 - Invited members are trusted, so each may add any number of patterns.
 - The screens are in English.

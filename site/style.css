@@ -25,7 +25,7 @@ h2, h3 { font-family: var(--font-heading) }
 a.badge { text-decoration: none }
 .shell > header nav .badge { background: var(--primary); color: var(--primary-foreground) }
 .me { color: inherit; text-decoration: none; flex-wrap: nowrap }
-.messages { overflow-wrap: anywhere }
+.messages, dialog.confirm { overflow-wrap: anywhere }
 
 /* A dial, with whatever goes with it at its side, or below it on a phone. */
 .stage {

@@ -33,8 +33,10 @@ test "an admin invites someone as director, demotes them, and disables them"
     ann = signed_in("ann")
     expect ann.send(Server.people.list()).size == 2
     office.click("Make ann@example.com member")
+    office.click("Make her a member")
     expect ann.send(Server.people.list()) fails e and e.kind is :forbidden
     office.click("Disable ann@example.com")
+    office.click("Disable her")
     expect ann.send(Server.people.list()) fails e and e.kind is :signed_out
   })
 }

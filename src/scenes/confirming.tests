@@ -3,7 +3,7 @@ import test_tabs { BrowserTab, css }
 import server/scenarios { TestClient, wait }
 import ../account { signed_in }
 import ../main { play }
-import ../people { Person, invited }
+import ../people { Person, id_of, invited }
 import ../roles { Role }
 import ./inviting { accepts, invite, still_invited }
 
@@ -29,7 +29,9 @@ fn is_signed_in(member: TestClient) -> Bool {
 fn tap_twice(tab: BrowserTab, target: Str) {
   box = tab.bounding_box(target)
   for _ in 0..2 {
-    tab.finger_down(css("html"), box.x + box.width / 2.0, box.y + box.height / 2.0)
+    on_top = css(if tab.count(css("dialog")) == 0 { "html" } else { "dialog" })
+    corner = tab.bounding_box(on_top)
+    tab.finger_down(on_top, box.x + box.width / 2.0 - corner.x, box.y + box.height / 2.0 - corner.y)
     tab.finger_up()
     wait(550ms)
   }
@@ -62,6 +64,34 @@ test "disabling the director asks about her by name, and only a yes ends her inv
     is_sure = each(false, true)
     tab.click(if is_sure { "Disable her" } else { "Cancel" })
     expect is_signed_in(carmen) != is_sure and accepts(zoes_code) != is_sure
+  })
+}
+
+test "a yes does nothing if she has been promoted since it was asked, with no warning" {
+  play(() => {
+    (admin, (lola, _)) = (signed_in("admin"), invited("lola"))
+    tab = admin.open_tab("/people")
+    tab.click("Disable lola@example.com")
+    admin.send(Server.people.set_role(id_of(admin, "lola"), :director))
+    wait(5s)
+    tab.click("Disable her")
+    expect is_signed_in(lola) and tab.has_text(css("body"), "nothing was done")
+    tab.click("Disable lola@example.com")
+    expect tab.has_text(css("dialog"), warning)
+  })
+}
+
+test "sending an invitation again with the same role doesn't ask, and a member's address is refused" {
+  play(() => {
+    Troupe { admin, .. } = troupe()
+    tab = admin.open_tab("/people")
+    attempt(tab, :invite_again(:member))
+    expect tab.count(css("dialog")) == 0 and tab.value("Their name") == ""
+
+    tab.type("Their name", "carmen")
+    tab.type("Their email", "carmen@example.com")
+    tab.click("Invite")
+    expect tab.count(css("dialog")) == 0 and tab.count(css(".field-error, .form-error")) == 1
   })
 }
 

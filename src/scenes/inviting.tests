@@ -56,6 +56,7 @@ test "disabling an admin ends her open invitations for good, and nobody else's" 
     expect tab.is_visible("Disabling or demoting someone can end her invitations.")
     expect tab.has_text(css(".list"), "x@example.com")
     tab.click("Disable ann@example.com")
+    tab.click("Disable her")
     tab.click("Enable ann@example.com")
     expect not tab.has_text(css(".list"), "x@example.com") and not accepts(old_code)
     expect y.send(Server.account.my_name()) == "y" and accepts(z_code)

@@ -16,6 +16,7 @@ test "an admin can disable a member while the matches can't be counted" {
     tab.visit("/people")
     wait(1m)
     tab.click("Disable stranger@example.com")
+    tab.click("Disable her")
     expect stranger.send(Server.account.my_name()) fails e and e.kind is :signed_out
   })
 }
