@@ -70,7 +70,7 @@ Listening:
 - "Move the start" keeps each clap's number. Shortening a pattern below its first number resets that to 1.
 - If she changes a pattern on two devices, its beats, ands and first number are kept or replaced together. If both devices changed any of them and they differ, she's asked, and "Keep mine" or "Use theirs" takes all three from that device. Each of her other fields is kept or replaced by itself.
 - A blank or traditional pattern starts on 1, with silent ands. So does one from before the book had ands and numbers.
-- A pattern that she hasn't saved yet, or a change to one, stays on that device until she saves or cancels it. It's there when she comes back to its form, even after signing out, and isn't shown to another member.
+- A pattern that she hasn't saved yet, or a change to one, stays on that device until she saves or cancels it. It's there when she comes back to its form, even after signing out, and isn't shown to another member. The exception is a change to a saved pattern's claps or count that was stored before the two were kept together. It has only one of them, so the form says that it couldn't be put back.
 - Variants form a family: a pattern that's linked with one of them is linked with all, and is kept apart from the cycle's other families.
 - A new match waits for the director, even if she has already decided on the others with that cycle.
 - The director may give a reason, which every member can read. It's shown for as long as one of the patterns that it was about stays where it was, and doesn't come back if that one is decided on again. Reconsidering a pattern erases its reason, and has it wait again.

@@ -1,4 +1,5 @@
 # Reviews
+The four bugs below have been fixed. So have two of the gaps: a first number beyond the end, and "Disable" not asking first. The owner has settled that a correction reaches only her own patterns, and the other gaps stay.
 
 ## 2027-01-09, at 04a0204
 Two bugs, both on the pattern form. I found no way to lose a pattern, change another's, or save part of a correction.
