@@ -1,16 +1,27 @@
-import test_tabs { BrowserTab, css, role }
-import server/scenarios { wait }
-import ../../share/cycle
-import ../account { joined }
+import test_tabs { BrowserTab, css, open_tab, role }
+import server/scenarios { becomes_true, wait }
+import ../../share/cycle { Clap }
+import ../account { joined, sign_in_by_form, signed_in }
 import ../decisions { Troupe, link_with, outline, troupe }
 import ../main { play }
 import ../patterns { write_down }
+import ../people { id_of }
 
 with scenarios, test_tabs
 
 pub fn fill_in(tab: BrowserTab, name: Str) {
   tab.type("Name", name)
   tab.type("Who taught you?", "La Tati")
+}
+
+// The beats and any ands that are shown, written as in "X.o".
+fn marks_on_pad(tab: BrowserTab) -> Text {
+  List
+    .filled_by(tab.count(css(".pad > *")), i => {
+      label = tab.name_of(css(".pad > :nth-child({i + 1})"))
+      "{(Clap.all.first_where(clap => label.ends_with(clap.label)) else never).mark}"
+    })
+    .join("")
 }
 
 test "a member taps out a pattern, and it's saved as she marked it" {
@@ -271,5 +282,106 @@ test "a change that she has canceled doesn't come back" {
     tab.click("Cancel")
     tab.click("Change")
     expect tab.texts(css(".pad .soft .count")) == ["2", "4"]
+  })
+}
+
+test "each traditional pattern brings its beats, palo and tempo, and leaves her words" {
+  play(() => {
+    tab = joined("lola").open_tab("/new")
+    fill_in(tab, "Mía")
+    tab.type("Notes", "Despacio")
+    for (button, palo, marks, tempo) in [
+      ("Soleá", "solea", "ooXooXoXoXoX", "110"),
+      ("Bulerías", "bulerias", "ooXoooXXoXoX", "220"),
+      ("Seguiriyas", "seguiriyas", "X.X.X..X..X.", "150"),
+      ("Guajiras", "guajiras", "XooXooXoXoXo", "170"),
+      ("Tangos", "tangos", ".oXo", "150"),
+      ("Fandangos", "fandangos", "XooXooXooXX.", "150"),
+      ("Sevillanas", "sevillanas", "XooXoo", "170"),
+      ("Rumba", "rumba", "XooXooXo", "210"),
+    ] {
+      tab.click("Start one beat later")
+      tab.click(button)
+      expect marks_on_pad(tab) == marks and tab.value("Count from") == "1"
+      expect tab.value("Palo") == palo and tab.value("Beats a minute") == tempo
+      expect tab.value("Name") == "Mía" and tab.value("Who taught you?") == "La Tati"
+      expect tab.value("Notes") == "Despacio"
+    }
+  })
+}
+
+test "a tempo or notes beyond their limits are explained, and those at the limits are saved" {
+  play(() => {
+    lola = joined("lola")
+    tab = lola.open_tab("/new")
+    tab.click("Tangos")
+    fill_in(tab, "Mía")
+    for (tempo, letters, why) in [
+      ("39", 0, "Choose a tempo from 40 to 400 beats a minute."),
+      ("401", 0, "Choose a tempo from 40 to 400 beats a minute."),
+      ("400", 1_001, "Keep the notes to 1,000 characters."),
+    ] {
+      tab.type("Beats a minute", tempo)
+      tab.type("Notes", "a".repeat(letters))
+      tab.click("Add to the book")
+      expect tab.texts(css(".field-error")) == [Text(why)]
+      expect lola.send(Server.patterns.list()).is_empty()
+    }
+
+    tab.type("Notes", "a".repeat(1_000))
+    tab.click("Add to the book")
+    [entry] = lola.send(Server.patterns.list()) else never
+    expect entry.details.tempo == 400 and entry.details.notes == "a".repeat(1_000)
+  })
+}
+
+test "the pad goes down to 2 beats, and up to 32" {
+  play(() => {
+    tab = joined("lola").open_tab("/new")
+    (button, presses, size) = each(("One beat fewer", 10, 2), ("One beat more", 20, 32))
+    for _ in 0..presses { tab.click(button) }
+    expect tab.is_disabled(button) and marks_on_pad(tab).size == size
+  })
+}
+
+test "her unsaved pattern waits for her through a sign-out, and isn't shown to the next member" {
+  play(() => {
+    _ = (joined("lola"), joined("rocio"))
+    tab = open_tab("/new")
+    sign_in_by_form(tab, "lola", "a-password")
+    tab.click("Tangos")
+    tab.type("Name", "Tangos de Triana")
+    for (member, marks, name) in [
+      ("rocio", "............", ""),
+      ("lola", ".oXo", "Tangos de Triana"),
+    ] {
+      tab.click("Your account")
+      tab.click("Sign out")
+      sign_in_by_form(tab, member, "a-password")
+      tab.click("Write down a pattern")
+      expect marks_on_pad(tab) == marks and tab.value("Name") == name
+    }
+  })
+}
+
+test "a session that ends hides her form, which is as she left it once she has signed in" {
+  play(() => {
+    (tab, admin) = (joined("lola").open_tab("/new"), signed_in("admin"))
+    tab.click("Tangos")
+    fill_in(tab, "Tangos de Triana")
+    for is_disabled in [true, false] {
+      admin.send(Server.people.set_disabled(id_of(admin, "lola"), is_disabled))
+    }
+
+    expect becomes_true(15s, () => tab.is_visible("Your session has ended."))
+    for hidden in ["Book", "Write down a pattern", "Tangos", "La Tati"] {
+      expect not tab.screen().contains(hidden)
+    }
+
+    sign_in_by_form(tab, "lola", "a-password")
+    expect marks_on_pad(tab) == ".oXo" and tab.value("Name") == "Tangos de Triana"
+    expect tab.value("Who taught you?") == "La Tati"
+    tab.click("Add to the book")
+    expect admin.send(Server.patterns.list()).map(it => it.details.name) == ["Tangos de Triana"]
   })
 }
