@@ -1,7 +1,7 @@
 import test_tabs { BrowserTab, css }
 import server/scenarios { TestClient, becomes_true }
 import ../../share/details { Details, Palo }
-import ../account { joined }
+import ../account { joined, signed_in }
 import ../decisions { Troupe, link_with, set_apart, troupe }
 import ../main { play }
 import ../patterns { details_of, write_down }
@@ -80,5 +80,27 @@ test "a long book is shown thirty cards at a time, and searched whole" {
     expect listed(tab) == ["Size 32"]
     tab.type("Search", "size")
     expect listed(tab).size == 30 and listed(tab)[0] == "Size 02"
+  })
+}
+
+test "a card's headings follow each decision, and a search for one variant finds its family" {
+  play(() => {
+    (lola, rocio) = (joined("lola"), joined("rocio"))
+    _ = add(lola, "A", :tientos, "Manuela", "Xoo.")
+    _ = add(rocio, "B", :tangos, "Farruco", "oo.X")
+    _ = write_down(rocio, "C", ".Xoo")
+    tab = signed_in("admin").open_tab("/matches")
+    expect tab.texts(css("article h4")) == ["In the book", "Waiting", "Waiting"]
+    tab.click("Link with “A”: B")
+    expect tab.is_visible("“B” is now a variant of “A”.")
+    tab.click("Keep apart: C")
+    expect tab.is_visible("“C” is kept apart.")
+    expect tab.texts(css("article h4"))
+      == ["Linked as variants, and kept apart from the rest", "Kept apart"]
+
+    tab.click("Book")
+    tab.type("Search", "farruco")
+    expect tab.count(css("article")) == 1 and listed(tab) == ["A", "B"]
+    expect tab.is_visible("2 variants") and tab.is_visible("Tangos, Tientos · 4 beats")
   })
 }

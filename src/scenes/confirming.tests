@@ -152,3 +152,42 @@ test "whatever is done to anyone on People asks first, by name, and only a yes c
     }
   })
 }
+
+test "each question gives her name and her address, and says what will happen" {
+  play(() => {
+    admin = signed_in("admin")
+    for (name, role) in [("Lola", Role.member), ("Carmen", :director)] {
+      expect accepts(invite(admin, name, role))
+    }
+
+    _ = invite(admin, "Ana")
+    tab = admin.open_tab("/people")
+    for (button, title, detail) in [
+      (
+        "Disable lola@example.com",
+        "Disable Lola?",
+        "lola@example.com will be signed out, and can't sign in until she's enabled again. Her patterns stay.",
+      ),
+      (
+        "Disable ana@example.com",
+        "Disable Ana?",
+        "The link that was sent to ana@example.com will stop working.",
+      ),
+      (
+        "Delete ana@example.com",
+        "Delete the invitation for Ana?",
+        "The link that was sent to ana@example.com will stop working, and she'll leave this list.",
+      ),
+      (
+        "Make carmen@example.com member",
+        "Make Carmen a member?",
+        "carmen@example.com will go from director to member, and won't be able to decide on matches or invite anyone. This can end her invitations for good.",
+      ),
+    ] {
+      tab.click(button)
+      expect tab.texts(css("dialog :is(h2, p)")) == [Text(title), detail]
+      tab.click("Cancel")
+      wait(1s)
+    }
+  })
+}

@@ -3,8 +3,9 @@ import calls { Edit, Seen }
 import tasks
 import test_tabs { BrowserTab, becomes_true, css }
 import server/scenarios { TestClient, kill, start, wait }
+import ../../share/cycle
 import ../../share/details { Details }
-import ../account { signed_in }
+import ../account { joined, signed_in }
 import ../main { play }
 import ../patterns { details_of, edit_of, take_out, teachers }
 import ./correcting {
@@ -220,5 +221,27 @@ test "of two corrections at once only one is saved, and a new tempo beside them 
       expect teachers(lola) == List.filled(3, winner)
       expect lola.send(Server.patterns.own(c)).tempo == if is_faster { 200 } else { was.tempo }
     })
+  })
+}
+
+test "whichever device's claps she chooses, her tick still corrects both patterns" {
+  play(() => {
+    lola = joined("lola")
+    id = lola.send(Server.patterns.add(details_of("Soleá", "ooXooXoXoXoX", "Tomas")))
+    _ = lola.send(Server.patterns.add(details_of("Tangos", ".oXo", "Tomas")))
+    laptop = ticked_form(lola, id, "Tomás")
+    laptop.click("Start one beat earlier")
+    phone = lola.open_tab("/patterns/{id}/edit", browser: "phone")
+    stop_around(laptop, () => {
+      for button in ["Beat 1, soft", "Save"] { phone.click(button) }
+    })
+
+    (choice, marks, first_number) =
+      each(("Use theirs", "XoXooXoXoXoX", 1), ("Keep mine", "XooXooXoXoXo", 12))
+    for button in [choice, "Save"] { laptop.click(button) }
+    saved = lola.send(Server.patterns.own(id))
+    expect (saved.beats, saved.first_number) == (cycle.of(marks), first_number)
+    expect laptop.is_visible("The teacher is now “Tomás” on 2 patterns")
+    expect teachers(lola) == ["Tomás", "Tomás"]
   })
 }

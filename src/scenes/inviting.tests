@@ -15,7 +15,7 @@ with scenarios
 // Returns the code in the link that's mailed.
 pub fn invite(sender: TestClient, name: Str, role: Role = :member) -> Text {
   since = checkpoint()
-  sender.send(Server.people.invite(name, "{name}@example.com", role))
+  sender.send(Server.people.invite(name, "{name.lower_ascii()}@example.com", role))
   mailed_code(name, since)
 }
 

@@ -153,3 +153,15 @@ test "laying two patterns together changes neither, even for their contributor" 
     }
   })
 }
+
+test "a span of 36 beats has a dial, and one of 40 only has its score" {
+  play(() => {
+    (first, second, span, unfilled, dials) = each((12, 9, 36, "30", 1), (8, 5, 40, "28", 0))
+    tab = open_together("X{".".repeat(first - 1)}", "X{".".repeat(second - 1)}")
+    expect tab.is_visible(
+      "With {first} beats against {second}, they come round together every {span}."
+    )
+    expect tab.texts(css(".findings .total")) == [Text("1"), unfilled]
+    expect tab.count(css(".dial")) == dials and tab.count(css(".score li")) == span
+  })
+}
