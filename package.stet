@@ -16,10 +16,10 @@ limits src/main.stet
   only deps/server may use members.Members.by_name, members.Members.any_by_name
   // With these, staff could sign in as a member and change her patterns, or unmake her account.
   only deps/server may use members.set_password, members.set_name, members.remove_account
-  // These add accounts. Only staff invite, and src/account proves that it never signs anyone up.
+  // These add accounts. Staff invite people, and nobody signs up by herself.
   only src/people, deps/server may use password_reset.invite, members.add_admin_from_env_with
-  only src/account, deps/server may use backend.sign_up_with_code
-  only deps/server may use backend.sign_up, members.add_account, members.sign_up
+  only deps/server may use backend.sign_up, backend.sign_up_with_code
+  only deps/server may use members.add_account, members.sign_up
   only deps/server may use members.sign_up_and_log_in, members.sign_up_by_name
   only deps/server may use members.sign_up_as_guest, members.sign_up_with_identity
 

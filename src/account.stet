@@ -1,8 +1,6 @@
-// Joining, signing in, and a user's own account.
+// Signing in, and a user's own account.
 import calls { Edit }
 import server/backend { Password, Session, User }
-import ../share/joining { anyone_may_join }
-import ./account_mail
 import ./roles { Role }
 import ./state { database, State }
 import ./visible
@@ -24,12 +22,9 @@ export mutation rename(user: User, edit db: State, change: Edit<UserName>) -> Us
 export query is_staff(user: User) -> Bool { user.role >= Role.director.rank() }
 export query is_admin(user: User) -> Bool { user.role >= Role.admin.rank() }
 
-// The page calls this twice: the first call mails a code, and the second brings it. Without that, a
-// stranger could take someone's address, and be given their records by staff who go by it. The
-// function that's passed last runs in the transaction that adds the user. It can refuse them or
-// save rows.
+// People only get in by an invitation. No screen calls this, and it's here to say so.
 export mutation join(
-  edit session: Session,
+  edit _: Session,
   name: UserName,
   email: Text,
   password: Password,
@@ -37,16 +32,11 @@ export mutation join(
 ) by anyone {
   safe to repeat
 
-  // The book is kept to the troupe, so this adds nobody and mails no code.
   claim fails and backend.sign_up_with_code never called
 
-  if not anyone_may_join { fail calls.forbidden("You need an invitation to join.") }
-  visible.check_member_name(name)
-  account_mail.check_can_send()
-  backend.sign_up_with_code(edit session, email, password, code, database, (draft, user) => {
-    if not visible.is_visible(name) { panic("it was checked above") }
-    draft.state.names.insert(user.id, name)
-  })
+  // A request that had a field which isn't listed would be refused in other words.
+  _ = (name, email, password, code)
+  fail calls.forbidden("You need an invitation to join.")
 }
 
 export mutation sign_in(edit session: Session, email: Text, password: Password) by anyone {
