@@ -2,12 +2,11 @@ import server/access_test { Customer }
 import server/scenarios { Reply, TestClient, anonymous, checkpoint }
 import server/two_worlds
 import ../share/details { Details, Palo }
-import ./account { joined, mailed_code, signed_in }
 import ./decisions { link_with, reopen, set_apart }
+import ./helpers/accounts { accepts, id_of, joined, mailed_code, signed_in }
 import ./main { play }
 import ./patterns { correct, details_of, renumber, write_down }
-import ./people { invited }
-import ./reset
+import ./people
 
 // This fails if a user can see or change what's another's, or use what's only for staff. It finds
 // each export by itself. What's listed as shared is the book, which every member may read.
@@ -29,7 +28,7 @@ test "each route keeps users apart" with scenarios {
 test "only staff can tell what a member's email address is" with scenarios {
   set_time_limit(5m)
   two_worlds.run(play, worlds => {
-    (admin, (bo, _)) = (signed_in("admin"), invited("bo"))
+    (admin, bo) = (signed_in("admin"), joined("bo"))
     (first, second) = (write_down(bo, "Tangos", ".XXX"), write_down(bo, "Tientos", "XXX."))
     expect correct(bo, first, "La Tati") == 2
     renumber(bo, first, 2)
@@ -51,7 +50,7 @@ test "nor can a member tell the address of a contributor, or of the director" wi
   two_worlds.run(
     play,
     worlds => {
-      (admin, (bo, _)) = (signed_in("admin"), invited("bo"))
+      (admin, bo) = (signed_in("admin"), joined("bo"))
       first = write_down(bo, "Tangos", ".XXX")
       _ = worlds.secretly_either(
         owner: admin,
@@ -71,7 +70,7 @@ test "nor can a member tell the address of a contributor, or of the director" wi
 fn take_part(admin: TestClient, mailbox: Str, other_id: Str) -> Reply {
   since = checkpoint()
   reply = admin.post_call(Server.people.invite("Ann", "{mailbox}@example.com", :director))
-  anonymous().send(Server.reset.set_password(mailed_code(mailbox, since), "a-password"))
+  expect accepts(mailed_code(mailbox, since))
   ann = signed_in(mailbox)
   link_with(ann, write_down(ann, "Tientos", "XXX."), other_id)
   reply
@@ -98,8 +97,8 @@ const only_for_directors = """
 fn set_up_users(name: Str) -> Customer {
   (user, signed_out, admin) = (joined(name), joined("old-{name}"), signed_in("admin"))
   expect signed_out.post("/_calls/sign_out", "").status() == 204
-  ((clerk, _), (leaver, leaver_id)) =
-    (invited("clerk-{name}", :director), invited("left-{name}", :director))
+  (clerk, leaver) = (joined("clerk-{name}", :director), joined("left-{name}", :director))
+  leaver_id = id_of(admin, "left-{name}")
   marks = if name == access_test.names[0] { ".XXX" } else { ".oXo" }
   first = write_down(user, "{name}'s tangos", marks)
   second = write_down(leaver, "{name}'s tientos", marks)

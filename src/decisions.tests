@@ -1,9 +1,8 @@
 // These call the server directly, as anyone could.
 import server/scenarios { TestClient }
-import ./account { joined }
+import ./helpers/accounts { joined }
 import ./main { play }
 import ./patterns { change_beats, take_out, write_down }
-import ./people { invited }
 
 with scenarios
 
@@ -45,7 +44,7 @@ pub data Troupe {
 }
 
 pub fn troupe() -> Troupe {
-  (lola, rocio, (pilar, _)) = (joined("lola"), joined("rocio"), invited("pilar", :director))
+  (lola, rocio, pilar) = (joined("lola"), joined("rocio"), joined("pilar", :director))
   a = write_down(lola, "A", "Xoo.")
   b = write_down(rocio, "B", "oo.X")
   c = write_down(rocio, "C", ".Xoo")

@@ -1,9 +1,8 @@
 // These call the server directly, as anyone could.
 import server/scenarios { Reply, TestClient, anonymous, kill, start }
 import ../share/cycle
-import ./account { joined, signed_in }
+import ./helpers/accounts { joined, signed_in }
 import ./main { play }
-import ./people { invited }
 
 pub fn details_of(name: Str, marks: Str, teacher: Str = "Manuela", ands: Str? = none) -> Details {
   Details { name, palo: :solea, teacher, beats: cycle.of(marks, ands: ands) }
@@ -111,7 +110,7 @@ test "no member, director or admin can change or remove another's pattern" with 
   play(() => {
     lola = joined("lola")
     id = write_down(lola, "Tangos", ".XXX")
-    for other in [joined("rocio"), invited("pilar", :director).0, signed_in("admin")] {
+    for other in [joined("rocio"), joined("pilar", :director), signed_in("admin")] {
       expect change_beats(other, id, "Xo") fails e
         and e.message == "Only the member who wrote this pattern down can change it."
       expect change_beats(other, id, ".XXX", ands: "o...") fails e and e.kind is :forbidden
@@ -170,7 +169,7 @@ test "no member, director or admin can correct the teacher on another's pattern"
   play(() => {
     lola = joined("lola")
     lolas = write_down(lola, "Tangos", ".XXX")
-    for other in [joined("rocio"), invited("pilar", :director).0, signed_in("admin")] {
+    for other in [joined("rocio"), joined("pilar", :director), signed_in("admin")] {
       expect correct(other, lolas, "La Tati") fails e and e.kind is :forbidden
       (own, _) = (write_down(other, "One", "Xo"), write_down(other, "Two", "Xo"))
       expect correct(other, own, "La Tati") == 2

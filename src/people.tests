@@ -1,23 +1,7 @@
-import test_tabs { open_tab }
-import server/scenarios { TestClient, anonymous, checkpoint }
-import ./account { mailed_code, signed_in }
+import test_tabs
+import server/scenarios { TestClient, checkpoint }
+import ./helpers/accounts { accepts, id_of, joined, mailed_code, signed_in }
 import ./main { play }
-import ./people
-import ./reset
-import ./roles { Role }
-
-// Returns someone whom the admin has invited, and their account's id.
-pub fn invited(name: Str, role: Role = :member) -> (TestClient, Text) {
-  (admin, since) = (signed_in("admin"), checkpoint())
-  admin.send(Server.people.invite(name, "{name}@example.com", role))
-  anonymous().send(Server.reset.set_password(mailed_code(name, since), "a-password"))
-  (signed_in(name), id_of(admin, name))
-}
-
-pub fn id_of(staff: TestClient, name: Str) -> Text {
-  everyone = staff.send(Server.people.list())
-  copy (everyone.first_where(it => it.email == "{name}@example.com") else panic("not listed")).id
-}
 
 test "an admin invites someone as director, demotes them, and disables them"
     with scenarios, test_tabs {
@@ -28,7 +12,7 @@ test "an admin invites someone as director, demotes them, and disables them"
     office.type("Their email", "ann@example.com")
     office.type("Their role", "director")
     office.click("Invite")
-    anonymous().send(Server.reset.set_password(mailed_code("ann", since), "a-password"))
+    expect accepts(mailed_code("ann", since))
 
     ann = signed_in("ann")
     expect ann.send(Server.people.list()).size == 2
@@ -43,7 +27,7 @@ test "an admin invites someone as director, demotes them, and disables them"
 
 test "a director can't give a role, or change her equals or an admin" with scenarios {
   play(() => {
-    ((ann, _), _) = (invited("ann", :director), invited("bo", :director))
+    (ann, _) = (joined("ann", :director), joined("bo", :director))
     inviting = Server.people.invite("cy", "cy@example.com", :director)
     expect ann.send(inviting) fails e and e.kind is :forbidden
     for person in ann.send(Server.people.list()) {
@@ -54,10 +38,11 @@ test "a director can't give a role, or change her equals or an admin" with scena
 
 test "an admin can disable another, even the first, but not themselves" with scenarios {
   play(() => {
-    ((ann, ann_id), first) = (invited("ann", :admin), signed_in("admin"))
+    (ann, first) = (joined("ann", :admin), signed_in("admin"))
     ann.send(Server.people.set_disabled(id_of(ann, "admin"), true))
     expect first.send(Server.people.list()) fails e and e.kind is :signed_out
-    expect ann.send(Server.people.set_disabled(ann_id, true)) fails e and e.kind is :forbidden
+    expect ann.send(Server.people.set_disabled(id_of(ann, "ann"), true)) fails e
+      and e.kind is :forbidden
   })
 }
 
@@ -65,7 +50,7 @@ fn names(staff: TestClient) -> List<Text> { staff.send(Server.people.list()).map
 
 test "staff choose a name until the invitation is accepted, and never after" with scenarios {
   play(() => {
-    (pilar, _) = invited("pilar", :director)
+    pilar = joined("pilar", :director)
     staff = each(copy pilar, signed_in("admin"))
     for name in ["Lolla", "Lola"] {
       staff.send(Server.people.invite(name, "lola@example.com", :member))
@@ -76,10 +61,10 @@ test "staff choose a name until the invitation is accepted, and never after" wit
     expect names(staff) == ["Admin", "pilar"]
 
     // She has nothing in the book yet, but her first pattern would be credited by this name.
-    (_, rocio_id) = invited("rocio")
+    _ = joined("rocio")
     inviting = Server.people.invite("Someone else", "rocio@example.com", :member)
     expect staff.send(inviting) fails e and e.code == "taken"
-    expect staff.send(Server.people.withdraw(rocio_id)) fails e and e.code == "in_use"
+    expect staff.send(Server.people.withdraw(id_of(staff, "rocio"))) fails e and e.code == "in_use"
     expect names(staff) == ["Admin", "pilar", "rocio"]
   })
 }

@@ -3,8 +3,8 @@ import calls { Seen }
 import test_tabs { css }
 import server/scenarios { kill, start }
 import ../../share/cycle
-import ../account { joined, signed_in }
 import ../decisions { cycle_with, outline }
+import ../helpers/accounts { joined, signed_in }
 import ../main { play }
 import ../patterns { write_down }
 import ./writing { fill_in }

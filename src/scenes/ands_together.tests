@@ -1,7 +1,7 @@
 // Laying patterns together when there are claps between the beats.
 import test_tabs { BrowserTab, css, role }
 import server/scenarios
-import ../account { joined }
+import ../helpers/accounts { joined }
 import ../main { play }
 import ../patterns { write_down }
 import ./together { column, findings }

@@ -1,13 +1,13 @@
 // What happens between people: races, crashes and changes of role.
-import calls { Edit, Seen }
+import calls { Seen }
 import tasks
-import test_tabs { css }
+import test_tabs
 import server/scenarios { kill, start }
-import ../account { joined, signed_in }
 import ../decisions { Troupe, cycle_with, link_with, outline, set_apart, troupe }
+import ../helpers/accounts { id_of, signed_in }
 import ../main { play }
 import ../patterns { change_beats, details_of, edit_of, write_down }
-import ../people { id_of, invited }
+import ../people
 
 with scenarios
 

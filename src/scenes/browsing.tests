@@ -1,8 +1,8 @@
 import test_tabs { BrowserTab, css }
 import server/scenarios { TestClient, becomes_true }
 import ../../share/details { Details, Palo }
-import ../account { joined, signed_in }
 import ../decisions { Troupe, link_with, set_apart, troupe }
+import ../helpers/accounts { joined, signed_in }
 import ../main { play }
 import ../patterns { details_of, write_down }
 

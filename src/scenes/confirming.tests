@@ -1,11 +1,11 @@
 // People asks before anyone is disabled, given another role or uninvited.
 import test_tabs { BrowserTab, css }
 import server/scenarios { TestClient, wait }
-import ../account { signed_in }
+import ../account
+import ../helpers/accounts { accepts, id_of, invite, joined, signed_in, still_invited }
 import ../main { play }
-import ../people { Person, id_of, invited }
+import ../people { Person }
 import ../roles { Role }
-import ./inviting { accepts, invite, still_invited }
 
 with scenarios, test_tabs
 
@@ -17,7 +17,7 @@ data Troupe { admin: TestClient, carmen: TestClient, zoes_code: Text }
 fn troupe() -> Troupe {
   admin = signed_in("admin")
   _ = invite(admin, "ana")
-  (carmen, _) = invited("carmen", :director)
+  carmen = joined("carmen", :director)
   Troupe { admin, carmen, zoes_code: invite(carmen, "zoe") }
 }
 
@@ -69,7 +69,7 @@ test "disabling the director asks about her by name, and only a yes ends her inv
 
 test "a yes does nothing if she has been promoted since it was asked, with no warning" {
   play(() => {
-    (admin, (lola, _)) = (signed_in("admin"), invited("lola"))
+    (admin, lola) = (signed_in("admin"), joined("lola"))
     tab = admin.open_tab("/people")
     tab.click("Disable lola@example.com")
     admin.send(Server.people.set_role(id_of(admin, "lola"), :director))
@@ -120,7 +120,7 @@ test "whatever is done to anyone on People asks first, by name, and only a yes c
   set_time_limit(2m)
   play(() => {
     (admin, role, has_joined) = (signed_in("admin"), each(Role.all), each(false, true))
-    if has_joined { _ = invited("ana", role) } else { _ = invite(admin, "ana", role) }
+    if has_joined { _ = joined("ana", role) } else { _ = invite(admin, "ana", role) }
     was = ana(admin) else never
     new_role = each(Role.all.filter(it => it != role))
     act: Act = if has_joined {
@@ -156,11 +156,7 @@ test "whatever is done to anyone on People asks first, by name, and only a yes c
 test "each question gives her name and her address, and says what will happen" {
   play(() => {
     admin = signed_in("admin")
-    for (name, role) in [("Lola", Role.member), ("Carmen", :director)] {
-      expect accepts(invite(admin, name, role))
-    }
-
-    _ = invite(admin, "Ana")
+    _ = (joined("Lola"), joined("Carmen", :director), invite(admin, "Ana"))
     tab = admin.open_tab("/people")
     for (button, title, detail) in [
       (

@@ -4,11 +4,10 @@ import server/scenarios { TestClient, kill, start, wait }
 import ../../share/cycle
 import ../../share/details { Details }
 import ../../share/entry { Entry }
-import ../account { joined }
 import ../decisions { link_with, outline }
+import ../helpers/accounts { joined }
 import ../main { play }
 import ../patterns { details_of, teachers }
-import ../people { invited }
 
 with scenarios, test_tabs
 
@@ -27,7 +26,7 @@ pub const all_corrected: List<Text> = [
 pub data Book { lola: TestClient, rocio: TestClient, a: Text, b: Text, c: Text, d: Text }
 
 pub fn misspelt_book() -> Book {
-  (lola, rocio, (pilar, _)) = (joined("lola"), joined("rocio"), invited("pilar", :director))
+  (lola, rocio, pilar) = (joined("lola"), joined("rocio"), joined("pilar", :director))
   var ids = List<Text>()
   for i, marks in ["Xo..", "XXo.o", "Xoo", "Xo", "XXo", "o.oXX"] {
     name = ["A", "B", "C", "D", "E", "F"][i]

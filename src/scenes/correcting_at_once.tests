@@ -1,11 +1,11 @@
 // A correction that meets a change from another device, a lost reply or a crash.
-import calls { Edit, Seen }
+import calls { Seen }
 import tasks
 import test_tabs { BrowserTab, becomes_true, css }
 import server/scenarios { TestClient, kill, start, wait }
 import ../../share/cycle
 import ../../share/details { Details }
-import ../account { joined, signed_in }
+import ../helpers/accounts { joined, signed_in }
 import ../main { play }
 import ../patterns { details_of, edit_of, take_out, teachers }
 import ./correcting {

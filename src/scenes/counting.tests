@@ -2,11 +2,10 @@
 import test_tabs { BrowserTab, css }
 import server/scenarios
 import ../../share/cycle
-import ../account { joined }
 import ../decisions { link_with, outline }
+import ../helpers/accounts { joined }
 import ../main { play }
 import ../patterns { renumber, write_down }
-import ../people { invited }
 
 with scenarios, test_tabs
 
@@ -31,7 +30,7 @@ test "the dial keeps the highest number on top, and marks her first beat" {
 
 test "a new number keeps a link and everyone else's count, and a changed and ends the link" {
   play(() => {
-    (lola, rocio, (pilar, _)) = (joined("lola"), joined("rocio"), invited("pilar", :director))
+    (lola, rocio, pilar) = (joined("lola"), joined("rocio"), joined("pilar", :director))
     a = write_down(lola, "A", "X.o.", ands: ".o..")
     b = write_down(rocio, "B", "o.X.", ands: "...o")
     _ = write_down(lola, "D", "X.o.")

@@ -1,7 +1,7 @@
 // Laying patterns together when they aren't counted from 1.
 import test_tabs { BrowserTab, css, role }
 import server/scenarios { becomes_true, wait }
-import ../account { joined }
+import ../helpers/accounts { joined }
 import ../main { play }
 import ../patterns { renumber, write_down }
 import ./together { column, findings }

@@ -1,7 +1,7 @@
 import test_tabs { css }
 import server/scenarios { becomes_true, wait }
-import ../account { joined, signed_in }
 import ../decisions { Troupe, link_with, outline, troupe }
+import ../helpers/accounts { joined, signed_in }
 import ../main { play }
 import ../patterns { change_beats, take_out, write_down }
 

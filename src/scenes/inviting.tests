@@ -1,37 +1,22 @@
 // When an invitation ends, and when it doesn't.
 import tasks
 import test_tabs { css }
-import server/scenarios { TestClient, anonymous, checkpoint, wait }
-import ../account { mailed_code, signed_in }
+import server/scenarios { anonymous, checkpoint, wait }
+import ../account
 import ../decisions { Troupe, link_with, troupe }
+import ../helpers/accounts { accepts, id_of, invite, joined, mailed_code, signed_in, still_invited }
 import ../main { play }
 import ../patterns
-import ../people { id_of, invited }
+import ../people
 import ../reset
 import ../roles { Role }
 
 with scenarios
 
-// Returns the code in the link that's mailed.
-pub fn invite(sender: TestClient, name: Str, role: Role = :member) -> Text {
-  since = checkpoint()
-  sender.send(Server.people.invite(name, "{name.lower_ascii()}@example.com", role))
-  mailed_code(name, since)
-}
-
-// Chooses a password by the link, and returns whether that worked.
-pub fn accepts(code: Str) -> Bool {
-  anonymous().send(Server.reset.set_password(code, "a-password")) catch refusal {
-    expect refusal.code == "bad-link"
-    return false
-  }
-
-  true
-}
-
 test "an admin who is disabled or demoted can't come back by an invitation to herself" {
   play(() => {
-    ((ann, ann_id), admin) = (invited("ann", :admin), signed_in("admin"))
+    (ann, admin) = (joined("ann", :admin), signed_in("admin"))
+    ann_id = id_of(admin, "ann")
     code = invite(ann, "ann-again", :admin)
     admin.send(
       each(Server.people.set_disabled(ann_id, true), Server.people.set_role(ann_id, :member))
@@ -40,14 +25,9 @@ test "an admin who is disabled or demoted can't come back by an invitation to he
   })
 }
 
-// The names that People lists as invited.
-pub fn still_invited(staff: TestClient) -> List<Text> {
-  staff.send(Server.people.list()).filter(it => it.is_invited).map(it => it.name)
-}
-
 test "disabling an admin ends her open invitations for good, and nobody else's" with test_tabs {
   play(() => {
-    ((ann, _), admin) = (invited("ann", :admin), signed_in("admin"))
+    (ann, admin) = (joined("ann", :admin), signed_in("admin"))
     old_code = invite(ann, "x", :admin)
     expect accepts(invite(ann, "y"))
     (y, z_code) = (signed_in("y"), invite(admin, "z"))
@@ -69,7 +49,8 @@ test "disabling an admin ends her open invitations for good, and nobody else's" 
 
 test "a sender whose role changes keeps just the invitations that she could still send" {
   play(() => {
-    ((ann, ann_id), admin) = (invited("ann", :admin), signed_in("admin"))
+    (ann, admin) = (joined("ann", :admin), signed_in("admin"))
+    ann_id = id_of(admin, "ann")
     codes = Role.all.map(role => invite(ann, "new-{role.name}", role))
     admin.send(Server.people.set_role(ann_id, :director))
     expect still_invited(admin) == ["new-member"]
@@ -82,22 +63,23 @@ test "a sender whose role changes keeps just the invitations that she could stil
 
 test "the sender is whoever last sent an invitation, or set its role" {
   play(() => {
-    ((pilar, pilar_id), (ann, ann_id)) = (invited("pilar", :director), invited("ann", :admin))
+    (pilar, ann) = (joined("pilar", :director), joined("ann", :admin))
     for name in ["x", "y", "z"] { _ = invite(pilar, name) }
     _ = invite(ann, "x")
     ann.send(Server.people.set_role(id_of(ann, "y"), :director))
 
     admin = signed_in("admin")
-    admin.send(Server.people.set_disabled(pilar_id, true))
+    admin.send(Server.people.set_disabled(id_of(admin, "pilar"), true))
     expect still_invited(admin) == ["x", "y"]
-    admin.send(Server.people.set_disabled(ann_id, true))
+    admin.send(Server.people.set_disabled(id_of(admin, "ann"), true))
     expect still_invited(admin).is_empty()
   })
 }
 
 test "a link from the form for forgotten passwords ends with its invitation" {
   play(() => {
-    ((ann, ann_id), admin) = (invited("ann", :admin), signed_in("admin"))
+    (ann, admin) = (joined("ann", :admin), signed_in("admin"))
+    ann_id = id_of(admin, "ann")
     _ = invite(ann, "x", :admin)
     wait(15m)
     before = checkpoint()
@@ -133,7 +115,8 @@ test "ending an invitation changes nothing in the book, and nobody who has joine
 
 test "no invitation is left open by sending or accepting it as its sender is put out" {
   play(() => {
-    ((ann, ann_id), admin) = (invited("ann", :admin), signed_in("admin"))
+    (ann, admin) = (joined("ann", :admin), signed_in("admin"))
+    ann_id = id_of(admin, "ann")
     code = invite(ann, "x", :admin)
     putting_out =
       each(Server.people.set_disabled(ann_id, true), Server.people.set_role(ann_id, :director))

@@ -1,7 +1,7 @@
 // These follow the beat that's marked as sounding. test/listening.py checks the sound itself.
 import test_tabs { BrowserTab, css }
 import server/scenarios { wait }
-import ../account { joined }
+import ../helpers/accounts { joined }
 import ../main { play }
 import ../patterns { write_down }
 

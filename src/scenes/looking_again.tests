@@ -5,11 +5,11 @@ import server/scenarios { TestClient, becomes_true, wait }
 import ../../share/details { Details }
 import ../../share/entry { Entry }
 import ../../share/matching
-import ../account { joined, signed_in }
+import ../account
 import ../decisions { cycle_with, link_with, outline, reopen, set_apart }
+import ../helpers/accounts { joined, signed_in }
 import ../main { play }
 import ../patterns { change_teacher, edit_of, take_out, write_down }
-import ../people { invited }
 
 with scenarios, test_tabs
 
@@ -20,7 +20,7 @@ data Members { lola: TestClient, rocio: TestClient, carmen: TestClient }
 
 // The soleás wait for Carmen, the director. Lola's guajira is older, and matches nothing yet.
 fn with_soleas_waiting() -> Members {
-  (lola, rocio, (carmen, _)) = (joined("lola"), joined("rocio"), invited("carmen", :director))
+  (lola, rocio, carmen) = (joined("lola"), joined("rocio"), joined("carmen", :director))
   _ = (write_down(lola, "Guajira", "XooXooXoXoXX"), write_down(lola, "Soleá", "ooXooXoXoXoX"))
   _ = write_down(rocio, "Soleá de Rocío", "XooXooXoXoXo")
   Members { lola, rocio, carmen }
@@ -239,7 +239,7 @@ fn decision_buttons(tab: BrowserTab) -> List<Text> {
 
 // This goes only by the words on her screen, and ends with two presses.
 fn expect_stops_just_after_changes(steps: [Step]) {
-  (lola, admin, (carmen, _)) = (joined("lola"), signed_in("admin"), invited("carmen", :director))
+  (lola, admin, carmen) = (joined("lola"), signed_in("admin"), joined("carmen", :director))
   ids = ["Xo.", "o.X", ".Xo", "XXo.", "Xo.X", "XoXoo"].map(marks => write_down(lola, marks, marks))
   link_with(admin, ids[1], ids[0])
   tab = carmen.open_tab("/matches")

@@ -2,8 +2,8 @@
 // after each. The list shares no code with the server.
 import server/scenarios { TestClient, kill, start }
 import ../../share/cycles { Cycle }
-import ../account { joined, signed_in }
 import ../decisions { link_with, outline, reopen, set_apart }
+import ../helpers/accounts { joined, signed_in }
 import ../main { play }
 import ../patterns {
   change_beats, change_teacher, correct, renumber, take_out, teachers, write_down,

@@ -2,7 +2,8 @@
 import calls { Edit }
 import test_tabs { css }
 import server/scenarios
-import ../account { joined, signed_in }
+import ../account
+import ../helpers/accounts { joined, signed_in }
 import ../main { play }
 import ../patterns { details_of, edit_of, write_down }
 import ../people

@@ -2,7 +2,7 @@
 // need a layout.
 import test_tabs { BrowserTab, css }
 import server/scenarios { TestClient }
-import ../account { joined }
+import ../helpers/accounts { joined }
 import ../main { play }
 import ../patterns { details_of, teachers }
 import ./correcting { box, offers, teacher_field }

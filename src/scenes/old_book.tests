@@ -2,17 +2,16 @@
 // - Lola, who joined by a code, and her pattern "Tangos", whose teacher is a soft hyphen.
 // - Pilar, the director, and her pattern that matches it. Both are named by a Hangul filler.
 // - The admin, and open invitations for x and y as members.
-import calls { Edit }
 import test_tabs { css }
 import server/scenarios { anonymous, checkpoint, move_clock, start }
 import ../../share/details { Details }
-import ../account { mailed_code, signed_in }
+import ../account
 import ../decisions { link_with }
+import ../helpers/accounts { accepts, id_of, invite, joined, mailed_code, signed_in, still_invited }
 import ../main
 import ../patterns { change_beats, correct, details_of, edit_of, take_out, teachers }
-import ../people { id_of, invited }
+import ../people
 import ../reset
-import ./inviting { accepts, invite, still_invited }
 
 with scenarios
 
@@ -61,11 +60,11 @@ test "an old book opens, and its invitations last until the director is disabled
 
 test "any demotion ends an old invitation, unless it has been sent again" {
   play_old_book(() => {
-    ((_, ann_id), admin) = (invited("ann", :admin), signed_in("admin"))
+    (_, admin) = (joined("ann", :admin), signed_in("admin"))
     _ = invite(admin, "x")
     admin.send(
       each(
-        Server.people.set_role(ann_id, :director),
+        Server.people.set_role(id_of(admin, "ann"), :director),
         Server.people.set_role(id_of(admin, "pilar"), :member),
       )
     )

@@ -1,16 +1,16 @@
 // What still works when the server can't answer for the book, as when someone has flooded it.
 import test_tabs { css }
 import server/scenarios { wait }
-import ../account { joined, signed_in }
+import ../account
+import ../helpers/accounts { joined, signed_in }
 import ../main { play }
 import ../patterns { write_down }
-import ../people { invited }
 
 with scenarios, test_tabs
 
 test "an admin can disable a member while the matches can't be counted" {
   play(() => {
-    (stranger, _) = invited("stranger")
+    stranger = joined("stranger")
     tab = signed_in("admin").open_tab("/account")
     tab.set_network(:lost_request(1_000), only: "/_calls/decisions/waiting_count")
     tab.visit("/people")

@@ -1,7 +1,7 @@
 // What fits on a phone. These run in Chromium, since they need a layout.
 import test_tabs { BrowserTab, css }
 import server/scenarios { TestClient }
-import ../account { joined }
+import ../helpers/accounts { joined }
 import ../main { play }
 import ../patterns { details_of, write_down }
 import ./correcting { teacher_field }

@@ -1,6 +1,6 @@
 import test_tabs { BrowserTab, css, role }
 import server/scenarios { becomes_true }
-import ../account { joined }
+import ../helpers/accounts { joined }
 import ../main { play }
 import ../patterns { change_beats, take_out, write_down }
 

@@ -2,7 +2,7 @@
 import test_tabs { BrowserTab, css }
 import server/scenarios { TestClient, wait }
 import ../../share/cycle { Half }
-import ../account { joined }
+import ../helpers/accounts { joined }
 import ../main { play }
 import ../patterns { write_down }
 

@@ -1,11 +1,11 @@
 import test_tabs { BrowserTab, css, open_tab, role }
 import server/scenarios { becomes_true, wait }
 import ../../share/cycle { Clap }
-import ../account { joined, sign_in_by_form, signed_in }
 import ../decisions { Troupe, link_with, outline, troupe }
+import ../helpers/accounts { id_of, joined, sign_in_by_form, signed_in }
 import ../main { play }
 import ../patterns { write_down }
-import ../people { id_of }
+import ../people
 
 with scenarios, test_tabs
 
