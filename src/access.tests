@@ -1,11 +1,11 @@
 import server/access_test { Customer }
 import server/scenarios { Reply, TestClient, anonymous, checkpoint }
 import server/two_worlds
-import ../share/details { Details, Palo }
-import ./decisions { link_with, reopen, set_apart }
+import ../share/details { Palo }
 import ./helpers/accounts { accepts, id_of, joined, mailed_code, signed_in }
+import ./helpers/book { correct, revise, write_down }
+import ./helpers/matches { link_with, reopen, set_apart }
 import ./main { play }
-import ./patterns { correct, details_of, renumber, write_down }
 import ./people
 
 // This fails if a user can see or change what's another's, or use what's only for staff. It finds
@@ -31,7 +31,7 @@ test "only staff can tell what a member's email address is" with scenarios {
     (admin, bo) = (signed_in("admin"), joined("bo"))
     (first, second) = (write_down(bo, "Tangos", ".XXX"), write_down(bo, "Tientos", "XXX."))
     expect correct(bo, first, "La Tati") == 2
-    renumber(bo, first, 2)
+    revise(bo, first, first_number: 2)
     expect link_with(bo, second, first) fails _
     expect set_apart(bo, second) fails _ and reopen(bo, second) fails _
     _ = worlds.secretly_either(
@@ -60,7 +60,7 @@ test "nor can a member tell the address of a contributor, or of the director" wi
       )
       expect set_apart(bo, first) fails _ and reopen(bo, first) fails _
       expect correct(bo, first, "La Tati") == 1
-      renumber(bo, first, 2)
+      revise(bo, first, first_number: 2)
     },
     except: ["POST /_calls/account/sign_in"],
   )
@@ -105,14 +105,10 @@ fn set_up_users(name: Str) -> Customer {
 
   // The test can't make up beats that are valid, so this shows it each palo and each first beat.
   for i, palo in Palo.all {
-    details = details_of(
-      "{name}'s palmas",
-      ["Xo.", "oX.", ".oX"][i % 3],
-      ands: ["...", "o..", "X.."][i / 3 % 3],
-    )
-    id = user.send(Server.patterns.add(Details { ..details, palo }))
+    (beats, ands) = (["Xo.", "oX.", ".oX"][i % 3], ["...", "o..", "X.."][i / 3 % 3])
+    id = write_down(user, "{name}'s palmas", beats, ands: ands, palo: palo)
     _ = correct(user, id, "{name}'s teacher")
-    renumber(user, id, 2)
+    revise(user, id, first_number: 2)
   }
 
   set_apart(clerk, second)

@@ -1,55 +1,11 @@
 // These call the server directly, as anyone could.
-import server/scenarios { TestClient }
-import ./helpers/accounts { joined }
+import server/scenarios
+import ./helpers/book { revise, take_out, write_down }
+import ./helpers/matches { Troupe, cycle_with, link_with, outline, reopen, set_apart, troupe }
 import ./main { play }
-import ./patterns { change_beats, take_out, write_down }
+import ./patterns
 
 with scenarios
-
-pub fn cycle_with(member: TestClient, id: Str) -> Cycle {
-  member.send(Server.decisions.cycle_of(id))
-}
-
-pub fn link_with(director: TestClient, id: Str, other_id: Str, reason: Str = "") {
-  cycle = cycle_with(director, id)
-  family = cycle.family_of(other_id) else panic("it's waiting too")
-  director.send(Server.decisions.link(id, family.id, Seen.of(cycle), reason))
-}
-
-pub fn set_apart(director: TestClient, id: Str, reason: Str = "") {
-  director.send(Server.decisions.keep_apart(id, Seen.of(cycle_with(director, id)), reason))
-}
-
-pub fn reopen(director: TestClient, id: Str) {
-  director.send(Server.decisions.take_back(id, Seen.of(cycle_with(director, id))))
-}
-
-fn names(entries: [Entry]) -> Text { entries.map(entry => entry.details.name).join("") }
-
-// "AB|C?D" has A and B linked, C kept apart from them, and D waiting.
-pub fn outline(member: TestClient) -> List<Text> {
-  member.send(Server.decisions.list()).cycles.map(cycle => {
-    "{cycle.families.map(family => names(family.entries)).join("|")}?{names(cycle.waiting)}"
-  })
-}
-
-// Lola's A, and Rocío's B and C, are one cycle from three starts. Pilar is the director.
-pub data Troupe {
-  lola: TestClient,
-  rocio: TestClient,
-  pilar: TestClient,
-  a: Text,
-  b: Text,
-  c: Text,
-}
-
-pub fn troupe() -> Troupe {
-  (lola, rocio, pilar) = (joined("lola"), joined("rocio"), joined("pilar", :director))
-  a = write_down(lola, "A", "Xoo.")
-  b = write_down(rocio, "B", "oo.X")
-  c = write_down(rocio, "C", ".Xoo")
-  Troupe { lola, rocio, pilar, a, b, c }
-}
 
 test "the director links one match and keeps another apart, and nobody's pattern changes" {
   play(() => {
@@ -104,11 +60,11 @@ test "a new count keeps a link, and a new cycle or a removal ends only that patt
   play(() => {
     Troupe { lola, rocio, pilar, a, b, c } = troupe()
     for id in [copy b, copy c] { link_with(pilar, id, a) }
-    change_beats(lola, a, "o.Xo")
+    revise(lola, a, marks: "o.Xo")
     expect outline(lola) == ["ABC?"]
-    change_beats(lola, a, "XXo.")
+    revise(lola, a, marks: "XXo.")
     expect outline(lola) == ["BC?"]
-    change_beats(lola, a, "Xoo.")
+    revise(lola, a, marks: "Xoo.")
     expect outline(lola) == ["BC?A"]
     take_out(rocio, b)
     expect outline(lola) == ["C?A"]
@@ -120,8 +76,8 @@ test "a decision is refused if the patterns have changed since the director saw 
     Troupe { lola, rocio, pilar, a, b, c } = troupe()
     seen = Seen.of(cycle_with(pilar, b))
     match each(0..4) {
-      0 => change_beats(rocio, b, "XXX.")
-      1 => change_beats(lola, a, "o.Xo")
+      0 => revise(rocio, b, marks: "XXX.")
+      1 => revise(lola, a, marks: "o.Xo")
       2 => take_out(lola, a)
       else => set_apart(pilar, c)
     }

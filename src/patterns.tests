@@ -1,41 +1,8 @@
 // These call the server directly, as anyone could.
 import server/scenarios { Reply, TestClient, anonymous, kill, start }
-import ../share/cycle
 import ./helpers/accounts { joined, signed_in }
+import ./helpers/book { correct, details_of, edit_of, revise, take_out, teachers, write_down }
 import ./main { play }
-
-pub fn details_of(name: Str, marks: Str, teacher: Str = "Manuela", ands: Str? = none) -> Details {
-  Details { name, palo: :solea, teacher, beats: cycle.of(marks, ands: ands) }
-}
-
-// Adds a pattern, and returns its id.
-pub fn write_down(member: TestClient, name: Str, marks: Str, ands: Str? = none) -> Text {
-  member.send(Server.patterns.add(details_of(name, marks, ands: ands)))
-}
-
-pub fn edit_of(was: Details, now: Details) -> Edit<Revision> {
-  Edit.of(Revision.of(was), Revision.of(now))
-}
-
-pub fn change_beats(member: TestClient, id: Str, marks: Str, ands: Str? = none) {
-  saved = member.send(Server.patterns.one(id)).details
-  changed = Details { ..saved, beats: cycle.of(marks, ands: ands) }
-  _ = member.send(Server.patterns.update(id, edit_of(saved, changed)))
-}
-
-pub fn renumber(member: TestClient, id: Str, first_number: Int) {
-  saved = member.send(Server.patterns.one(id)).details
-  _ = member.send(Server.patterns.update(id, edit_of(saved, Details { ..saved, first_number })))
-}
-
-pub fn change_teacher(member: TestClient, id: Str, teacher: Str) {
-  saved = member.send(Server.patterns.one(id)).details
-  _ = member.send(Server.patterns.update(id, edit_of(saved, Details { ..saved, teacher })))
-}
-
-pub fn take_out(member: TestClient, id: Str) {
-  member.send(Server.patterns.remove(id, Seen.of(member.send(Server.patterns.one(id)).details)))
-}
 
 test "every member reads a pattern with its credits, and a visitor doesn't" with scenarios {
   play(() => {
@@ -111,10 +78,10 @@ test "no member, director or admin can change or remove another's pattern" with 
     lola = joined("lola")
     id = write_down(lola, "Tangos", ".XXX")
     for other in [joined("rocio"), joined("pilar", :director), signed_in("admin")] {
-      expect change_beats(other, id, "Xo") fails e
+      expect revise(other, id, marks: "Xo") fails e
         and e.message == "Only the member who wrote this pattern down can change it."
-      expect change_beats(other, id, ".XXX", ands: "o...") fails e and e.kind is :forbidden
-      expect renumber(other, id, 2) fails e and e.kind is :forbidden
+      expect revise(other, id, marks: ".XXX", ands: "o...") fails e and e.kind is :forbidden
+      expect revise(other, id, first_number: 2) fails e and e.kind is :forbidden
       expect take_out(other, id) fails e and e.kind is :forbidden
       expect other.send(Server.patterns.own(id)) fails e and e.kind is :forbidden
     }
@@ -127,7 +94,7 @@ test "a screen that's behind can't overwrite or remove a newer pattern" with sce
   play(() => {
     lola = joined("lola")
     (id, as_it_was) = (write_down(lola, "Tangos", ".XXX"), details_of("Tangos", ".XXX"))
-    change_beats(lola, id, ".oXo")
+    revise(lola, id, marks: ".oXo")
 
     late_edit = edit_of(as_it_was, details_of("Tangos", "Xo"))
     expect lola.send(Server.patterns.update(id, late_edit)) fails e
@@ -141,23 +108,12 @@ test "a screen that's behind can't overwrite or remove a newer pattern" with sce
   })
 }
 
-// Corrects the teacher on this pattern and her others, and returns how many that was.
-pub fn correct(member: TestClient, id: Str, teacher: Str) -> Int {
-  saved = member.send(Server.patterns.one(id)).details
-  member.send(Server.patterns.correct_teacher(id, Seen.of(saved), Details { ..saved, teacher }))
-}
-
-// The oldest pattern's is first.
-pub fn teachers(member: TestClient) -> List<Text> {
-  member.send(Server.patterns.list()).map(entry => Text(entry.details.teacher))
-}
-
 test "a correction reaches her patterns with just that spelling, and counts those it changed"
     with scenarios {
   play(() => {
     lola = joined("lola")
     spellings: List<Text> = ["La Niña", "La Niña", "La Niña ", "La Nin\u{303}a", "La Nina", "Tati"]
-    ids = spellings.map(teacher => lola.send(Server.patterns.add(details_of("A", "Xo", teacher))))
+    ids = spellings.map(teacher => write_down(lola, "A", "Xo", teacher: teacher))
     expect correct(lola, ids[0], "La Niña") == 0 and teachers(lola) == spellings
     expect correct(lola, ids[1], "Tati") == 2
     expect teachers(lola) == ["Tati", "Tati", "La Niña ", "La Nin\u{303}a", "La Nina", "Tati"]
@@ -186,7 +142,7 @@ test "a correction saves nothing if its teacher doesn't show, or its screen is b
     (id, _) = (write_down(lola, "Tangos", ".XXX"), write_down(lola, "Tientos", "Xo"))
     expect correct(lola, id, "\u{ad}") fails e and e.field == "teacher"
 
-    change_beats(lola, id, ".oXo")
+    revise(lola, id, marks: ".oXo")
     seen = Seen.of(details_of("Tangos", ".XXX"))
     late = Server.patterns.correct_teacher(id, seen, details_of("Tangos", ".XXX", "La Tati"))
     expect lola.send(late) fails e and e.code == "changed_elsewhere"

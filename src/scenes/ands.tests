@@ -3,10 +3,12 @@ import calls { Seen }
 import test_tabs { css }
 import server/scenarios { kill, start }
 import ../../share/cycle
-import ../decisions { cycle_with, outline }
+import ../decisions
 import ../helpers/accounts { joined, signed_in }
+import ../helpers/book { write_down }
+import ../helpers/matches { cycle_with, outline }
 import ../main { play }
-import ../patterns { write_down }
+import ../patterns
 import ./writing { fill_in }
 
 with scenarios, test_tabs

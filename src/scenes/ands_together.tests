@@ -2,8 +2,8 @@
 import test_tabs { BrowserTab, css, role }
 import server/scenarios
 import ../helpers/accounts { joined }
+import ../helpers/book { write_down }
 import ../main { play }
-import ../patterns { write_down }
 import ./together { column, findings }
 
 with scenarios, test_tabs

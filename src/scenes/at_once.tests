@@ -3,10 +3,12 @@ import calls { Seen }
 import tasks
 import test_tabs
 import server/scenarios { kill, start }
-import ../decisions { Troupe, cycle_with, link_with, outline, set_apart, troupe }
+import ../decisions
 import ../helpers/accounts { id_of, signed_in }
+import ../helpers/book { details_of, edit_of, revise, write_down }
+import ../helpers/matches { Troupe, cycle_with, link_with, outline, set_apart, troupe }
 import ../main { play }
-import ../patterns { change_beats, details_of, edit_of, write_down }
+import ../patterns
 import ../people
 
 with scenarios
@@ -77,7 +79,7 @@ test "the director can't rewrite a credit by inviting its member again, or by di
     lola_id = id_of(pilar, "lola")
     expect pilar.send(Server.people.withdraw(lola_id)) fails _
     pilar.send(Server.people.set_disabled(lola_id, true))
-    expect change_beats(lola, a, "Xo") fails e and e.kind is :signed_out
+    expect revise(lola, a, marks: "Xo") fails e and e.kind is :signed_out
     expect pilar.send(Server.patterns.one(a)).contributor == "lola"
   })
 }

@@ -3,8 +3,8 @@
 import test_tabs { css }
 import server/scenarios
 import ../../share/cycle
-import ../decisions { outline }
 import ../helpers/accounts { signed_in }
+import ../helpers/matches { outline }
 import ../patterns
 import ./old_book { play_saved_book }
 

@@ -1,23 +1,11 @@
 import test_tabs { BrowserTab, css }
-import server/scenarios { TestClient, becomes_true }
-import ../../share/details { Details, Palo }
-import ../decisions { Troupe, link_with, set_apart, troupe }
+import server/scenarios { becomes_true }
 import ../helpers/accounts { joined, signed_in }
+import ../helpers/book { write_down }
+import ../helpers/matches { Troupe, link_with, set_apart, troupe }
 import ../main { play }
-import ../patterns { details_of, write_down }
 
 with scenarios, test_tabs
-
-fn add(
-  member: TestClient,
-  name: Str,
-  palo: Palo,
-  teacher: Str,
-  marks: Str,
-  notes: Str = "",
-) -> Text {
-  member.send(Server.patterns.add(Details { ..details_of(name, marks, teacher), palo, notes }))
-}
 
 fn listed(tab: BrowserTab) -> List<Text> { tab.texts(css("article h3")) }
 
@@ -44,9 +32,16 @@ test "variants share a card, each with her own count and credit, and other match
 test "the book is in order of name, and can be searched and filtered" {
   play(() => {
     (lola, rocio) = (joined("lola"), joined("rocio"))
-    _ = add(lola, "Triana", :tangos, "José Galván", ".oXo")
-    _ = add(rocio, "al golpe", :bulerias, "La Tati", "XooXoo", notes: "For the llamada.")
-    _ = add(rocio, "Écija", :tangos, "La Tati", ".XXo")
+    _ = write_down(lola, "Triana", ".oXo", teacher: "José Galván", palo: :tangos)
+    _ = write_down(
+      rocio,
+      "al golpe",
+      "XooXoo",
+      teacher: "La Tati",
+      palo: :bulerias,
+      notes: "For the llamada.",
+    )
+    _ = write_down(rocio, "Écija", ".XXo", teacher: "La Tati", palo: :tangos)
     tab = lola.open_tab("/")
     expect listed(tab) == ["al golpe", "Écija", "Triana"]
     expect tab.texts(css(".kind")) == ["Bulerías · 6 beats", "Tangos · 4 beats", "Tangos · 4 beats"]
@@ -86,8 +81,8 @@ test "a long book is shown thirty cards at a time, and searched whole" {
 test "a card's headings follow each decision, and a search for one variant finds its family" {
   play(() => {
     (lola, rocio) = (joined("lola"), joined("rocio"))
-    _ = add(lola, "A", :tientos, "Manuela", "Xoo.")
-    _ = add(rocio, "B", :tangos, "Farruco", "oo.X")
+    _ = write_down(lola, "A", "Xoo.", palo: :tientos)
+    _ = write_down(rocio, "B", "oo.X", teacher: "Farruco", palo: :tangos)
     _ = write_down(rocio, "C", ".Xoo")
     tab = signed_in("admin").open_tab("/matches")
     expect tab.texts(css("article h4")) == ["In the book", "Waiting", "Waiting"]

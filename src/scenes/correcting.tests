@@ -4,10 +4,11 @@ import server/scenarios { TestClient, kill, start, wait }
 import ../../share/cycle
 import ../../share/details { Details }
 import ../../share/entry { Entry }
-import ../decisions { link_with, outline }
 import ../helpers/accounts { joined }
+import ../helpers/book { details_of, teachers, write_down }
+import ../helpers/matches { link_with, outline }
 import ../main { play }
-import ../patterns { details_of, teachers }
+import ../patterns
 
 with scenarios, test_tabs
 
@@ -197,7 +198,7 @@ test "canceling corrects nothing" {
 test "another member's pattern with that spelling is neither counted nor corrected" {
   play(() => {
     Book { lola, rocio, a, .. } = misspelt_book()
-    g = rocio.send(Server.patterns.add(details_of("G", "X.", "La Tatti")))
+    g = write_down(rocio, "G", "X.", teacher: "La Tatti")
     rocios = rocio.open_tab("/patterns/{g}/edit", browser: "rocio")
     rocios.type(teacher_field, "La Tati")
     expect offers(rocios).is_empty()

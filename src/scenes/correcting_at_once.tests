@@ -6,8 +6,9 @@ import server/scenarios { TestClient, kill, start, wait }
 import ../../share/cycle
 import ../../share/details { Details }
 import ../helpers/accounts { joined, signed_in }
+import ../helpers/book { details_of, edit_of, take_out, teachers, write_down }
 import ../main { play }
-import ../patterns { details_of, edit_of, take_out, teachers }
+import ../patterns
 import ./correcting {
   Book, all_corrected, as_written, box, misspelt_book, offers, teacher_field, ticked_form,
 }
@@ -227,8 +228,8 @@ test "of two corrections at once only one is saved, and a new tempo beside them 
 test "whichever device's claps she chooses, her tick still corrects both patterns" {
   play(() => {
     lola = joined("lola")
-    id = lola.send(Server.patterns.add(details_of("Soleá", "ooXooXoXoXoX", "Tomas")))
-    _ = lola.send(Server.patterns.add(details_of("Tangos", ".oXo", "Tomas")))
+    id = write_down(lola, "Soleá", "ooXooXoXoXoX", teacher: "Tomas")
+    _ = write_down(lola, "Tangos", ".oXo", teacher: "Tomas")
     laptop = ticked_form(lola, id, "Tomás")
     laptop.click("Start one beat earlier")
     phone = lola.open_tab("/patterns/{id}/edit", browser: "phone")

@@ -2,10 +2,11 @@
 import test_tabs { BrowserTab, css }
 import server/scenarios
 import ../../share/cycle
-import ../decisions { link_with, outline }
 import ../helpers/accounts { joined }
+import ../helpers/book { revise, write_down }
+import ../helpers/matches { link_with, outline }
 import ../main { play }
-import ../patterns { renumber, write_down }
+import ../patterns
 
 with scenarios, test_tabs
 
@@ -17,7 +18,7 @@ test "the dial keeps the highest number on top, and marks her first beat" {
   play(() => {
     lola = joined("lola")
     id = write_down(lola, "Tangos", "Xo..", ands: "o...")
-    renumber(lola, id, 4)
+    revise(lola, id, first_number: 4)
     tab = lola.open_tab(each("/", "/patterns/{id}"))
     expect tab.texts(css(".strip .count")).join(" ") == "4 4& 1 1& 2 2& 3 3&"
     expect tab.texts(css(".dial .start")) == ["4"]

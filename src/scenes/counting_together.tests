@@ -2,8 +2,8 @@
 import test_tabs { BrowserTab, css, role }
 import server/scenarios { becomes_true, wait }
 import ../helpers/accounts { joined }
+import ../helpers/book { revise, write_down }
 import ../main { play }
-import ../patterns { renumber, write_down }
 import ./together { column, findings }
 
 with scenarios, test_tabs
@@ -15,8 +15,8 @@ const solea_from_12: (Str, Int) = ("XooXooXoXoXo", 12)
 fn open_together(first: (Str, Int), second: (Str, Int)) -> BrowserTab {
   lola = joined("lola")
   (above, below) = (write_down(lola, "Base", first.0), write_down(lola, "Contra", second.0))
-  renumber(lola, above, first.1)
-  renumber(lola, below, second.1)
+  revise(lola, above, first_number: first.1)
+  revise(lola, below, first_number: second.1)
   lola.open_tab("/together?first={above}&second={below}")
 }
 
@@ -91,12 +91,12 @@ test "renumbering a pattern moves no clap in an address that has a start" {
   play(() => {
     lola = joined("lola")
     (base, contra) = (write_down(lola, "Base", "X.oX.."), write_down(lola, "Contra", "X.X.o."))
-    renumber(lola, contra, 4)
+    revise(lola, contra, first_number: 4)
     tab = lola.open_tab("/together?first={base}&second={contra}&delay=1")
     expect tab.is_visible("The second comes in on beat 2")
     expect findings(tab) == ["1", "On 4", "1", "On 5"]
 
-    renumber(lola, base, 6)
+    revise(lola, base, first_number: 6)
     expect becomes_true(15s, () => findings(tab) == ["1", "On 3", "1", "On 4"])
   })
 }

@@ -1,9 +1,10 @@
 import test_tabs { css }
 import server/scenarios { becomes_true, wait }
-import ../decisions { Troupe, link_with, outline, troupe }
 import ../helpers/accounts { joined, signed_in }
+import ../helpers/book { revise, take_out, write_down }
+import ../helpers/matches { Troupe, link_with, outline, troupe }
 import ../main { play }
-import ../patterns { change_beats, take_out, write_down }
+import ../patterns
 
 with scenarios, test_tabs
 
@@ -55,7 +56,7 @@ test "the director is stopped once if a pattern changed while she was away" {
     Troupe { rocio, pilar, b, .. } = troupe()
     tab = pilar.open_tab("/matches")
     tab.hide()
-    change_beats(rocio, b, "o.Xo")
+    revise(rocio, b, marks: "o.Xo")
     tab.show()
     tab.click("Link with “A”: B")
     expect tab.has_text(css("body"), "has changed since") and outline(pilar) == ["A?BC"]
@@ -138,9 +139,9 @@ test "whichever pattern comes, goes or changes, her next press is stopped and he
 
     // The first is another cycle, and is older than all of this one's.
     match each(0..5) {
-      0 => change_beats(lola, ids[0], "Xoo.")
-      1 => change_beats(lola, ids[each(1..4)], "XXX.")
-      2 => change_beats(lola, ids[each(1..4)], ".Xoo")
+      0 => revise(lola, ids[0], marks: "Xoo.")
+      1 => revise(lola, ids[each(1..4)], marks: "XXX.")
+      2 => revise(lola, ids[each(1..4)], marks: ".Xoo")
       3 => take_out(lola, ids[each(1..4)])
       else => _ = write_down(lola, "New", "Xoo.")
     }

@@ -3,8 +3,8 @@ import tasks
 import test_tabs { css }
 import server/scenarios { anonymous, checkpoint, wait }
 import ../account
-import ../decisions { Troupe, link_with, troupe }
 import ../helpers/accounts { accepts, id_of, invite, joined, mailed_code, signed_in, still_invited }
+import ../helpers/matches { Troupe, link_with, troupe }
 import ../main { play }
 import ../patterns
 import ../people

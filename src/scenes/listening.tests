@@ -2,8 +2,8 @@
 import test_tabs { BrowserTab, css }
 import server/scenarios { wait }
 import ../helpers/accounts { joined }
+import ../helpers/book { write_down }
 import ../main { play }
-import ../patterns { write_down }
 
 with scenarios, test_tabs
 

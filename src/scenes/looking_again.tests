@@ -6,10 +6,11 @@ import ../../share/details { Details }
 import ../../share/entry { Entry }
 import ../../share/matching
 import ../account
-import ../decisions { cycle_with, link_with, outline, reopen, set_apart }
 import ../helpers/accounts { joined, signed_in }
+import ../helpers/book { edit_of, revise, take_out, write_down }
+import ../helpers/matches { cycle_with, link_with, outline, reopen, set_apart }
 import ../main { play }
-import ../patterns { change_teacher, edit_of, take_out, write_down }
+import ../patterns
 
 with scenarios, test_tabs
 
@@ -114,7 +115,7 @@ test "a change that comes with the answer to her own decision isn't taken for he
     tab.click("Keep apart: Guajira de Rocío")
     match each(0..3) {
       0 => _ = write_down(lola, "Another", "XooXooXoXoXX")
-      1 => change_teacher(rocio, guajira, "La Tati")
+      1 => revise(rocio, guajira, teacher: "La Tati")
       else => reopen(admin, cycle_with(admin, guajira).families[0].entries[0].id)
     }
 

@@ -2,12 +2,12 @@
 // after each. The list shares no code with the server.
 import server/scenarios { TestClient, kill, start }
 import ../../share/cycles { Cycle }
-import ../decisions { link_with, outline, reopen, set_apart }
+import ../decisions
 import ../helpers/accounts { joined, signed_in }
+import ../helpers/book { correct, revise, take_out, teachers, write_down }
+import ../helpers/matches { link_with, outline, reopen, set_apart }
 import ../main { play }
-import ../patterns {
-  change_beats, change_teacher, correct, renumber, take_out, teachers, write_down,
-}
+import ../patterns
 
 with scenarios
 
@@ -104,19 +104,19 @@ fn Model.take_step(edit self, step: Step, lola: TestClient, director: TestClient
     }
     :change(number, count) => {
       at = @pick(number, _ => true) else return
-      change_beats(lola, @rows[at].id, count.marks, ands: count.ands)
+      revise(lola, @rows[at].id, marks: count.marks, ands: count.ands)
       if count.cycle != @rows[at].cycle { @unplace(at) }
       @rows[at].cycle = count.cycle
     }
     :renumber(number, first) => {
       at = @pick(number, _ => true) else return
       @rows[at].first_number = first % 3 + 1
-      renumber(lola, @rows[at].id, @rows[at].first_number)
+      revise(lola, @rows[at].id, first_number: @rows[at].first_number)
     }
     :credit(number, teacher) => {
       at = @pick(number, _ => true) else return
       @rows[at].teacher = teacher
-      change_teacher(lola, @rows[at].id, teacher.text)
+      revise(lola, @rows[at].id, teacher: teacher.text)
     }
     :correct(number, teacher) => {
       at = @pick(number, row => row.teacher != teacher) else return

@@ -4,8 +4,9 @@ import test_tabs { css }
 import server/scenarios
 import ../account
 import ../helpers/accounts { joined, signed_in }
+import ../helpers/book { details_of, edit_of, write_down }
 import ../main { play }
-import ../patterns { details_of, edit_of, write_down }
+import ../patterns
 import ../people
 
 with scenarios

@@ -1,17 +1,13 @@
 // The offer to correct a teacher, while the suggestions are open. These run in Chromium, since they
 // need a layout.
 import test_tabs { BrowserTab, css }
-import server/scenarios { TestClient }
+import server/scenarios
 import ../helpers/accounts { joined }
+import ../helpers/book { teachers, write_down }
 import ../main { play }
-import ../patterns { details_of, teachers }
 import ./correcting { box, offers, teacher_field }
 
 with scenarios, test_tabs
-
-fn credit(member: TestClient, teacher: Str) -> Text {
-  member.send(Server.patterns.add(details_of("Tangos", ".XXX", teacher)))
-}
 
 fn is_offer_under(tab: BrowserTab, selector: Str) -> Bool {
   tab.bounding_box(css("label:has({box})")).overlaps(tab.bounding_box(css(selector)))
@@ -20,8 +16,8 @@ fn is_offer_under(tab: BrowserTab, selector: Str) -> Bool {
 test "she can read and tick the offer while the slip, or another teacher, is suggested" {
   play(() => {
     lola = joined("lola")
-    ids = List.filled_by(3, _ => credit(lola, "Tomas"))
-    _ = credit(joined("rocio"), "Manuela")
+    ids = List.filled_by(3, _ => write_down(lola, "Tangos", ".XXX", teacher: "Tomas"))
+    _ = write_down(joined("rocio"), "Tangos", ".XXX", teacher: "Manuela")
     tab = lola.open_tab("/patterns/{ids[0]}/edit")
     tab.resize(each(1280, 390), 800)
     for (typed, suggested) in [("Manu", "Manuela"), ("Tomás", "Tomas")] {
@@ -42,7 +38,8 @@ test "she can read and tick the offer while the slip, or another teacher, is sug
 test "the keys pick a suggestion without saving the form" {
   play(() => {
     lola = joined("lola")
-    (id, _) = (credit(lola, "Tomas"), credit(lola, "Manuela"))
+    id = write_down(lola, "Tangos", ".XXX", teacher: "Tomas")
+    _ = write_down(lola, "Tangos", ".XXX", teacher: "Manuela")
     tab = lola.open_tab("/patterns/{id}/edit")
     tab.type(teacher_field, "manu")
     for key in ["down", "enter"] { tab.press(key) }
@@ -58,9 +55,12 @@ type Height = Int where 360 <= it <= 900
 // field.
 fn expect_offer_in_the_clear(width: Int, height: Int, slip: Str, suggestions: Int, scrolled: Int) {
   lola = joined("lola")
-  (id, _) = (credit(lola, slip), credit(lola, slip))
-  for number in 0..suggestions { _ = credit(lola, "Concha {number}") }
-  tab = lola.open_tab("/patterns/{id}/edit")
+  ids = List.filled_by(2, _ => write_down(lola, "Tangos", ".XXX", teacher: slip))
+  for number in 0..suggestions {
+    _ = write_down(lola, "Tangos", ".XXX", teacher: "Concha {number}")
+  }
+
+  tab = lola.open_tab("/patterns/{ids[0]}/edit")
   tab.resize(width, height)
   tab.scroll_by(css("h1"), 0.0, F64(scrolled))
   tab.type(teacher_field, "Con")

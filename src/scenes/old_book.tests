@@ -6,10 +6,11 @@ import test_tabs { css }
 import server/scenarios { anonymous, checkpoint, move_clock, start }
 import ../../share/details { Details }
 import ../account
-import ../decisions { link_with }
 import ../helpers/accounts { accepts, id_of, invite, joined, mailed_code, signed_in, still_invited }
+import ../helpers/book { correct, edit_of, revise, take_out, teachers, write_down }
+import ../helpers/matches { link_with }
 import ../main
-import ../patterns { change_beats, correct, details_of, edit_of, take_out, teachers }
+import ../patterns
 import ../people
 import ../reset
 
@@ -103,7 +104,7 @@ test "old names that don't show can be decided on, replaced and removed" with te
     account.click("Save name")
     expect pilar.send(Server.account.my_name()) == "Pilar"
 
-    expect change_beats(lola, lolas, "Xo") fails e and e.message.starts_with("Say who taught you")
+    expect revise(lola, lolas, marks: "Xo") fails e and e.message.starts_with("Say who taught you")
     tab = lola.open_tab("/patterns/{lolas}/edit")
     tab.type("Who taught you?", "La Tati")
     tab.click("Save")
@@ -116,7 +117,7 @@ test "a correction is refused whole while one of its patterns has an old name th
     pilar = signed_in("pilar")
     unnamed = copy pilar.send(Server.patterns.list())[1]
     (was, teacher) = (unnamed.details, unnamed.details.teacher)
-    id = pilar.send(Server.patterns.add(details_of("Tientos", "Xo", teacher)))
+    id = write_down(pilar, "Tientos", "Xo", teacher: teacher)
     expect correct(pilar, id, "La Tati") fails e
       and e.message
         == "Another of your patterns that credits “{teacher}” has a name that doesn't show. Name it first, or untick the box."

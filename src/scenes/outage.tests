@@ -3,8 +3,8 @@ import test_tabs { css }
 import server/scenarios { wait }
 import ../account
 import ../helpers/accounts { joined, signed_in }
+import ../helpers/book { write_down }
 import ../main { play }
-import ../patterns { write_down }
 
 with scenarios, test_tabs
 

@@ -2,8 +2,8 @@
 import test_tabs { BrowserTab, css }
 import server/scenarios { TestClient }
 import ../helpers/accounts { joined }
+import ../helpers/book { write_down }
 import ../main { play }
-import ../patterns { details_of, write_down }
 import ./correcting { teacher_field }
 
 with scenarios, test_tabs
@@ -58,9 +58,8 @@ test "32 beats with all 64 claps can be written, read and laid against 31" {
 test "the offer to correct the longest name fits under the teacher, and so does its message" {
   play(() => {
     lola = joined("lola")
-    add = Server.patterns.add(details_of("Tangos", ".XXX", "W".repeat(80)))
-    (id, _) = (lola.send(add), lola.send(add))
-    tab = open_on_a_phone(lola, "/patterns/{id}/edit")
+    ids = List.filled_by(2, _ => write_down(lola, "Tangos", ".XXX", teacher: "W".repeat(80)))
+    tab = open_on_a_phone(lola, "/patterns/{ids[0]}/edit")
     tab.type(teacher_field, "M".repeat(80))
     expect_legible(tab, "label:has({correcting.box})", 1)
     (field, tick) = (tab.bounding_box(teacher_field), tab.bounding_box(css(correcting.box)))

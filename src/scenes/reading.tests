@@ -1,9 +1,9 @@
 import test_tabs { css }
 import server/scenarios
-import ../decisions { Troupe, link_with, reopen, set_apart, troupe }
 import ../helpers/accounts { joined, signed_in }
+import ../helpers/book { write_down }
+import ../helpers/matches { Troupe, link_with, reopen, set_apart, troupe }
 import ../main { play }
-import ../patterns { write_down }
 
 with scenarios, test_tabs
 

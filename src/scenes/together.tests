@@ -1,8 +1,9 @@
 import test_tabs { BrowserTab, css, role }
 import server/scenarios { becomes_true }
 import ../helpers/accounts { joined }
+import ../helpers/book { revise, take_out, write_down }
 import ../main { play }
-import ../patterns { change_beats, take_out, write_down }
+import ../patterns
 
 with scenarios, test_tabs
 
@@ -106,7 +107,7 @@ test "the figures follow a contributor's change, and a removed pattern is explai
     lola = joined("lola")
     (base, contra) = (write_down(lola, "Base", "X.X."), write_down(lola, "Contra", "o.o.o.o."))
     tab = joined("rocio").open_tab("/together?first={base}&second={contra}&delay=6")
-    change_beats(lola, contra, "X...")
+    revise(lola, contra, marks: "X...")
     expect becomes_true(15s, () => findings(tab) == ["1", "On 3", "2", "On 2, 4"])
     take_out(lola, contra)
     expect becomes_true(15s, () => tab.has_text(css("main"), "isn't in the book any more"))

@@ -3,8 +3,9 @@ import test_tabs { BrowserTab, css }
 import server/scenarios { TestClient, wait }
 import ../../share/cycle { Half }
 import ../helpers/accounts { joined }
+import ../helpers/book { write_down }
 import ../main { play }
-import ../patterns { write_down }
+import ../patterns
 
 with scenarios, test_tabs
 

@@ -1,10 +1,11 @@
 import test_tabs { BrowserTab, css, open_tab, role }
 import server/scenarios { becomes_true, wait }
 import ../../share/cycle { Clap }
-import ../decisions { Troupe, link_with, outline, troupe }
 import ../helpers/accounts { id_of, joined, sign_in_by_form, signed_in }
+import ../helpers/book { write_down }
+import ../helpers/matches { Troupe, link_with, outline, troupe }
 import ../main { play }
-import ../patterns { write_down }
+import ../patterns
 import ../people
 
 with scenarios, test_tabs
