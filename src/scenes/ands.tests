@@ -6,10 +6,10 @@ import ../../share/cycle
 import ../decisions
 import ../helpers/accounts { joined, signed_in }
 import ../helpers/book { write_down }
+import ../helpers/form { fill_in }
 import ../helpers/matches { cycle_with, outline }
 import ../main { play }
 import ../patterns
-import ./writing { fill_in }
 
 with scenarios, test_tabs
 

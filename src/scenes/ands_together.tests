@@ -1,24 +1,14 @@
 // Laying patterns together when there are claps between the beats.
-import test_tabs { BrowserTab, css, role }
+import test_tabs { css, role }
 import server/scenarios
-import ../helpers/accounts { joined }
-import ../helpers/book { write_down }
+import ../helpers/together { Voice, column, findings, open_together }
 import ../main { play }
-import ./together { column, findings }
 
 with scenarios, test_tabs
 
-// Each pattern is its beats and its ands.
-fn open_together(first: (Str, Str), second: (Str, Str)) -> BrowserTab {
-  lola = joined("lola")
-  above = write_down(lola, "Base", first.0, ands: first.1)
-  below = write_down(lola, "Contra", second.0, ands: second.1)
-  lola.open_tab("/together?first={above}&second={below}")
-}
-
 test "accents are shared on ands too, and the unfilled ands have a figure of their own" {
   play(() => {
-    tab = open_together(("X.o.", ".X.."), ("X...", ".Xo."))
+    tab = open_together(Voice("X.o.", ands: ".X.."), Voice("X...", ands: ".Xo."))
     expect tab.texts(css(".findings dt"))
       == ["Shared accents", "Beats that nobody fills", "Ands that nobody fills"]
     expect findings(tab) == ["2", "On 1, 2&", "2", "On 2, 4", "2", "On 1&, 4&"]
@@ -32,7 +22,7 @@ test "accents are shared on ands too, and the unfilled ands have a figure of the
 
 test "with no clap on an and, there's no third figure" {
   play(() => {
-    tab = open_together(("X.o.", "...."), ("Xo..", "...."))
+    tab = open_together(Voice("X.o."), Voice("Xo.."))
     expect findings(tab) == ["1", "On 1", "1", "On 4"]
     expect tab.count(css(".on_and")) == 0 and tab.count(css(".starts thead th")) == 3
   })
@@ -40,7 +30,7 @@ test "with no clap on an and, there's no third figure" {
 
 test "half a beat later moves all of the second's claps, and the address remembers it" {
   play(() => {
-    tab = open_together(("X.o.", ".X.."), ("X...", ".Xo."))
+    tab = open_together(Voice("X.o.", ands: ".X.."), Voice("X...", ands: ".Xo."))
     tab.click("Half a beat later")
     expect tab.is_visible("The second comes in on beat 1&")
     expect findings(tab) == ["0", "None", "1", "On 2", "2", "On 3&, 4&"]
@@ -63,7 +53,7 @@ test "half a beat later moves all of the second's claps, and the address remembe
 
 test "lining them up, or picking a pattern, takes the half away" {
   play(() => {
-    tab = open_together(("X.o.", "...."), ("X.o.", "...."))
+    tab = open_together(Voice("X.o."), Voice("X.o."))
     tab.click("Half a beat later")
     expect findings(tab) == ["0", "None", "2", "On 2, 4", "2", "On 2&, 4&"]
     tab.click("Unfilled ands")
@@ -83,7 +73,7 @@ test "lining them up, or picking a pattern, takes the half away" {
 
 test "the third figure goes by the claps as they're laid, and a half is never a match" {
   play(() => {
-    tab = open_together(("X.o.", "...."), ("....", ".o.X"))
+    tab = open_together(Voice("X.o."), Voice("....", ands: ".o.X"))
     expect findings(tab).size == 6
     tab.click("Half a beat later")
     expect findings(tab) == ["1", "On 1", "2", "On 2, 4"]

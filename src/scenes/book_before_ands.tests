@@ -5,8 +5,8 @@ import server/scenarios
 import ../../share/cycle
 import ../helpers/accounts { signed_in }
 import ../helpers/matches { outline }
+import ../helpers/saved_books { play_saved_book }
 import ../patterns
-import ./old_book { play_saved_book }
 
 with scenarios, test_tabs
 

@@ -12,13 +12,13 @@ with scenarios, test_tabs
 const warning = "This can end her invitations"
 
 // The admin has invited Ana. Carmen, the director, is in the next row, and has invited Zoe.
-data Troupe { admin: TestClient, carmen: TestClient, zoes_code: Text }
+data Inviters { admin: TestClient, carmen: TestClient, zoes_code: Text }
 
-fn troupe() -> Troupe {
+fn with_open_invitations() -> Inviters {
   admin = signed_in("admin")
   _ = invite(admin, "ana")
   carmen = joined("carmen", :director)
-  Troupe { admin, carmen, zoes_code: invite(carmen, "zoe") }
+  Inviters { admin, carmen, zoes_code: invite(carmen, "zoe") }
 }
 
 fn is_signed_in(member: TestClient) -> Bool {
@@ -40,7 +40,7 @@ fn tap_twice(tab: BrowserTab, target: Str) {
 test "two taps on an invitation's Delete, or on its confirmation, don't disable the director" {
   set_time_limit(2m)
   play(() => {
-    Troupe { admin, carmen, .. } = troupe()
+    Inviters { admin, carmen, .. } = with_open_invitations()
     tab = admin.open_tab("/people")
     (width, height) = each((820, 1180), (1180, 820), (820, 520))
     tab.resize(width, height)
@@ -55,7 +55,7 @@ test "two taps on an invitation's Delete, or on its confirmation, don't disable 
 
 test "disabling the director asks about her by name, and only a yes ends her invitation" {
   play(() => {
-    Troupe { admin, carmen, zoes_code } = troupe()
+    Inviters { admin, carmen, zoes_code } = with_open_invitations()
     tab = admin.open_tab("/people")
     tab.click("Disable carmen@example.com")
     expect is_signed_in(carmen)
@@ -83,7 +83,7 @@ test "a yes does nothing if she has been promoted since it was asked, with no wa
 
 test "sending an invitation again with the same role doesn't ask, and a member's address is refused" {
   play(() => {
-    Troupe { admin, .. } = troupe()
+    Inviters { admin, .. } = with_open_invitations()
     tab = admin.open_tab("/people")
     attempt(tab, :invite_again(:member))
     expect tab.count(css("dialog")) == 0 and tab.value("Their name") == ""

@@ -1,60 +1,17 @@
 // Correcting a teacher's name on all of a member's patterns at once.
-import test_tabs { BrowserTab, css }
-import server/scenarios { TestClient, kill, start, wait }
+import test_tabs { css }
+import server/scenarios { kill, start }
 import ../../share/cycle
 import ../../share/details { Details }
 import ../../share/entry { Entry }
-import ../helpers/accounts { joined }
-import ../helpers/book { details_of, teachers, write_down }
-import ../helpers/matches { link_with, outline }
+import ../helpers/book { teachers, write_down }
+import ../helpers/form { correction_box, offers, teacher_field, ticked_form }
+import ../helpers/matches { outline }
+import ../helpers/misspelt { MisspeltBook, all_corrected, as_written, misspelt_book }
 import ../main { play }
 import ../patterns
 
 with scenarios, test_tabs
-
-pub const teacher_field = "Who taught you?"
-pub const box = "[name=also_correct]"
-
-pub const as_written: List<Text> = [
-  "La Tatti", "La Tatti", "La Tatti", "la tatti", "La Tatti de Madrid", "Manuela",
-]
-
-pub const all_corrected: List<Text> = [
-  "La Tati", "La Tati", "La Tati", "la tatti", "La Tatti de Madrid", "Manuela",
-]
-
-// Lola has A to E and Rocío has F, taught as in `as_written`. The director has linked B with F.
-pub data Book { lola: TestClient, rocio: TestClient, a: Text, b: Text, c: Text, d: Text }
-
-pub fn misspelt_book() -> Book {
-  (lola, rocio, pilar) = (joined("lola"), joined("rocio"), joined("pilar", :director))
-  var ids = List<Text>()
-  for i, marks in ["Xo..", "XXo.o", "Xoo", "Xo", "XXo", "o.oXX"] {
-    name = ["A", "B", "C", "D", "E", "F"][i]
-    details = Details {
-      ..details_of(name, marks, as_written[i]),
-      notes: "On {name}",
-      tempo: 90 + i,
-    }
-
-    ids.push((if name == "F" { rocio } else { lola }).send(Server.patterns.add(details)))
-  }
-
-  link_with(pilar, ids[5], ids[1], "One llamada")
-  wait(48h)  // so that a new date would show
-  Book { lola, rocio, a: ids[0], b: ids[1], c: ids[2], d: ids[3] }
-}
-
-// Opens a pattern's form, changes its teacher, and ticks the box.
-pub fn ticked_form(member: TestClient, id: Str, teacher: Str = "La Tati") -> BrowserTab {
-  tab = member.open_tab("/patterns/{id}/edit")
-  tab.type(teacher_field, teacher)
-  tab.press("escape")  // This closes any suggestions.
-  tab.click(css(box))
-  tab
-}
-
-pub fn offers(tab: BrowserTab) -> List<Text> { tab.texts(css("label:has({box})")) }
 
 fn taught_by(entry: Entry, teacher: Str) -> Entry {
   Entry { ..entry, details: Details { ..entry.details, teacher } }
@@ -62,7 +19,7 @@ fn taught_by(entry: Entry, teacher: Str) -> Entry {
 
 test "one save corrects three patterns, and the search and the suggestions follow" {
   play(() => {
-    Book { lola, a, .. } = misspelt_book()
+    MisspeltBook { lola, a, .. } = misspelt_book()
     tab = lola.open_tab("/patterns/{a}/edit")
     expect offers(tab).is_empty()
     tab.type(teacher_field, "La Tati")
@@ -91,11 +48,11 @@ test "one save corrects three patterns, and the search and the suggestions follo
 
 test "unticked, only that pattern changes, and the rest can be corrected from another" {
   play(() => {
-    Book { lola, a, b, .. } = misspelt_book()
+    MisspeltBook { lola, a, b, .. } = misspelt_book()
     tab = lola.open_tab("/patterns/{a}/edit")
     tab.type(teacher_field, "La Tati")
     if each(false, true) {
-      for _ in 0..2 { tab.click(css(box)) }
+      for _ in 0..2 { tab.click(css(correction_box)) }
     }
 
     tab.click("Save")
@@ -114,7 +71,7 @@ test "unticked, only that pattern changes, and the rest can be corrected from an
 
 test "only the teacher carries over, and a link stays with its reason" {
   play(() => {
-    Book { lola, a, .. } = misspelt_book()
+    MisspeltBook { lola, a, .. } = misspelt_book()
     var book = lola.send(Server.patterns.list())
     tab = ticked_form(lola, a)
     tab.type("Beats a minute", "200")
@@ -138,13 +95,13 @@ test "only the teacher carries over, and a link stays with its reason" {
 
 test "the box goes when she types the old name again, and comes back unticked" {
   play(() => {
-    Book { lola, a, .. } = misspelt_book()
+    MisspeltBook { lola, a, .. } = misspelt_book()
     tab = ticked_form(lola, a)
     tab.type(teacher_field, "La Tatti")
     expect offers(tab).is_empty()
     teacher: Text = each("La Tatti", "Concha")
     tab.type(teacher_field, teacher)
-    if teacher == "Concha" { expect not tab.is_checked(css(box)) }
+    if teacher == "Concha" { expect not tab.is_checked(css(correction_box)) }
     tab.press("escape")
     tab.click("Save")
     expect tab.address() == "/patterns/{a}" and not tab.screen().contains("The teacher is now")
@@ -154,7 +111,7 @@ test "the box goes when she types the old name again, and comes back unticked" {
 
 test "there's no box for a spelling that nothing else has, or on a new pattern's form" {
   play(() => {
-    Book { lola, d, .. } = misspelt_book()
+    MisspeltBook { lola, d, .. } = misspelt_book()
     tab = lola.open_tab(each("/patterns/{d}/edit", "/new"))
     for teacher in ["La Tatti", "La Tati"] {
       tab.type(teacher_field, teacher)
@@ -165,7 +122,7 @@ test "there's no box for a spelling that nothing else has, or on a new pattern's
 
 test "a save that's refused corrects nothing, and keeps the tick for when she has mended it" {
   play(() => {
-    Book { lola, a, .. } = misspelt_book()
+    MisspeltBook { lola, a, .. } = misspelt_book()
     teacher: Text = each("La Tati", "   ", "\u{ad}", "x".repeat(81))
     tab = ticked_form(lola, a, teacher)
     var why = "Say who taught you, in up to 80 characters."
@@ -186,7 +143,7 @@ test "a save that's refused corrects nothing, and keeps the tick for when she ha
 
 test "canceling corrects nothing" {
   play(() => {
-    Book { lola, a, .. } = misspelt_book()
+    MisspeltBook { lola, a, .. } = misspelt_book()
     tab = ticked_form(lola, a)
     tab.click("Cancel")
     expect teachers(lola) == as_written
@@ -197,7 +154,7 @@ test "canceling corrects nothing" {
 
 test "another member's pattern with that spelling is neither counted nor corrected" {
   play(() => {
-    Book { lola, rocio, a, .. } = misspelt_book()
+    MisspeltBook { lola, rocio, a, .. } = misspelt_book()
     g = write_down(rocio, "G", "X.", teacher: "La Tatti")
     rocios = rocio.open_tab("/patterns/{g}/edit", browser: "rocio")
     rocios.type(teacher_field, "La Tati")

@@ -7,11 +7,10 @@ import ../../share/cycle
 import ../../share/details { Details }
 import ../helpers/accounts { joined, signed_in }
 import ../helpers/book { details_of, edit_of, take_out, teachers, write_down }
+import ../helpers/form { correction_box, offers, teacher_field, ticked_form }
+import ../helpers/misspelt { MisspeltBook, all_corrected, as_written, misspelt_book }
 import ../main { play }
 import ../patterns
-import ./correcting {
-  Book, all_corrected, as_written, box, misspelt_book, offers, teacher_field, ticked_form,
-}
 
 with scenarios, test_tabs
 
@@ -55,7 +54,7 @@ fn stop_around(laptop: BrowserTab, change: fn()) {
 
 test "a pattern that has another teacher by then is left out, and a new tempo stays" {
   play(() => {
-    Book { lola, a, b, c, .. } = misspelt_book()
+    MisspeltBook { lola, a, b, c, .. } = misspelt_book()
     laptop = ticked_form(lola, a)
     save_around(laptop, each(true, false), () => {
       on_her_phone(lola, c, teacher_field, "Concha")
@@ -70,7 +69,7 @@ test "a pattern that has another teacher by then is left out, and a new tempo st
 
 test "a pattern that has gained the old spelling by then is corrected too" {
   play(() => {
-    Book { lola, a, d, .. } = misspelt_book()
+    MisspeltBook { lola, a, d, .. } = misspelt_book()
     laptop = ticked_form(lola, a)
     save_around(laptop, each(true, false), () => on_her_phone(lola, d, teacher_field, "La Tatti"))
     expect laptop.is_visible("The teacher is now “La Tati” on 4 patterns")
@@ -80,7 +79,7 @@ test "a pattern that has gained the old spelling by then is corrected too" {
 
 test "the offer follows what she removes, and goes with the last of the others" {
   play(() => {
-    Book { lola, a, b, c, .. } = misspelt_book()
+    MisspeltBook { lola, a, b, c, .. } = misspelt_book()
     laptop = ticked_form(lola, a)
     take_out(lola, b)
     wait(2s)
@@ -99,7 +98,7 @@ test "the offer follows what she removes, and goes with the last of the others" 
 
 test "a change to this pattern on her phone stops the correction, and is then kept" {
   play(() => {
-    Book { lola, a, .. } = misspelt_book()
+    MisspeltBook { lola, a, .. } = misspelt_book()
     laptop = ticked_form(lola, a)
     stop_around(laptop, () => on_her_phone(lola, a, "Beats a minute", "200"))
     expect teachers(lola) == as_written and laptop.value("Beats a minute") == "200"
@@ -111,12 +110,12 @@ test "a change to this pattern on her phone stops the correction, and is then ke
 
 test "a tick for one spelling doesn't pass to another that she saves on her phone" {
   play(() => {
-    Book { lola, a, .. } = misspelt_book()
+    MisspeltBook { lola, a, .. } = misspelt_book()
     laptop = ticked_form(lola, a)
     stop_around(laptop, () => on_her_phone(lola, a, teacher_field, "La Tatti de Madrid"))
     laptop.click("Keep mine")
     expect offers(laptop) == ["Also correct 1 other pattern that credits “La Tatti de Madrid”"]
-    expect not laptop.is_checked(css(box))
+    expect not laptop.is_checked(css(correction_box))
 
     laptop.click("Save")
     expect teachers(lola) == [Text("La Tati")] + as_written[1..]
@@ -125,7 +124,7 @@ test "a tick for one spelling doesn't pass to another that she saves on her phon
 
 test "a form that's open on one of the others doesn't put the slip back" {
   play(() => {
-    Book { lola, a, b, .. } = misspelt_book()
+    MisspeltBook { lola, a, b, .. } = misspelt_book()
     phone = lola.open_tab("/patterns/{b}/edit", browser: "phone")
     phone.type("Beats a minute", "200")
     ticked_form(lola, a).click("Save")
@@ -136,7 +135,7 @@ test "a form that's open on one of the others doesn't put the slip back" {
 
 test "her new spelling comes back after a reload, Back or a link, with the box unticked" {
   play(() => {
-    Book { lola, a, .. } = misspelt_book()
+    MisspeltBook { lola, a, .. } = misspelt_book()
     tab = ticked_form(lola, a)
     match each(0..3) {
       0 => tab.reload()
@@ -147,8 +146,8 @@ test "her new spelling comes back after a reload, Back or a link, with the box u
       else => for link in ["Book", "A", "Change"] { tab.click(link) }
     }
 
-    expect tab.value(teacher_field) == "La Tati" and not tab.is_checked(css(box))
-    tab.click(css(box))
+    expect tab.value(teacher_field) == "La Tati" and not tab.is_checked(css(correction_box))
+    tab.click(css(correction_box))
     tab.click("Save")
     expect teachers(lola) == all_corrected
   })
@@ -156,7 +155,7 @@ test "her new spelling comes back after a reload, Back or a link, with the box u
 
 test "the message has the right count, whatever the network does" {
   play(() => {
-    Book { lola, a, .. } = misspelt_book()
+    MisspeltBook { lola, a, .. } = misspelt_book()
     tab = ticked_form(lola, a)
     tab.set_network(each(:lost_request(1), :lost_reply(1), :repeat(5s)))
     tab.click("Save")
@@ -168,7 +167,7 @@ test "the message has the right count, whatever the network does" {
 
 test "if the reply is lost and she reloads, the form has what was saved, and offers nothing" {
   play(() => {
-    Book { lola, a, .. } = misspelt_book()
+    MisspeltBook { lola, a, .. } = misspelt_book()
     tab = ticked_form(lola, a)
     tab.set_network(:lost_reply(1_000), only: "/_calls/patterns/correct_teacher")
     tab.click("Save")
@@ -185,7 +184,7 @@ test "if the reply is lost and she reloads, the form has what was saved, and off
 
 test "a correction is saved whole or not at all, even if the server crashes or its disk fails" {
   play(() => {
-    Book { lola, a, .. } = misspelt_book()
+    MisspeltBook { lola, a, .. } = misspelt_book()
     was = lola.send(Server.patterns.own(a))
     correcting =
       Server.patterns.correct_teacher(a, Seen.of(was), Details { ..was, teacher: "La Tati" })

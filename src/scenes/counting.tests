@@ -4,6 +4,7 @@ import server/scenarios
 import ../../share/cycle
 import ../helpers/accounts { joined }
 import ../helpers/book { revise, write_down }
+import ../helpers/form { numbers_on_pad }
 import ../helpers/matches { link_with, outline }
 import ../main { play }
 import ../patterns
@@ -60,10 +61,6 @@ test "a new number keeps a link and everyone else's count, and a changed and end
   })
 }
 
-fn on_the_pad(tab: BrowserTab, kind: Str) -> Text {
-  tab.texts(css(".pad .plain{kind} .count")).join(" ")
-}
-
 test "moving the start keeps each clap's number, and shortening may reset the count" {
   play(() => {
     tab = joined("lola").open_tab("/new")
@@ -80,14 +77,15 @@ test "moving the start keeps each clap's number, and shortening may reset the co
       }
     }
 
-    expect on_the_pad(tab, ".on_beat") == "12 1 2 3 4 5 6 7 8 9 10 11"
-    expect on_the_pad(tab, ".accented") == "12 3 6 8 10"
-      and on_the_pad(tab, ".on_and.soft") == "12&"
+    expect numbers_on_pad(tab, ".on_beat") == "12 1 2 3 4 5 6 7 8 9 10 11"
+    expect numbers_on_pad(tab, ".accented") == "12 3 6 8 10"
+      and numbers_on_pad(tab, ".on_and.soft") == "12&"
     expect tab.value("Count from") == "12" and tab.texts(css(".dial .start")) == ["12"]
 
     tab.click("One beat fewer")
-    expect on_the_pad(tab, ".on_beat") == "1 2 3 4 5 6 7 8 9 10 11"
-    expect on_the_pad(tab, ".accented") == "1 4 7 9 11" and on_the_pad(tab, ".on_and.soft") == "1&"
+    expect numbers_on_pad(tab, ".on_beat") == "1 2 3 4 5 6 7 8 9 10 11"
+    expect numbers_on_pad(tab, ".accented") == "1 4 7 9 11"
+      and numbers_on_pad(tab, ".on_and.soft") == "1&"
     tab.click("One beat more")
     expect tab.value("Count from") == "1"
   })
@@ -100,9 +98,9 @@ test "a first number stays while it fits, and a traditional pattern starts on 1"
     expect tab.texts(css(".first-number option")) == ["1", "2", "3", "4"]
     tab.type("Count from", "3")
     tab.click("One beat fewer")
-    expect on_the_pad(tab, "") == "3 1 2"
+    expect numbers_on_pad(tab, "") == "3 1 2"
     tab.click("Sevillanas")
-    expect on_the_pad(tab, "") == "1 2 3 4 5 6"
+    expect numbers_on_pad(tab, "") == "1 2 3 4 5 6"
   })
 }
 

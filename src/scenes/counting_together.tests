@@ -1,32 +1,23 @@
 // Laying patterns together when they aren't counted from 1.
-import test_tabs { BrowserTab, css, role }
+import test_tabs { css, role }
 import server/scenarios { becomes_true, wait }
 import ../helpers/accounts { joined }
 import ../helpers/book { revise, write_down }
+import ../helpers/together { Voice, column, findings, open_together }
 import ../main { play }
-import ./together { column, findings }
 
 with scenarios, test_tabs
 
-// Each pattern is its beats and its first number.
-const solea: (Str, Int) = ("ooXooXoXoXoX", 1)
-const solea_from_12: (Str, Int) = ("XooXooXoXoXo", 12)
-
-fn open_together(first: (Str, Int), second: (Str, Int)) -> BrowserTab {
-  lola = joined("lola")
-  (above, below) = (write_down(lola, "Base", first.0), write_down(lola, "Contra", second.0))
-  revise(lola, above, first_number: first.1)
-  revise(lola, below, first_number: second.1)
-  lola.open_tab("/together?first={above}&second={below}")
-}
+const solea = Voice("ooXooXoXoXoX")
+const solea_from_12 = Voice("XooXooXoXoXo", first_number: 12)
 
 test "two patterns open with their 1s together, and the lists begin at the first's first beat" {
   play(() => {
     (first, second, entrance, total, shared) = each(
       (solea, solea_from_12, 12, "5", "On 3, 6, 8, 10, 12"),
       (solea_from_12, solea, 1, "5", "On 12, 3, 6, 8, 10"),
-      (solea, ("XooXoooXXoXo", 12), 12, "4", "On 3, 8, 10, 12"),
-      (solea_from_12, ("X..X..X.", 1), 1, "3", "On 12, 15, 20"),
+      (solea, Voice("XooXoooXXoXo", first_number: 12), 12, "4", "On 3, 8, 10, 12"),
+      (solea_from_12, Voice("X..X..X."), 1, "3", "On 12, 15, 20"),
     )
     tab = open_together(first, second)
     expect tab.is_visible("The second comes in on beat {entrance}")
@@ -38,7 +29,7 @@ test "two patterns open with their 1s together, and the lists begin at the first
 
 test "places run from the first 1 through the whole span, on the score and on the dial" {
   play(() => {
-    tab = open_together(solea_from_12, ("X..X..X.", 1))
+    tab = open_together(solea_from_12, Voice("X..X..X."))
     places = List.filled_by(24, i => if i == 0 { Text("24") } else { "{i}" })
     expect tab.texts(css(".score .place")) == places and tab.texts(css(".dial text")) == places
     expect tab.attribute(css(".dial .start"), "y") == "-90"
@@ -55,7 +46,7 @@ test "places run from the first 1 through the whole span, on the score and on th
 test "the second comes in on a place from 1 to its own length, however it's moved" {
   play(() => {
     // The places read 10, 11, 12, 1 … 9, and the first's accents are on 10, 2 and 6.
-    tab = open_together(("X...", 2), ("Xo....", 5))
+    tab = open_together(Voice("X...", first_number: 2), Voice("Xo....", first_number: 5))
     expect tab.is_visible("The second comes in on beat 5") and findings(tab)[0] == "0"
     expect tab.texts(css(".score .second-voice .count"))[..4] == ["4", "5", "6", "1"]
     expect column(tab, 1) == "Beat 1 Beat 2 Beat 3 Beat 4 Beat 5 Beat 6"
@@ -80,7 +71,7 @@ test "the second comes in on a place from 1 to its own length, however it's move
 
 test "two counts of one cycle line up, though their numbers then differ" {
   play(() => {
-    tab = open_together(("Xoo.", 3), ("oo.X", 1))
+    tab = open_together(Voice("Xoo.", first_number: 3), Voice("oo.X"))
     tab.click("Line them up")
     expect tab.is_visible("The second comes in on beat 4")
     expect findings(tab) == ["1", "On 3", "1", "On 2"]

@@ -4,13 +4,13 @@ import test_tabs { BrowserTab, css }
 import server/scenarios
 import ../helpers/accounts { joined }
 import ../helpers/book { teachers, write_down }
+import ../helpers/form { correction_box, offers, teacher_field }
 import ../main { play }
-import ./correcting { box, offers, teacher_field }
 
 with scenarios, test_tabs
 
 fn is_offer_under(tab: BrowserTab, selector: Str) -> Bool {
-  tab.bounding_box(css("label:has({box})")).overlaps(tab.bounding_box(css(selector)))
+  tab.bounding_box(css("label:has({correction_box})")).overlaps(tab.bounding_box(css(selector)))
 }
 
 test "she can read and tick the offer while the slip, or another teacher, is suggested" {
@@ -27,8 +27,8 @@ test "she can read and tick the offer while the slip, or another teacher, is sug
       expect not is_offer_under(tab, ".floating-panel")
     }
 
-    tab.click(css(box))
-    expect tab.is_checked(css(box)) and tab.value(teacher_field) == "Tomás"
+    tab.click(css(correction_box))
+    expect tab.is_checked(css(correction_box)) and tab.value(teacher_field) == "Tomás"
     tab.click("Save")
     expect tab.is_visible("The teacher is now “Tomás” on 3 patterns")
     expect teachers(lola) == ["Tomás", "Tomás", "Tomás", "Manuela"]
@@ -66,15 +66,15 @@ fn expect_offer_in_the_clear(width: Int, height: Int, slip: Str, suggestions: In
   tab.type(teacher_field, "Con")
   expect tab.count(css("[role=option]")) == suggestions
 
-  offer = tab.bounding_box(css("label:has({box})"))
+  offer = tab.bounding_box(css("label:has({correction_box})"))
   expect 0.0 <= offer.y and offer.y + offer.height <= F64(height)
   for cover in [".floating-panel", ".shell > header", ".shell > header nav"] {
     expect not is_offer_under(tab, cover)
   }
 
   expect not tab.bounding_box(teacher_field).overlaps(tab.bounding_box(css(".floating-panel")))
-  tab.click(css(box))
-  expect tab.is_checked(css(box)) and tab.value(teacher_field) == "Con"
+  tab.click(css(correction_box))
+  expect tab.is_checked(css(correction_box)) and tab.value(teacher_field) == "Con"
 }
 
 test "the offer is in the clear on a laptop and a phone, with few suggestions or many" {

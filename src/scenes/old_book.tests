@@ -3,16 +3,15 @@
 // - Pilar, the director, and her pattern that matches it. Both are named by a Hangul filler.
 // - The admin, and open invitations for x and y as members.
 import test_tabs { css }
-import server/scenarios { anonymous, checkpoint, move_clock, start }
+import server/scenarios
 import ../../share/details { Details }
 import ../account
-import ../helpers/accounts { accepts, id_of, invite, joined, mailed_code, signed_in, still_invited }
+import ../helpers/accounts { accepts, id_of, invite, joined, signed_in, still_invited }
 import ../helpers/book { correct, edit_of, revise, take_out, teachers, write_down }
 import ../helpers/matches { link_with }
-import ../main
+import ../helpers/saved_books { play_saved_book }
 import ../patterns
 import ../people
-import ../reset
 
 with scenarios
 
@@ -21,29 +20,6 @@ const x_code = "94c94a1df0c09015e752fc026da7de0n"
 const y_code = "b2879340bd3dc99cb0f8daca5000129n"
 
 fn play_old_book(scene: fn()) { play_saved_book(old_files, scene) }
-
-// Starts this build on a folder that an older one saved, within a day of when it was saved.
-pub fn play_saved_book(files: [(Str, [u8])], scene: fn()) {
-  scenarios.run(main.main, autostart: false, () => {
-    for (name, bytes) in files { scenarios.write_file("data/{name}", bytes) }
-    move_clock(scenarios.day * -51)
-    start([
-      "DATA_THERE=1",
-      "SMTP={scenarios.mail_relay_address("smtp")}",
-      "MAIL_FROM=app@example.com",
-      "SITE_URL=https://app.example",
-    ])
-
-    // A scene can't check a real password's hash, so each of them sets hers again.
-    for name in ["admin", "lola", "pilar"] {
-      since = checkpoint()
-      anonymous().send(Server.reset.send_link("{name}@example.com"))
-      expect accepts(mailed_code(name, since))
-    }
-
-    scene()
-  })
-}
 
 test "an old book opens, and its invitations last until the director is disabled" with test_tabs {
   play_old_book(() => {

@@ -3,8 +3,8 @@ import test_tabs { BrowserTab, css }
 import server/scenarios { TestClient }
 import ../helpers/accounts { joined }
 import ../helpers/book { write_down }
+import ../helpers/form { correction_box, teacher_field }
 import ../main { play }
-import ./correcting { teacher_field }
 
 with scenarios, test_tabs
 
@@ -61,11 +61,11 @@ test "the offer to correct the longest name fits under the teacher, and so does 
     ids = List.filled_by(2, _ => write_down(lola, "Tangos", ".XXX", teacher: "W".repeat(80)))
     tab = open_on_a_phone(lola, "/patterns/{ids[0]}/edit")
     tab.type(teacher_field, "M".repeat(80))
-    expect_legible(tab, "label:has({correcting.box})", 1)
-    (field, tick) = (tab.bounding_box(teacher_field), tab.bounding_box(css(correcting.box)))
+    expect_legible(tab, "label:has({correction_box})", 1)
+    (field, tick) = (tab.bounding_box(teacher_field), tab.bounding_box(css(correction_box)))
     expect field.y + field.height <= tick.y and tick.width == tick.height
 
-    tab.click(css(correcting.box))
+    tab.click(css(correction_box))
     tab.click("Save")
     expect tab.is_visible("The teacher is now “{"M".repeat(80)}” on 2 patterns")
     message = tab.bounding_box(css("[data-kind]"))

@@ -1,22 +1,12 @@
-import test_tabs { BrowserTab, css, role }
+import test_tabs { css, role }
 import server/scenarios { becomes_true }
 import ../helpers/accounts { joined }
 import ../helpers/book { revise, take_out, write_down }
+import ../helpers/together { Voice, column, findings, open_together }
 import ../main { play }
 import ../patterns
 
 with scenarios, test_tabs
-
-// Rocío opens two of Lola's patterns together.
-fn open_together(first: Str, second: Str, delay: Int = 0) -> BrowserTab {
-  lola = joined("lola")
-  (above, below) = (write_down(lola, "Base", first), write_down(lola, "Contra", second))
-  joined("rocio").open_tab("/together?first={above}&second={below}&delay={delay}")
-}
-
-// The number of shared accents and where they are, and then the same for the unfilled beats and
-// ands.
-pub fn findings(tab: BrowserTab) -> List<Text> { tab.texts(css(".findings dd")) }
 
 test "a member picks two patterns, and sees their shared accents and the gaps" {
   play(() => {
@@ -42,7 +32,7 @@ test "a member picks two patterns, and sees their shared accents and the gaps" {
 
 test "the dial has the first pattern outside the second, and a spoke through what they share" {
   play(() => {
-    tab = open_together("X.oX..", "X.X.o.")
+    tab = open_together(Voice("X.oX.."), Voice("X.X.o."), delay: 0)
     expect tab.attribute(css(".dial > .ring polygon"), "points") == "60.6,-35.0 -60.6,35.0"
     expect tab.attribute(css(".dial .second-voice polygon"), "points") == "40.7,-23.5 0.0,47.0"
     for (name, at) in [("x1", "36.4"), ("y1", "-21.0"), ("x2", "65.0"), ("y2", "-37.5")] {
@@ -53,7 +43,7 @@ test "the dial has the first pattern outside the second, and a spoke through wha
 
 test "a pattern that's newly picked comes in on the first beat" {
   play(() => {
-    tab = open_together("X.o.", "Xo..", delay: 2)
+    tab = open_together(Voice("X.o."), Voice("Xo.."), delay: 2)
     tab.type("Second pattern", "base")
     tab.click(role(:option))
     expect tab.is_visible("The second comes in on beat 1")
@@ -62,7 +52,7 @@ test "a pattern that's newly picked comes in on the first beat" {
 
 test "the second pattern can come in on any beat, and the address remembers which" {
   play(() => {
-    tab = open_together("X.oX..", "X.X.o.")
+    tab = open_together(Voice("X.oX.."), Voice("X.X.o."), delay: 0)
     tab.click("Come in later")
     tab.reload()
     expect tab.is_visible("The second comes in on beat 2")
@@ -77,7 +67,7 @@ test "the second pattern can come in on any beat, and the address remembers whic
 
 test "patterns of different lengths are counted until they come round together" {
   play(() => {
-    tab = open_together("X.o.", "X..o.o")
+    tab = open_together(Voice("X.o."), Voice("X..o.o"), delay: 0)
     expect tab.is_visible("With 4 beats against 6, they come round together every 12.")
     expect findings(tab) == ["1", "On 1", "2", "On 2, 8"]
     expect tab.texts(css(".score .gap .place")) == ["2", "8"]
@@ -87,7 +77,7 @@ test "patterns of different lengths are counted until they come round together" 
 
 test "two counts of one cycle can be lined up" {
   play(() => {
-    tab = open_together("ooXooXoXoXoX", "XoXoXooXooXo")
+    tab = open_together(Voice("ooXooXoXoXoX"), Voice("XoXoXooXooXo"), delay: 0)
     tab.click("Line them up")
     expect tab.is_visible("The second comes in on beat 8")
     expect findings(tab) == ["5", "On 3, 6, 8, 10, 12", "0", "None"]
@@ -97,7 +87,7 @@ test "two counts of one cycle can be lined up" {
 
 test "an address with a delay that's out of range comes round to a beat" {
   play(() => {
-    tab = open_together("X.o.", "Xo..", delay: each(-1, 7, Int.max_value()))
+    tab = open_together(Voice("X.o."), Voice("Xo.."), delay: each(-1, 7, Int.max_value()))
     expect tab.is_visible("The second comes in on beat 4")
   })
 }
@@ -114,13 +104,9 @@ test "the figures follow a contributor's change, and a removed pattern is explai
   })
 }
 
-pub fn column(tab: BrowserTab, number: Int) -> Text {
-  tab.texts(css(".starts tbody tr > :nth-child({number})")).join(" ")
-}
-
 test "every start is listed with its figures, and can be sorted and tried" {
   play(() => {
-    tab = open_together("XX..", "Xo..")
+    tab = open_together(Voice("XX.."), Voice("Xo.."), delay: 0)
     expect column(tab, 1) == "Beat 1 Beat 2 Beat 3 Beat 4"
     expect column(tab, 2) == "1 1 0 0" and column(tab, 3) == "2 1 0 1"
 
@@ -134,7 +120,7 @@ test "every start is listed with its figures, and can be sorted and tried" {
 
 test "all 32 starts of the longest pattern are listed" {
   play(() => {
-    tab = open_together("X{".".repeat(30)}", "X{".".repeat(31)}")
+    tab = open_together(Voice("X{".".repeat(30)}"), Voice("X{".".repeat(31)}"), delay: 0)
     expect findings(tab)[0] == "1" and findings(tab)[2] == "930"
     expect tab.count(css(".starts tbody button")) == 32
   })
@@ -158,7 +144,11 @@ test "laying two patterns together changes neither, even for their contributor" 
 test "a span of 36 beats has a dial, and one of 40 only has its score" {
   play(() => {
     (first, second, span, unfilled, dials) = each((12, 9, 36, "30", 1), (8, 5, 40, "28", 0))
-    tab = open_together("X{".".repeat(first - 1)}", "X{".".repeat(second - 1)}")
+    tab = open_together(
+      Voice("X{".".repeat(first - 1)}"),
+      Voice("X{".".repeat(second - 1)}"),
+      delay: 0,
+    )
     expect tab.is_visible(
       "With {first} beats against {second}, they come round together every {span}."
     )

@@ -4,6 +4,7 @@ import server/scenarios { TestClient, wait }
 import ../../share/cycle { Half }
 import ../helpers/accounts { joined }
 import ../helpers/book { write_down }
+import ../helpers/form { claps_on_pad }
 import ../main { play }
 import ../patterns
 
@@ -130,21 +131,14 @@ fn take_step(tab: BrowserTab, step: Step) {
   }
 }
 
-// Each beat and each and, with its number, as in "12& soft".
-fn on_the_pad(tab: BrowserTab) -> List<Text> {
-  List.filled_by(tab.count(css(".pad > *")), i => {
-    tab.name_of(css(".pad > :nth-child({i + 1})")).replace("Beat ", "").replace(",", "")
-  })
-}
-
 // What's saved is what one device's pad showed, and she chooses which if both were changed.
 fn expect_no_mixture(laptop_steps: [Step], phone_steps: [Step], closes: Bool, keeps_mine: Bool) {
   // No three steps silence all of these ands, so they're always drawn.
   Devices { id, laptop, phone, .. } = open_on_both("Xo.XoX", ands: "oo.oXo")
-  at_first = on_the_pad(phone)
+  at_first = claps_on_pad(phone)
   for step in laptop_steps { take_step(laptop, step) }
   for step in phone_steps { take_step(phone, step) }
-  (theirs, mine) = (on_the_pad(laptop), on_the_pad(phone))
+  (theirs, mine) = (claps_on_pad(laptop), claps_on_pad(phone))
 
   save_in_turn(laptop, phone, closes)
   must_choose = mine != at_first and theirs != at_first and mine != theirs

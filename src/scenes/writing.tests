@@ -1,29 +1,15 @@
 import test_tabs { BrowserTab, css, open_tab, role }
 import server/scenarios { becomes_true, wait }
-import ../../share/cycle { Clap }
+import ../../share/cycle
 import ../helpers/accounts { id_of, joined, sign_in_by_form, signed_in }
 import ../helpers/book { write_down }
+import ../helpers/form { fill_in, marks_on_pad }
 import ../helpers/matches { Troupe, link_with, outline, troupe }
 import ../main { play }
 import ../patterns
 import ../people
 
 with scenarios, test_tabs
-
-pub fn fill_in(tab: BrowserTab, name: Str) {
-  tab.type("Name", name)
-  tab.type("Who taught you?", "La Tati")
-}
-
-// The beats and any ands that are shown, written as in "X.o".
-fn marks_on_pad(tab: BrowserTab) -> Text {
-  List
-    .filled_by(tab.count(css(".pad > *")), i => {
-      label = tab.name_of(css(".pad > :nth-child({i + 1})"))
-      "{(Clap.all.first_where(clap => label.ends_with(clap.label)) else never).mark}"
-    })
-    .join("")
-}
 
 test "a member taps out a pattern, and it's saved as she marked it" {
   play(() => {
