@@ -1,7 +1,6 @@
 // Numbering a pattern's beats as its contributor counts them.
 import test_tabs { BrowserTab, css }
 import server/scenarios
-import ../../share/cycle
 import ../helpers/accounts { joined }
 import ../helpers/book { revise, write_down }
 import ../helpers/form { numbers_on_pad }
@@ -101,23 +100,5 @@ test "a first number stays while it fits, and a traditional pattern starts on 1"
     expect numbers_on_pad(tab, "") == "3 1 2"
     tab.click("Sevillanas")
     expect numbers_on_pad(tab, "") == "1 2 3 4 5 6"
-  })
-}
-
-test "a start that's moved on another device doesn't part an and from its beat, and she's told" {
-  play(() => {
-    lola = joined("lola")
-    id = write_down(lola, "Tangos", ".oXo")
-    laptop = lola.open_tab("/patterns/{id}/edit")
-    phone = lola.open_tab("/patterns/{id}/edit", browser: "phone")
-    for button in ["Show the ands", "Beat 3&, silent"] { phone.click(button) }
-    for button in ["Start one beat later", "Save"] { laptop.click(button) }
-    phone.click("Save")
-    expect lola.send(Server.patterns.own(id)).beats == cycle.of("oXo.")
-    expect phone.has_text(css("form"), "This changed while you were editing.")
-
-    for button in ["Keep mine", "Save"] { phone.click(button) }
-    saved = lola.send(Server.patterns.own(id))
-    expect saved.beats == cycle.of(".oXo", ands: "..o.") and saved.first_number == 1
   })
 }

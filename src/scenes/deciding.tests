@@ -1,10 +1,10 @@
+// The Matches screen, and the director's decisions on it.
 import test_tabs { css }
 import server/scenarios { becomes_true, wait }
 import ../helpers/accounts { joined, signed_in }
-import ../helpers/book { revise, take_out, write_down }
-import ../helpers/matches { Troupe, link_with, outline, troupe }
+import ../helpers/book { write_down }
+import ../helpers/matches { Troupe, outline, troupe }
 import ../main { play }
-import ../patterns
 
 with scenarios, test_tabs
 
@@ -51,33 +51,6 @@ test "the director links, keeps apart and reconsiders, and a member watches with
   })
 }
 
-test "the director is stopped once if a pattern changed while she was away" {
-  play(() => {
-    Troupe { rocio, pilar, b, .. } = troupe()
-    tab = pilar.open_tab("/matches")
-    tab.hide()
-    revise(rocio, b, marks: "o.Xo")
-    tab.show()
-    tab.click("Link with “A”: B")
-    expect tab.has_text(css("body"), "has changed since") and outline(pilar) == ["A?BC"]
-    tab.click("Link with “A”: B")
-    expect outline(pilar) == ["AB?C"]
-  })
-}
-
-test "a slow decision doesn't undo one that overtook it" {
-  play(() => {
-    Troupe { pilar, a, b, .. } = troupe()
-    tab = pilar.open_tab("/matches")
-    admin = signed_in("admin")
-    tab.set_network(:late_request(2s))
-    tab.click("Keep apart: B")
-    link_with(admin, b, a)
-    expect becomes_true(10s, () => tab.has_text(css("body"), "Look again, and then decide."))
-    expect outline(pilar) == ["AB?C"]
-  })
-}
-
 test "a decision whose reply is lost is made once, and isn't reported as a clash" {
   play(() => {
     pilar = troupe().pilar
@@ -113,44 +86,5 @@ test "a long list of matches is shown thirty at a time, and a page that empties 
     expect tab.texts(css("#open h3")) == ["A32", "B32"]
     tab.click("Link with “A32”: B32")
     expect tab.count(css("#open article")) == 30 and tab.texts(css("#decided h3")) == ["A32", "B32"]
-  })
-}
-
-test "she's stopped, and keeps her reason, if the cycle's oldest pattern is removed as she decides" {
-  play(() => {
-    Troupe { lola, pilar, a, .. } = troupe()
-    tab = pilar.open_tab("/matches")
-    tab.type("Reason for C", "Slower than A")
-    take_out(lola, a)
-    wait(15s)
-    tab.click("Keep apart: C")
-    expect outline(pilar) == ["B?C"] and tab.has_text(css("body"), "has changed since")
-    expect tab.value("Reason for C") == "Slower than A"
-  })
-}
-
-test "whichever pattern comes, goes or changes, her next press is stopped and her reason stays" {
-  play(() => {
-    (lola, admin) = (joined("lola"), signed_in("admin"))
-    ids = ["XX..", "Xoo.", "oo.X", "o.Xo", ".Xoo"].map(marks => write_down(lola, marks, marks))
-    if each(false, true) { link_with(admin, ids[2], ids[1]) }
-    tab = admin.open_tab("/matches")
-    tab.type("Reason for .Xoo", "It's slower")
-
-    // The first is another cycle, and is older than all of this one's.
-    match each(0..5) {
-      0 => revise(lola, ids[0], marks: "Xoo.")
-      1 => revise(lola, ids[each(1..4)], marks: "XXX.")
-      2 => revise(lola, ids[each(1..4)], marks: ".Xoo")
-      3 => take_out(lola, ids[each(1..4)])
-      else => _ = write_down(lola, "New", "Xoo.")
-    }
-
-    wait(15s)
-    as_it_is = outline(lola)
-    tab.click("Keep apart: .Xoo")
-    expect outline(lola) == as_it_is
-    tab.click("Keep apart: .Xoo")
-    expect lola.send(Server.patterns.one(ids[4])).decision?.reason == "It's slower"
   })
 }

@@ -8,7 +8,7 @@ import ../../share/matching
 import ../account
 import ../helpers/accounts { joined, signed_in }
 import ../helpers/book { edit_of, revise, take_out, write_down }
-import ../helpers/matches { cycle_with, link_with, outline, reopen, set_apart }
+import ../helpers/matches { Troupe, cycle_with, link_with, outline, reopen, set_apart, troupe }
 import ../main { play }
 import ../patterns
 
@@ -180,6 +180,72 @@ test "her reason follows a card that's pushed to the next page, and goes once it
     expect tab.has_text(css(".decision"), "It's slower")
     tab.click("Reconsider B32")
     expect tab.value("Reason for B32") == ""
+  })
+}
+
+test "the director is stopped once if a pattern changed while she was away" {
+  play(() => {
+    Troupe { rocio, pilar, b, .. } = troupe()
+    tab = pilar.open_tab("/matches")
+    tab.hide()
+    revise(rocio, b, marks: "o.Xo")
+    tab.show()
+    tab.click("Link with “A”: B")
+    expect tab.has_text(css("body"), "has changed since") and outline(pilar) == ["A?BC"]
+    tab.click("Link with “A”: B")
+    expect outline(pilar) == ["AB?C"]
+  })
+}
+
+test "a slow decision doesn't undo one that overtook it" {
+  play(() => {
+    Troupe { pilar, a, b, .. } = troupe()
+    tab = pilar.open_tab("/matches")
+    admin = signed_in("admin")
+    tab.set_network(:late_request(2s))
+    tab.click("Keep apart: B")
+    link_with(admin, b, a)
+    expect becomes_true(10s, () => tab.has_text(css("body"), "Look again, and then decide."))
+    expect outline(pilar) == ["AB?C"]
+  })
+}
+
+test "she's stopped, and keeps her reason, if the cycle's oldest pattern is removed as she decides" {
+  play(() => {
+    Troupe { lola, pilar, a, .. } = troupe()
+    tab = pilar.open_tab("/matches")
+    tab.type("Reason for C", "Slower than A")
+    take_out(lola, a)
+    wait(15s)
+    tab.click("Keep apart: C")
+    expect outline(pilar) == ["B?C"] and tab.has_text(css("body"), "has changed since")
+    expect tab.value("Reason for C") == "Slower than A"
+  })
+}
+
+test "whichever pattern comes, goes or changes, her next press is stopped and her reason stays" {
+  play(() => {
+    (lola, admin) = (joined("lola"), signed_in("admin"))
+    ids = ["XX..", "Xoo.", "oo.X", "o.Xo", ".Xoo"].map(marks => write_down(lola, marks, marks))
+    if each(false, true) { link_with(admin, ids[2], ids[1]) }
+    tab = admin.open_tab("/matches")
+    tab.type("Reason for .Xoo", "It's slower")
+
+    // The first is another cycle, and is older than all of this one's.
+    match each(0..5) {
+      0 => revise(lola, ids[0], marks: "Xoo.")
+      1 => revise(lola, ids[each(1..4)], marks: "XXX.")
+      2 => revise(lola, ids[each(1..4)], marks: ".Xoo")
+      3 => take_out(lola, ids[each(1..4)])
+      else => _ = write_down(lola, "New", "Xoo.")
+    }
+
+    wait(15s)
+    as_it_is = outline(lola)
+    tab.click("Keep apart: .Xoo")
+    expect outline(lola) == as_it_is
+    tab.click("Keep apart: .Xoo")
+    expect lola.send(Server.patterns.one(ids[4])).decision?.reason == "It's slower"
   })
 }
 

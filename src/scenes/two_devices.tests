@@ -47,9 +47,40 @@ fn Devices.save_both_and_choose(self) -> Bool {
   is_phone_second == keeps_mine
 }
 
-fn Devices.expect_saved(self, marks: Str, first_number: Int) {
+fn Devices.expect_saved(self, marks: Str, first_number: Int, ands: Str? = none) {
   saved = @lola.send(Server.patterns.own(@id))
-  expect (saved.beats, saved.first_number) == (cycle.of(marks), first_number)
+  expect (saved.beats, saved.first_number) == (cycle.of(marks, ands: ands), first_number)
+}
+
+test "beats that are changed on two devices aren't mixed, and she chooses which to keep" {
+  play(() => {
+    devices = open_on_both(".oXo")
+    Devices { laptop, phone, .. } = devices
+    laptop.click("Beat 1, silent")
+    phone.click("Beat 4, soft")
+    laptop.click("Save")
+    phone.click("Save")
+    devices.expect_saved("ooXo", 1)
+    expect phone.has_text(css("form"), "This changed while you were editing.")
+
+    for button in ["Keep mine", "Save"] { phone.click(button) }
+    devices.expect_saved(".oXX", 1)
+  })
+}
+
+test "a start that's moved on another device doesn't part an and from its beat, and she's told" {
+  play(() => {
+    devices = open_on_both(".oXo")
+    Devices { laptop, phone, .. } = devices
+    for button in ["Show the ands", "Beat 3&, silent"] { phone.click(button) }
+    for button in ["Start one beat later", "Save"] { laptop.click(button) }
+    phone.click("Save")
+    devices.expect_saved("oXo.", 2)
+    expect phone.has_text(css("form"), "This changed while you were editing.")
+
+    for button in ["Keep mine", "Save"] { phone.click(button) }
+    devices.expect_saved(".oXo", 1, ands: "..o.")
+  })
 }
 
 test "a start that's moved on one device and an accent on the other aren't mixed" {

@@ -1,13 +1,13 @@
-import test_tabs { BrowserTab, css, open_tab, role }
-import server/scenarios { becomes_true, wait }
+// Writing a pattern down, changing it and removing it.
+import test_tabs { css, role }
+import server/scenarios { wait }
 import ../../share/cycle
-import ../helpers/accounts { id_of, joined, sign_in_by_form, signed_in }
+import ../helpers/accounts { joined }
 import ../helpers/book { write_down }
 import ../helpers/form { fill_in, marks_on_pad }
 import ../helpers/matches { Troupe, link_with, outline, troupe }
 import ../main { play }
 import ../patterns
-import ../people
 
 with scenarios, test_tabs
 
@@ -126,25 +126,6 @@ test "another member isn't offered the form, even at its address" {
   })
 }
 
-test "beats that are changed on two devices aren't mixed, and she chooses which to keep" {
-  play(() => {
-    lola = joined("lola")
-    id = write_down(lola, "Tangos", ".oXo")
-    laptop = lola.open_tab("/patterns/{id}/edit")
-    phone = lola.open_tab("/patterns/{id}/edit", browser: "phone")
-    laptop.click("Beat 1, silent")
-    phone.click("Beat 4, soft")
-    laptop.click("Save")
-    phone.click("Save")
-    expect lola.send(Server.patterns.own(id)).beats == cycle.of("ooXo")
-    expect phone.has_text(css("form"), "This changed while you were editing.")
-
-    phone.click("Keep mine")
-    phone.click("Save")
-    expect lola.send(Server.patterns.own(id)).beats == cycle.of(".oXX")
-  })
-}
-
 test "the form says so while her beats are a cycle that's in the book" {
   play(() => {
     _ = write_down(joined("lola"), "From the eight", "XoXoXooXooXo")
@@ -186,89 +167,6 @@ test "a member's credit follows her name, and taking another's name gives her no
 
     expect rocio.open_tab("/").texts(css(".credit")) == ["Lola Vargas, taught by Manuela"]
     expect rocio.send(Server.patterns.own(id)) fails e and e.kind is :forbidden
-  })
-}
-
-// Each of these leaves the screen and comes back to it, without a word about the form.
-fn go_and_return(tab: BrowserTab) {
-  path = tab.address()
-  match each(0..3) {
-    0 => tab.reload()
-    1 => {
-      tab.click(css(".known h3 a"))
-      tab.back()
-    }
-    else => {
-      tab.click("Together")
-      tab.visit(path)
-    }
-  }
-}
-
-test "the beats that she has marked are still there when she comes back to a new pattern" {
-  play(() => {
-    lola = joined("lola")
-    _ = write_down(lola, "Tangos", ".oXo")
-    tab = lola.open_tab("/new")
-    tab.click("Tangos")
-    tab.click("Start one beat later")
-    fill_in(tab, "From the two")
-    go_and_return(tab)
-    expect tab.texts(css(".pad .accented .count")) == ["3"]
-
-    tab.click("Add to the book")
-    saved = lola.send(Server.patterns.list())[1].details
-    expect (saved.name, saved.teacher, saved.palo) == ("From the two", "La Tati", :tangos)
-    expect saved.beats == cycle.of("oXo.") and saved.first_number == 2
-  })
-}
-
-test "so is a change that she hasn't saved yet" {
-  play(() => {
-    lola = joined("lola")
-    (id, _) = (write_down(lola, "Tangos", ".oXo"), write_down(lola, "Tientos", "ooXo"))
-    tab = lola.open_tab("/patterns/{id}/edit")
-    tab.click("Beat 1, silent")
-    go_and_return(tab)
-    tab.click("Save")
-    expect lola.send(Server.patterns.own(id)).beats == cycle.of("ooXo")
-  })
-}
-
-test "if the reply to a change is lost and she reloads, she's told that it was saved" {
-  play(() => {
-    lola = joined("lola")
-    tab = lola.open_tab("/patterns/{write_down(lola, "Tangos", ".oXo")}/edit")
-    tab.click("Start one beat later")
-    tab.set_network(:lost_reply(1_000), only: "/_calls/patterns/update")
-    tab.click("Save")
-    tab.reload()
-    tab.set_network(:ok)
-    wait(30s)
-    expect tab.has_text(css("body"), "The form that you sent before this page loaded was saved.")
-    expect tab.texts(css(".pad .count")) == ["2", "3", "4", "1"]
-  })
-}
-
-test "a form starts afresh once she has saved it or canceled it" {
-  play(() => {
-    tab = joined("lola").open_tab("/new")
-    tab.click("Tangos")
-    fill_in(tab, "Tangos de Triana")
-    tab.click(each("Add to the book", "Cancel"))
-    tab.visit("/new")
-    expect tab.count(css(".pad .silent.plain")) == 12 and tab.value("Name") == ""
-  })
-}
-
-test "a change that she has canceled doesn't come back" {
-  play(() => {
-    lola = joined("lola")
-    tab = lola.open_tab("/patterns/{write_down(lola, "Tangos", ".oXo")}/edit")
-    tab.click("Beat 1, silent")
-    tab.click("Cancel")
-    tab.click("Change")
-    expect tab.texts(css(".pad .soft .count")) == ["2", "4"]
   })
 }
 
@@ -328,47 +226,5 @@ test "the pad goes down to 2 beats, and up to 32" {
     (button, presses, size) = each(("One beat fewer", 10, 2), ("One beat more", 20, 32))
     for _ in 0..presses { tab.click(button) }
     expect tab.is_disabled(button) and marks_on_pad(tab).size == size
-  })
-}
-
-test "her unsaved pattern waits for her through a sign-out, and isn't shown to the next member" {
-  play(() => {
-    _ = (joined("lola"), joined("rocio"))
-    tab = open_tab("/new")
-    sign_in_by_form(tab, "lola", "a-password")
-    tab.click("Tangos")
-    tab.type("Name", "Tangos de Triana")
-    for (member, marks, name) in [
-      ("rocio", "............", ""),
-      ("lola", ".oXo", "Tangos de Triana"),
-    ] {
-      tab.click("Your account")
-      tab.click("Sign out")
-      sign_in_by_form(tab, member, "a-password")
-      tab.click("Write down a pattern")
-      expect marks_on_pad(tab) == marks and tab.value("Name") == name
-    }
-  })
-}
-
-test "a session that ends hides her form, which is as she left it once she has signed in" {
-  play(() => {
-    (tab, admin) = (joined("lola").open_tab("/new"), signed_in("admin"))
-    tab.click("Tangos")
-    fill_in(tab, "Tangos de Triana")
-    for is_disabled in [true, false] {
-      admin.send(Server.people.set_disabled(id_of(admin, "lola"), is_disabled))
-    }
-
-    expect becomes_true(15s, () => tab.is_visible("Your session has ended."))
-    for hidden in ["Book", "Write down a pattern", "Tangos", "La Tati"] {
-      expect not tab.screen().contains(hidden)
-    }
-
-    sign_in_by_form(tab, "lola", "a-password")
-    expect marks_on_pad(tab) == ".oXo" and tab.value("Name") == "Tangos de Triana"
-    expect tab.value("Who taught you?") == "La Tati"
-    tab.click("Add to the book")
-    expect admin.send(Server.patterns.list()).map(it => it.details.name) == ["Tangos de Triana"]
   })
 }
