@@ -1,26 +1,17 @@
 #!/usr/bin/env python3
 """Turns on forced colors in Chromium, and reads the claps back from pictures of the screens."""
 import json
-import os
 import pathlib
-import sys
 
-import chromium
+import page
 import server
-from server import URL
 
 SOLEA, SEGUIRIYA = "ooXooXoXoXoX", "X.X.X..X..X."
 EYES = pathlib.Path(__file__).with_name("eyes.js").read_text()
 
 
 def look_at(tab, path, heading):
-    tab.visit("about:blank")
-    tab.wait_for("h1", [])
-    tab.visit(URL + path)
-    tab.wait_for("h1", [heading])
-
-    # The form's controls have that attribute, and are dimmed, until the script has come.
-    tab.wait_for("[data-stet-presses]", [])
+    page.open_screen(tab, path, "h1", [heading])
     tab.run("document.getAnimations().forEach(it => it.finish())")
     look_again(tab)
 
@@ -95,13 +86,8 @@ def set_theme(tab, scheme, width):
     tab.send("Emulation.setDeviceMetricsOverride", width=width, height=2400, deviceScaleFactor=2, mobile=False)
 
 
-if not chromium.PATH:
-    pathlib.Path(os.environ["SKIP_FILE"]).write_text("There's no Chromium to look in.")
-    sys.exit()
-
-with server.running(), chromium.Tab(os.path.abspath("profile")) as tab:
-    for cookie in server.cookies:
-        tab.send("Network.setCookie", name=cookie.name, value=cookie.value, url=URL)
+page.skip_without_chromium("There's no Chromium to look in.")
+with server.running(), page.signed_in_tab() as tab:
     solea, seguiriya = server.add("Soleá", server.beats(SOLEA)), server.add("Seguiriya", server.beats(SEGUIRIYA))
     every_beat = list(server.BEATS)
     first, second = server.add("Every beat", every_beat), server.add("From its third", every_beat[2:] + every_beat[:2])

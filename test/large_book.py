@@ -6,12 +6,11 @@ notes, since the director's decisions send a whole cycle back to the server. The
 each screen in Chromium, and prints how long that took.
 """
 import math
-import os
 import random
 
-import chromium
+import page
 import server
-from server import BEATS, URL, add, call, cookies, timed
+from server import BEATS, URL, add, call, timed
 
 
 def names(numbers):
@@ -79,7 +78,8 @@ def check_longest_span(tab, cycles):
         tab.visit(URL + path)
         tab.wait_for(".findings .total", figures(first, second))
 
-    tab.wait_for(".play:not([data-stet-presses])", ["Listen"])
+    page.wait_for_script(tab)
+    assert tab.texts(".play") == ["Listen"]
     with timed("Bringing the second in half a beat later"):
         tab.click("[role=switch]")
         tab.wait_for(".findings .total", figures(first, second, 1))
@@ -105,9 +105,8 @@ def check_deciding(tab, cycles):
 
 def check_correcting(tab):
     book = call("patterns/list")
-    tab.visit(f"{URL}/patterns/{book[0]['id']}/edit")
-    tab.wait_for("h1", ["Change “Palmas 001”"])
-    tab.wait_for(".play:not([data-stet-presses])", ["Listen"])
+    page.open_screen(tab, f"/patterns/{book[0]['id']}/edit", "h1", ["Change “Palmas 001”"])
+    assert tab.texts(".play") == ["Listen"]
     with timed("Offering to correct a teacher"):
         tab.run("document.querySelector('#teacher').select()")
         tab.type("#teacher", "La Tati")
@@ -122,13 +121,8 @@ def check_correcting(tab):
 
 
 def check_page(cycles):
-    if not chromium.PATH:
-        with open(os.environ["SKIP_FILE"], "w") as reason:
-            return reason.write("The server passed, but there's no Chromium to try the page in.")
-
-    with chromium.Tab(os.path.abspath("profile")) as tab:
-        for cookie in cookies:
-            tab.send("Network.setCookie", name=cookie.name, value=cookie.value, url=URL)
+    page.skip_without_chromium("The server passed, but there's no Chromium to try the page in.")
+    with page.signed_in_tab() as tab:
         check_reading(tab, cycles)
         check_deciding(tab, cycles)
         check_longest_span(tab, cycles)

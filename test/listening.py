@@ -1,12 +1,9 @@
 #!/usr/bin/env python3
 """Presses Listen in Chromium, and checks when each clap sounds, how loudly, and on which side."""
-import os
 import pathlib
-import sys
 
-import chromium
+import page
 import server
-from server import URL
 
 
 def add(marks, tempo, ands=None):
@@ -14,12 +11,7 @@ def add(marks, tempo, ands=None):
 
 
 def open_player(tab, path):
-    tab.visit("about:blank")
-    tab.wait_for(".play", [])
-    tab.visit(URL + path)
-
-    # The server draws the button with that attribute, and it only works once the script has come.
-    tab.wait_for(".play:not([data-stet-presses])", ["Listen"])
+    page.open_screen(tab, path, ".play", ["Listen"])
     tab.run("stopClock()")
 
 
@@ -141,13 +133,8 @@ def check_changes_while_playing(tab):
     assert claps == [(0, "first"), (1, "second"), (2, "first"), (3, "second")], claps
 
 
-if not chromium.PATH:
-    pathlib.Path(os.environ["SKIP_FILE"]).write_text("There's no Chromium to listen in.")
-    sys.exit()
-
-with server.running(), chromium.Tab(os.path.abspath("profile")) as tab:
-    for cookie in server.cookies:
-        tab.send("Network.setCookie", name=cookie.name, value=cookie.value, url=URL)
+page.skip_without_chromium("There's no Chromium to listen in.")
+with server.running(), page.signed_in_tab() as tab:
     tab.send("Page.enable")
     tab.send("Page.addScriptToEvaluateOnNewDocument", source=pathlib.Path(__file__).with_name("ears.js").read_text())
     check_one_pattern(tab)
