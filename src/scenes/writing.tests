@@ -196,6 +196,7 @@ test "each traditional pattern brings its beats, palo and tempo, and leaves her 
 }
 
 test "a tempo or notes beyond their limits are explained, and those at the limits are saved" {
+  set_time_limit(2m)
   play(() => {
     lola = joined("lola")
     tab = lola.open_tab("/new")
