@@ -3,7 +3,9 @@ import ./cycle { Beat, Half }
 import ./matching
 
 // The numbers run on from the first and wrap, as in 12, 1, 2 … 11.
-pub data Count { size: Int, first_number: Int = 1 } where 1 <= first_number <= size
+pub data Count { size: Int, first_number: Int = 1 } where is_beat_number(first_number, size)
+
+pub fn is_beat_number(number: Int, size: Int) -> Bool { 1 <= number <= size }
 
 // `position` counts from 0, at the first beat.
 pub fn Count.number_at(self, position: Int) -> Int {

@@ -1,5 +1,5 @@
 // What a contributor writes down about a pattern. A form shows the message after each `where`.
-import ./counting { Count }
+import ./counting { Count, is_beat_number }
 import ./cycle { Beats }
 
 pub type PatternName = Text
@@ -40,6 +40,8 @@ pub data Details {
   tempo: Tempo = usual_tempo,
   notes: Notes = "",
   first_number: Int = 1,  // What she calls her first beat.
-} where 1 <= first_number <= beats.size, "Number the first beat from 1 to the pattern's length."
+}
+  where is_beat_number(first_number, beats.size),
+    "Number the first beat from 1 to the pattern's length."
 
 pub fn Details.count(self) -> Count { Count { size: @beats.size, first_number: @first_number } }

@@ -69,14 +69,14 @@ export mutation correct_teacher(
   user: User,
   edit db: State,
   id: Text,
-  seen: Seen<Details>,
-  details: Details,
+  seen: Seen<Revision>,
+  revised: Revision,
 ) -> Int {
   // This pattern is saved as she sent it, and the old spelling is the one that it had.
   claim if succeeds {
     (old db).patterns.row(id) is some(was)
-      and was.details == seen.value
-      and db.patterns.row(id) == some(Pattern { ..was, details })
+      and was.details == seen.value.details()
+      and db.patterns.row(id) == some(Pattern { ..was, details: revised.details() })
   }
 
   // Each of her others with that spelling gets the new name, and the rest keep their teacher.
@@ -85,7 +85,7 @@ export mutation correct_teacher(
       if other_id != id and (old db).patterns.row(other_id) is some(was) {
         db.patterns.row(other_id)?.details.teacher == some(
           if was.contributor_id == user.id and was.details.teacher == seen.value.teacher {
-            details.teacher
+            revised.teacher
           } else {
             was.details.teacher
           }
@@ -101,19 +101,21 @@ export mutation correct_teacher(
   }
 
   claim db.placings.differs_only_at(old db.placings, id)
-  claim if succeeds and (old db).is_valid() and details.beats == seen.value.beats {
+  claim if succeeds
+      and (old db).is_valid()
+      and revised.details().beats == seen.value.details().beats {
     identical(db.placings, old db.placings)
   }
 
-  // The count is how many more patterns credit the new name than did before.
+  // The result is how many more patterns credit the new name than did before.
   claim if succeeds {
-    result == db.patterns.sum_change(old db.patterns, row => credits(row, details.teacher))
+    result == db.patterns.sum_change(old db.patterns, row => credits(row, revised.teacher))
   }
 
   // This refuses the call unless what she saw is what's saved.
-  _ = update(user, edit db, id, Edit.of(Revision.of(seen.value), Revision.of(details)))
+  _ = update(user, edit db, id, Edit.of(seen.value, revised))
   old_spelling = seen.value.teacher
-  if details.teacher == old_spelling { return 0 }
+  if revised.teacher == old_spelling { return 0 }
 
   other_ids = access.own_ids_crediting(db, user, old_spelling)
   spec before = db.patterns
@@ -121,17 +123,17 @@ export mutation correct_teacher(
     invariant every any_id: Text {
       db.patterns.row(any_id)
         == if other_ids[..done].has(any_id) {
-          before.row(any_id).map(row => taught_by(row, details.teacher))
+          before.row(any_id).map(row => taught_by(row, revised.teacher))
         } else {
           before.row(any_id)
         }
     }
 
-    invariant db.patterns.sum_change(before, row => credits(row, details.teacher)) == done
+    invariant db.patterns.sum_change(before, row => credits(row, revised.teacher)) == done
 
     var other = access.own_pattern(db, user, other_id)
     visible.check_may_correct(other.details)
-    other.details.teacher = details.teacher
+    other.details.teacher = revised.teacher
     db.patterns.put(other_id, other)
   }
 

@@ -1,7 +1,9 @@
 // These call the server directly, as anyone could.
 import server/scenarios { Reply, TestClient, anonymous, kill, start }
 import ./helpers/accounts { joined, signed_in }
-import ./helpers/book { correct, details_of, edit_of, revise, take_out, teachers, write_down }
+import ./helpers/book {
+  correct, correction, details_of, edit_of, revise, take_out, teachers, write_down,
+}
 import ./main { play }
 
 test "every member reads a pattern with its credits, and a visitor doesn't" with scenarios {
@@ -50,9 +52,9 @@ test "a first number has to be from 1 to the pattern's length" with scenarios {
   play(() => {
     lola = joined("lola")
     twelve = "[{List.filled(12, Text(`"soft"`)).join(",")}]"
+    why = "Number the first beat from 1 to the pattern's length."
     for number in [0, 13, -1] {
-      expect post_by_hand(lola, "Manuela", "{twelve},\"first_number\":{number}")
-        .contains("Number the first beat from 1")
+      expect post_by_hand(lola, "Manuela", "{twelve},\"first_number\":{number}").contains(why)
     }
 
     expect lola.send(Server.patterns.list()).is_empty()
@@ -60,12 +62,13 @@ test "a first number has to be from 1 to the pattern's length" with scenarios {
     [entry] = lola.send(Server.patterns.list()) else never
     expect entry.details.first_number == 12
 
-    // A change is held to the same rule.
+    // A change is held to the same rule, in the same words.
     change = edit_of(entry.details, Details { ..entry.details, first_number: 5 })
     call = lola.new_call(Server.patterns.update(entry.id, change))
     for number in [0, 13] {
       body = call.body.replace(`"first_number":5`, "\"first_number\":{number}")
-      expect lola.post(call.path, body).status() == 400
+      reply = lola.post(call.path, body)
+      expect reply.status() == 400 and reply.contains(why)
     }
 
     expect lola.send(Server.patterns.own(entry.id)) == entry.details
@@ -143,8 +146,7 @@ test "a correction saves nothing if its teacher doesn't show, or its screen is b
     expect correct(lola, id, "\u{ad}") fails e and e.field == "teacher"
 
     revise(lola, id, marks: ".oXo")
-    seen = Seen.of(details_of("Tangos", ".XXX"))
-    late = Server.patterns.correct_teacher(id, seen, details_of("Tangos", ".XXX", "La Tati"))
+    late = correction(id, details_of("Tangos", ".XXX"), "La Tati")
     expect lola.send(late) fails e and e.code == "changed_elsewhere"
     expect teachers(lola) == ["Manuela", "Manuela"]
 

@@ -49,8 +49,9 @@ def seconds_to_correct(id, size):
     """Gives the best of three corrections, each of which changes the whole book."""
     def one_try(teacher):
         seen = call("patterns/own", id=id)
+        seen["claps"] = [{name: seen.pop(name) for name in ["beats", "first_number"]}]
         started = time.monotonic()
-        assert call("patterns/correct_teacher", id=id, seen=seen, details={**seen, "teacher": teacher}) == size
+        assert call("patterns/correct_teacher", id=id, seen=seen, revised={**seen, "teacher": teacher}) == size
         return time.monotonic() - started
 
     return min(one_try(teacher) for teacher in ["La Tatti", "La Tati", "Concha"])

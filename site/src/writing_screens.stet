@@ -99,12 +99,11 @@ view EditPatternScreen(id: Text) at "/patterns/{id}/edit" in Shell {
     }
 
     sent = form_state.for_later(change)
-    (was, now) = (sent.was.details(), sent.now.details())
 
     // allow(unchecked-edit): The form has already stopped her to show any change since she began.
-    count = await Server.patterns.correct_teacher(id, Seen.of(was), now)
+    count = await Server.patterns.correct_teacher(id, Seen.of(sent.was), sent.now)
     corrected = count.with_noun("pattern", "patterns")
-    toasts.show("The teacher is now “{now.teacher}” on {corrected}")
+    toasts.show("The teacher is now “{sent.now.teacher}” on {corrected}")
   }
 
   <title>"Change “{@saved.name}”"</title>

@@ -1,5 +1,5 @@
 // Adding, changing and removing patterns, by calling the server as the page would.
-import calls { Edit, Seen }
+import calls { Edit, ExportCall, Seen }
 import server/scenarios { TestClient }
 import ../../share/cycle
 import ../../share/details { Details, Palo }
@@ -49,10 +49,18 @@ pub fn revise(
   _ = member.send(Server.patterns.update(id, edit_of(saved, revised)))
 }
 
+// The call that a ticked form sends, if it began from `was` and only its teacher has changed.
+pub fn correction(id: Str, was: Details, teacher: Str) -> ExportCall<Int> {
+  Server.patterns.correct_teacher(
+    id,
+    Seen.of(Revision.of(was)),
+    Revision.of(Details { ..was, teacher }),
+  )
+}
+
 // Corrects the teacher on this pattern and her others, and returns how many that was.
 pub fn correct(member: TestClient, id: Str, teacher: Str) -> Int {
-  saved = member.send(Server.patterns.one(id)).details
-  member.send(Server.patterns.correct_teacher(id, Seen.of(saved), Details { ..saved, teacher }))
+  member.send(correction(id, member.send(Server.patterns.one(id)).details, teacher))
 }
 
 pub fn take_out(member: TestClient, id: Str) {

@@ -1,12 +1,11 @@
 // A correction that meets a change from another device, a lost reply or a crash.
-import calls { Seen }
 import tasks
 import test_tabs { BrowserTab, becomes_true, css }
 import server/scenarios { TestClient, kill, start, wait }
 import ../../share/cycle
 import ../../share/details { Details }
 import ../helpers/accounts { joined, signed_in }
-import ../helpers/book { details_of, edit_of, take_out, teachers, write_down }
+import ../helpers/book { correction, details_of, edit_of, take_out, teachers, write_down }
 import ../helpers/form { correction_box, offers, teacher_field, ticked_form }
 import ../helpers/misspelt { MisspeltBook, all_corrected, as_written, misspelt_book }
 import ../main { play }
@@ -186,8 +185,7 @@ test "a correction is saved whole or not at all, even if the server crashes or i
   play(() => {
     MisspeltBook { lola, a, .. } = misspelt_book()
     was = lola.send(Server.patterns.own(a))
-    correcting =
-      Server.patterns.correct_teacher(a, Seen.of(was), Details { ..was, teacher: "La Tati" })
+    correcting = correction(a, was, "La Tati")
     same_call = lola.with_header("idempotency-key", "correction")
     _ = simulate(() => same_call.post_call(correcting))
     kill()
@@ -203,14 +201,8 @@ test "of two corrections at once only one is saved, and a new tempo beside them 
     [a, b, c] = List.filled_by(3, _ => lola.send(Server.patterns.add(was))) else never
     simulate(only: [], () => {
       replies = tasks.map_index(3, i => match i {
-        0 => lola.post_call(Server.patterns.correct_teacher(a, Seen.of(was), Details {
-          ..was,
-          teacher: "La Tati",
-        }))
-        1 => lola.post_call(Server.patterns.correct_teacher(b, Seen.of(was), Details {
-          ..was,
-          teacher: "Concha",
-        }))
+        0 => lola.post_call(correction(a, was, "La Tati"))
+        1 => lola.post_call(correction(b, was, "Concha"))
         else =>
           lola.post_call(Server.patterns.update(c, edit_of(was, Details { ..was, tempo: 200 })))
       })
