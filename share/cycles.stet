@@ -229,7 +229,7 @@ pub proof fn a_search_repeats_no_id(book: [Entry], beats: [Beat]) {
 }
 
 // A cycle has the same id in any two books, whichever of its entries they have, and no other cycle
-// has that id. The director's screen goes by it to tell that what she's deciding on has changed.
+// has that id. It's the key of the cycle's card on Matches, so a card outlasts any of its patterns.
 pub proof fn a_cycle_keeps_its_id(before: Cycle, was: [Entry], after: Cycle, is_now: [Entry]) {
   require before.sorts(was), after.sorts(is_now)
   claim (before.id == after.id) == matches(before.beats, after.beats)

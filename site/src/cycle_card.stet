@@ -3,30 +3,32 @@ import calls { Seen }
 import icons { Icon }
 import widgets/toasts
 import ../../share/cycles { Cycle, Family }
-import ../../share/entry { Entry }
+import ../../share/entry { Entry, Verdict }
 import ../../src/decisions
 import ./dial { Dial }
 import ./entry_row { DecisionNote, EntryRow, Reference }
-import ./lookout
+import ./look_again { DecisionButton }
+import ./lookout { OwnDecision }
+import ./reasons
 
 // What the director chose for a waiting entry. With no family, it's kept apart from them all.
 data Choice { family: Family?, reason: Text }
 
 pub view CycleCard(cycle: Cycle, may_decide: Bool) {
-  // allow(unchecked-edit): The lookout has already stopped her to show any change.
+  // allow(unchecked-edit): Her button has already stopped her to show any change.
   live seen = Seen.of(cycle)
   live reference = Reference.of(cycle.families[0].entries[0])
 
   fn decide(entry: Entry, choice: Choice) {
     name = entry.details.name
     if choice.family is some(family) {
-      await lookout.decide(entry.id, :linked, () => {
+      await send_decision(entry.id, :linked, () => {
         await Server.decisions.link(entry.id, family.id, @seen, choice.reason)
       })
 
       toasts.show("“{name}” is now a variant of “{name_of(family)}”.", kind: :success)
     } else {
-      await lookout.decide(entry.id, :kept_apart, () => {
+      await send_decision(entry.id, :kept_apart, () => {
         await Server.decisions.keep_apart(entry.id, @seen, choice.reason)
       })
 
@@ -35,7 +37,7 @@ pub view CycleCard(cycle: Cycle, may_decide: Bool) {
   }
 
   fn take_back(id: Text) {
-    await lookout.decide(id, none, () => await Server.decisions.take_back(id, @seen))
+    await send_decision(id, none, () => await Server.decisions.take_back(id, @seen))
   }
 
   <article class="card with-dial" tabindex="-1">
@@ -46,7 +48,7 @@ pub view CycleCard(cycle: Cycle, may_decide: Bool) {
           <h4>{heading_for(family, cycle)}</h4>
           for entry in family.entries {
             <EntryRow entry={entry} reference={@reference}>
-              <Outcome
+              <Standing
                 entry={entry}
                 cycle={cycle}
                 may_decide={may_decide}
@@ -70,6 +72,16 @@ pub view CycleCard(cycle: Cycle, may_decide: Bool) {
   </article>
 }
 
+fn send_decision(entry_id: Text, verdict: Verdict?, save: fn() fails calls.CallError) {
+  await lookout.allowing(OwnDecision { entry_id, verdict }, save) catch refusal {
+    // The server has stopped her, and says to look again.
+    if refusal.code == "changed_elsewhere" { look_again.clear() }
+    fail refusal
+  }
+
+  reasons.forget(entry_id)
+}
+
 // A family goes by the name of its oldest entry.
 fn name_of(family: Family) -> Text { family.entries[0].details.name }
 
@@ -82,7 +94,8 @@ fn heading_for(family: Family, cycle: Cycle) -> Str {
   }
 }
 
-view Outcome(entry: Entry, cycle: Cycle, may_decide: Bool, on.take_back) {
+// Why a pattern is in its family, and the director's way to take that back.
+view Standing(entry: Entry, cycle: Cycle, may_decide: Bool, on.take_back) {
   live decision = cycle.decision_on(entry)
   live may_take_back = may_decide and cycle.settled().size > 1
 
@@ -105,12 +118,12 @@ view Outcome(entry: Entry, cycle: Cycle, may_decide: Bool, on.take_back) {
 // This isn't a form, so that Enter in the reason can't make the decision for her.
 view Choices(entry: Entry, cycle: Cycle, on.choose: Choice) {
   live name = entry.details.name
-  var reason = lookout.reason_for(entry.id)
+  var reason = reasons.typed_for(entry.id)
 
   task keep_reason {
     restart on @reason, entry.id
 
-    lookout.keep_reason(entry.id, @reason)
+    reasons.keep(entry.id, @reason)
   }
 
   <div class="row choices">
@@ -137,17 +150,4 @@ view Choices(entry: Entry, cycle: Cycle, on.choose: Choice) {
       "Keep apart"
     </DecisionButton>
   </div>
-}
-
-view DecisionButton(on.press, children: view(), ...button) {
-  <button
-    on.pointerup={lookout.check_release(event)}
-    on.click={
-      lookout.check_click(event)
-      await on.press()
-    }
-    ...
-  >
-    children()
-  </button>
 }

@@ -2,6 +2,7 @@
 import locale
 import ../../share/counting { Count }
 import ../../share/cycle { Beat }
+import ../../share/details { Details }
 import ../../share/entry { Decision, Entry }
 import ../../share/matching
 import ./strip { Strip }
@@ -19,22 +20,31 @@ pub fn Reference.of(entry: Entry) -> Reference {
   }
 }
 
+// All that a row shows of an entry. The lookout compares these to notice a change on Matches, so
+// EntryRow draws from one, and uses the entry itself only for its id.
+pub data Written { name: Text, contributor: Text, teacher: Text, beats: List<Beat>, count: Count }
+
+pub fn Written.of(entry: Entry) -> Written {
+  Details { name, teacher, beats, .. } = entry.details
+  Written { name, contributor: entry.contributor, teacher, beats, count: entry.details.count() }
+}
+
 // The entry is drawn so that its beats fall under the reference's, and it keeps its own numbers.
 pub view EntryRow(entry: Entry, reference: Reference, children: view()) {
-  live details = entry.details
-  live shift = matching.shift_between(reference.beats, @details.beats)
+  live written = Written.of(entry)
+  live shift = matching.shift_between(reference.beats, @written.beats)
 
   <div class="entry">
     <div class="words">
-      <h3><a href="/patterns/{entry.id}">{@details.name}</a></h3>
-      <p class="credit">"{entry.contributor}, taught by {@details.teacher}"</p>
+      <h3><a href="/patterns/{entry.id}">{@written.name}</a></h3>
+      <p class="credit">"{@written.contributor}, taught by {@written.teacher}"</p>
     </div>
     <div class="beats">
       <Strip
-        beats={@details.beats}
-        count={@details.count()}
+        beats={@written.beats}
+        count={@written.count}
         delay={@shift else 0}
-        label="The beats of {@details.name}"
+        label="The beats of {@written.name}"
       />
       if reference.entry_id != entry.id and @shift is some(beats_in) {
         <p class="shift">

@@ -1,10 +1,13 @@
 // Every cycle that has been written down more than once. The director decides on them here.
+import router
 import ../../share/cycles { Cycle }
 import ../../src/decisions
 import ./cycle_card { CycleCard }
 import ./layout { Shell }
+import ./look_again
 import ./lookout { Lookout }
 import ./paged { Paged }
+import ./reasons
 
 view MatchesScreen() at "/matches" in Shell {
   live found = await Server.decisions.list()
@@ -12,7 +15,7 @@ view MatchesScreen() at "/matches" in Shell {
   live decided = @found.cycles.filter(cycle => cycle.waiting.is_empty())
 
   <title>"Matches"</title>
-  <Lookout cycles={@found.cycles}/>
+  <Lookout cycles={@found.cycles} on.change={look_again.make_due()}/>
   <hgroup>
     <h1>"Matches"</h1>
     <p>
@@ -39,6 +42,15 @@ view MatchesScreen() at "/matches" in Shell {
       <CycleCards cycles={@decided} may_decide={@found.may_decide} top="decided"/>
     </section>
   }
+}
+
+// Each visit to Matches starts afresh.
+task leave {
+  run while router.segments().first() != "matches"
+
+  lookout.forget()
+  look_again.clear()
+  reasons.forget_all()
 }
 
 view CycleCards(cycles: [Cycle], may_decide: Bool, top: Str) {
