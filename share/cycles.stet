@@ -5,12 +5,12 @@ part proofs/cycles
 
 import ./cycle { Beat, Beats }
 import ./entry { Decision, Entry }
-import ./matching { matches, standard_count }
+import ./matching { matches, standard_rotation }
 
 pub data Family { key id: Text, entries: List<Entry> }
 
 // All the entries that match one another. `waiting` has those that the director hasn't decided on.
-// `beats` is the oldest entry's count. `id` is the standard count, which doesn't depend on any
+// `beats` are the oldest entry's. `id` is the standard rotation, which doesn't depend on any
 // entry.
 pub data Cycle { key id: List<Beat>, beats: Beats, families: List<Family>, waiting: List<Entry> }
 
@@ -30,7 +30,7 @@ pub fn all(book: [Entry]) -> List<Cycle> {
   // Each has every entry that matches it, and no other.
   claim every cycle in result { cycle.sorts(entries_like(book, cycle.beats)) }
 
-  groups = by_standard_count(book)
+  groups = by_standard_rotation(book)
   proof groups_are_the_cycles(book, groups)
   groups.values().map(entries => sort_out(entries[0], entries))
 }
@@ -55,15 +55,15 @@ pub fn matching_entries(book: [Entry], beats: [Beat]) -> List<Entry> {
 }
 
 // This goes through the book just once, since a member can make it as long as she likes.
-fn by_standard_count(book: [Entry]) -> Map<List<Beat>, List<Entry>> {
+fn by_standard_rotation(book: [Entry]) -> Map<List<Beat>, List<Entry>> {
   claim are_groups_of(result, book)
 
   var groups = Map<List<Beat>, List<Entry>>()
   for done, entry in book {
     invariant are_groups_of(groups, book[..done])
 
-    proof counted_as_grows(book, done)
-    groups.get_or_insert(standard_count(entry.details.beats), []).push(entry)
+    proof group_grows(book, done)
+    groups.get_or_insert(standard_rotation(entry.details.beats), []).push(entry)
   }
 
   groups
@@ -99,7 +99,7 @@ fn sort_out(oldest: Entry, entries: [Entry]) -> Cycle {
   }
 
   beats = oldest.details.beats
-  Cycle { id: standard_count(beats), beats, families, waiting }
+  Cycle { id: standard_rotation(beats), beats, families, waiting }
 }
 
 // The entries that are in a family, and so aren't waiting.
@@ -162,7 +162,7 @@ fn Cycle.still_stands(self, entry: Entry, other: Entry) -> Bool {
 // decisions about them.
 pub spec fn Cycle.sorts(self, entries: [Entry]) -> Bool {
   oldest = entries.first() else return false
-  @id == standard_count(oldest.details.beats)
+  @id == standard_rotation(oldest.details.beats)
     and @beats == oldest.details.beats
     and if every entry in entries { entry.family_id is none } {
       @families.size == 1
@@ -234,7 +234,7 @@ pub proof fn a_cycle_keeps_its_id(before: Cycle, was: [Entry], after: Cycle, is_
   require before.sorts(was), after.sorts(is_now)
   claim (before.id == after.id) == matches(before.beats, after.beats)
 
-  matching.matches_have_one_standard_count(before.beats, after.beats)
+  matching.matches_have_one_standard_rotation(before.beats, after.beats)
 }
 
 // Sorting a cycle loses no entry, and adds none.

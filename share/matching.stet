@@ -47,7 +47,7 @@ fn is_started_at(mine: [Beat], theirs: [Beat], shift: Int) -> Bool {
   mine[shift..] == theirs[..rest] and mine[..shift] == theirs[rest..]
 }
 
-// Returns the same cycle, counted from `shift` beats further on.
+// Returns a rotation of the beats, which is the same cycle started `shift` beats further on.
 pub fn started_at(beats: [Beat], shift: Int) -> List<Beat> {
   require 0 <= shift < beats.size
   claim agree_at(beats, result, shift)
@@ -55,9 +55,9 @@ pub fn started_at(beats: [Beat], shift: Int) -> List<Beat> {
   beats[shift..] + beats[..shift]
 }
 
-// Of all the counts of a cycle, returns the one that's first in alphabetical order. Two patterns
+// Of all the rotations of a cycle, returns the one that's first in alphabetical order. Two patterns
 // match exactly when this is the same for both, so a book can be sorted into cycles in one pass.
-pub fn standard_count(beats: Beats) -> List<Beat> {
+pub fn standard_rotation(beats: Beats) -> List<Beat> {
   claim matches(beats, result)
   claim every shift in 0..beats.size { not (spelled(started_at(beats, shift)) < spelled(result)) }
 
@@ -115,16 +115,16 @@ pub proof fn a_match_keeps_beats_and_ands_apart(a: [Beat], b: [Beat], half: Half
   if shift_between(a, b) is some(shift) { prove b == a[shift..] + a[..shift] }
 }
 
-pub proof fn matches_have_one_standard_count(a: Beats, b: Beats) {
-  claim matches(a, b) == (standard_count(a) == standard_count(b))
+pub proof fn matches_have_one_standard_rotation(a: Beats, b: Beats) {
+  claim matches(a, b) == (standard_rotation(a) == standard_rotation(b))
 
-  (of_a, of_b) = (standard_count(a), standard_count(b))
+  (of_a, of_b) = (standard_rotation(a), standard_rotation(b))
   if of_a == of_b {
     matching_is_mutual(b, of_b)
     matching_carries_over(a, of_a, b)
   }
 
-  // Each is a count of the other pattern too, so neither can come before the other.
+  // Each is a rotation of the other pattern too, so neither can come before the other.
   if matches(a, b) {
     matching_is_mutual(a, b)
     matching_carries_over(a, b, of_b)

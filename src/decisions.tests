@@ -56,7 +56,7 @@ test "not even the director can link patterns that don't match, or decide twice"
   })
 }
 
-test "a new count keeps a link, and a new cycle or a removal ends only that pattern's" {
+test "a new start keeps a link, and a new cycle or a removal ends only that pattern's" {
   play(() => {
     Troupe { lola, rocio, pilar, a, b, c } = troupe()
     for id in [copy b, copy c] { link_with(pilar, id, a) }

@@ -165,7 +165,7 @@ export mutation remove(user: User, edit db: State, id: Text, seen: Seen<Details>
 }
 
 // The director decided about a cycle, so a pattern keeps its place for as long as it is that cycle,
-// wherever its count starts.
+// wherever it starts.
 fn drop_lapsed_placing(edit db: State, id: Str) {
   placing = db.placings.get(id) else return
   if not placing.fits(db.patterns.get(id)) { db.placings.remove(id) }

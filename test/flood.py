@@ -20,13 +20,13 @@ def any_beats(count):
     return chance.choices(list(server.BEATS), k=count)
 
 
-def recounted(beats):
+def rotated(beats):
     shift = chance.randrange(len(beats))
     return beats[shift:] + beats[:shift]
 
 
-def counts_of(cycles, size):
-    return [recounted(cycles[i % len(cycles)]) for i in range(size)]
+def rotations_of(cycles, size):
+    return [rotated(cycles[i % len(cycles)]) for i in range(size)]
 
 
 def waiting_in(book):
@@ -80,5 +80,5 @@ def check(kind, book):
 
 
 check("no matches", [any_beats(32) for _ in range(20_000)])
-check("pairs that are nearly alike", counts_of([["soft"] * 20 + any_beats(12) for _ in range(4_000)], 8_000))
-check("only one cycle", counts_of([any_beats(32)], 8_000))
+check("pairs that are nearly alike", rotations_of([["soft"] * 20 + any_beats(12) for _ in range(4_000)], 8_000))
+check("only one cycle", rotations_of([any_beats(32)], 8_000))

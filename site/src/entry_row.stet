@@ -7,7 +7,7 @@ import ../../share/entry { Decision, Entry }
 import ../../share/matching
 import ./strip { Strip }
 
-// The count that a list's rows are lined up under. `name` finishes "Starts on beat 8 of".
+// The pattern that a list's rows are lined up under. `name` finishes "Starts on beat 8 of".
 pub data Reference { entry_id: Text?, name: Text, beats: List<Beat>, count: Count }
 
 pub fn Reference.of(entry: Entry) -> Reference {

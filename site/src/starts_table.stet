@@ -5,37 +5,37 @@ import ../../share/counting { Count }
 import ../../share/cycle { Beats, Half }
 import ../../share/overlay { Spot }
 
-data Start { beat: Int, shared_accents: Int, gaps: Int, unfilled_ands: Int }
+data Start { beat: Int, shared_accents: Int, unfilled_beats: Int, unfilled_ands: Int }
 
 Start is fields.Fields
 
-fn starts(first: Beats, second: Beats, places: Count, half: Half) -> List<Start> {
+fn starts(first: Beats, second: Beats, entrances: Count, half: Half) -> List<Start> {
   List.filled_by(second.size, delay => {
     laid = overlay.lay(first, second, Spot { position: delay, half })
     Start {
-      beat: places.number_at(delay),
+      beat: entrances.number_at(delay),
       shared_accents: laid.shared_accents().size,
-      gaps: laid.unfilled(:on_beat).size,
+      unfilled_beats: laid.unfilled(:on_beat).size,
       unfilled_ands: laid.unfilled(:on_and).size,
     }
   })
 }
 
-// `places` numbers the beats on which the second can come in.
+// `entrances` numbers the beats on which the second can come in.
 pub view StartsTable(
   first: Beats,
   second: Beats,
-  places: Count,
+  entrances: Count,
   entrance: Spot,
   with_ands: Bool,
   on.delay: Int,
 ) {
   var query = data_table.Query { page_size: 50 }  // One page holds every start.
-  live rows = starts(first, second, places, entrance.half)
+  live rows = starts(first, second, entrances, entrance.half)
   live columns = [
     data_table.column("beat", "Comes in on"),
     data_table.column("shared_accents", "Shared accents", numeric: true),
-    data_table.column("gaps", "Unfilled beats", numeric: true),
+    data_table.column("unfilled_beats", "Unfilled beats", numeric: true),
     data_table.column("unfilled_ands", "Unfilled ands", numeric: true),
   ].first_items(if with_ands { 4 } else { 3 })
   live table = data_table.table(
@@ -59,8 +59,8 @@ pub view StartsTable(
         if field == "beat" {
           <button
             class="small"
-            aria-pressed={start.beat == places.number_at(entrance.position)}
-            on.click={on.delay(places.position_of(start.beat))}
+            aria-pressed={start.beat == entrances.number_at(entrance.position)}
+            on.click={on.delay(entrances.position_of(start.beat))}
           >
             "Beat {start.beat}{entrance.half.suffix}"
           </button>

@@ -85,7 +85,7 @@ view Together(first: Entry, second: Entry, entrance: Spot, on.move: Spot) {
       <DoubleDial overlay={@laid} places={@places} current={@current}/>
     }
     <div class="stack">
-      <Entrance entrance={entrance} places={@entrances} on.move={on.move(value)}/>
+      <Entrance entrance={entrance} entrances={@entrances} on.move={on.move(value)}/>
       if @sizes.0 != @sizes.1 {
         <p class="muted">
           "With {@sizes.0} beats against {@sizes.1}, they come round together every {@laid.size()}."
@@ -119,14 +119,14 @@ view Together(first: Entry, second: Entry, entrance: Spot, on.move: Spot) {
   <StartsTable
     first={first.details.beats}
     second={second.details.beats}
-    places={@entrances}
+    entrances={@entrances}
     entrance={entrance}
     with_ands={@laid.has_ands()}
     on.delay={on.move(Spot { ..entrance, position: value })}
   />
 }
 
-view Entrance(entrance: Spot, places: Count, on.move: Spot) {
+view Entrance(entrance: Spot, entrances: Count, on.move: Spot) {
   fn step(beats: Int) {
     on.move(Spot { ..entrance, position: entrance.position + beats })
   }
@@ -138,7 +138,7 @@ view Entrance(entrance: Spot, places: Count, on.move: Spot) {
       </button>
       <output>
         "The second comes in on beat "
-        <strong>{places.name_at(entrance.position, entrance.half)}</strong>
+        <strong>{entrances.name_at(entrance.position, entrance.half)}</strong>
       </output>
       <button class="icon" aria-label="Come in later" on.click={step(1)}>
         <Icon name={icons.chevron_right}/>

@@ -11,17 +11,17 @@ import ../patterns
 
 with scenarios
 
-// Three counts of one cycle, and two of another, which is the first one backward. The third cycle
-// is the first with a clap on an and, and the fourth is the first, half a beat late.
-table Count | marks: Str | ands: Str | cycle: Int {
-  first     | "Xo."      | "..."     | 1
-  second    | "o.X"      | "..."     | 1
-  third     | ".Xo"      | "..."     | 1
-  backward  | ".oX"      | "..."     | 2
-  shifted   | "X.o"      | "..."     | 2
-  filled    | "Xo."      | "..o"     | 3
-  refilled  | "o.X"      | ".o."     | 3
-  late      | "..."      | "Xo."     | 4
+// Three rotations of one cycle, and two of another, which is the first one backward. The third
+// cycle is the first with a clap on an and, and the fourth is the first, half a beat late.
+table Rotation | marks: Str | ands: Str | cycle: Int {
+  first        | "Xo."      | "..."     | 1
+  second       | "o.X"      | "..."     | 1
+  third        | ".Xo"      | "..."     | 1
+  backward     | ".oX"      | "..."     | 2
+  shifted      | "X.o"      | "..."     | 2
+  filled       | "Xo."      | "..o"     | 3
+  refilled     | "o.X"      | ".o."     | 3
+  late         | "..."      | "Xo."     | 4
 }
 
 // Each pattern begins with the first of these.
@@ -33,8 +33,8 @@ table Spelling | text: Str {
 
 // A number picks one of the patterns that the step could be about.
 type Step =
-  | add(Count)
-  | change(u8, Count)
+  | add(Rotation)
+  | change(u8, Rotation)
   | renumber(u8, u8)
   | credit(u8, Spelling)
   | correct(u8, Spelling)
@@ -94,19 +94,19 @@ fn Model.unplace(edit self, at: Int) {
 fn Model.take_step(edit self, step: Step, lola: TestClient, director: TestClient) {
   @step_count += 1
   match step {
-    :add(count) => {
+    :add(rotation) => {
       name = "{@step_count},"
       @rows.push(Row {
-        id: write_down(lola, name, count.marks, ands: count.ands),
+        id: write_down(lola, name, rotation.marks, ands: rotation.ands),
         name,
-        cycle: count.cycle,
+        cycle: rotation.cycle,
       })
     }
-    :change(number, count) => {
+    :change(number, rotation) => {
       at = @pick(number, _ => true) else return
-      revise(lola, @rows[at].id, marks: count.marks, ands: count.ands)
-      if count.cycle != @rows[at].cycle { @unplace(at) }
-      @rows[at].cycle = count.cycle
+      revise(lola, @rows[at].id, marks: rotation.marks, ands: rotation.ands)
+      if rotation.cycle != @rows[at].cycle { @unplace(at) }
+      @rows[at].cycle = rotation.cycle
     }
     :renumber(number, first) => {
       at = @pick(number, _ => true) else return
@@ -203,7 +203,7 @@ test "the server's matches agree with a plain list, whatever is done to the book
   play(() => {
     (lola, director) = (joined("lola"), signed_in("admin"))
     var model = Model {}
-    for step in Count.all.map(count => Step.add(count)) + steps {
+    for step in Rotation.all.map(rotation => Step.add(rotation)) + steps {
       model.take_step(step, lola, director)
       expect outline(lola) == model.outline()
       expect lola.send(Server.patterns.list()).map(entry => entry.details.first_number)
