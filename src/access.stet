@@ -1,15 +1,69 @@
-// Who may see and do what. Queries and mutations get their rows from these functions, and don't
-// test the user themselves.
+// Who may see and do what. Queries and mutations get their rows and their answers from these
+// functions, and don't test the user themselves, except that one which takes `Staff` is refused to
+// anyone below the director. `State.rules` then checks each change in its own words.
 part proofs/access
 
 import calls
-import server/backend { Tx, User }
+import server/backend { Staff, Tx, User }
+import server/members { Member }
 import ../share/cycles { Cycle }
-import ../share/matching { matches }
-import ./account
-import ./roles { Role }
-import ./state { Pattern, State }
 import ../share/entry { Decision, Entry }
+import ../share/matching { matches }
+import ../share/roles { Role }
+import ./account
+import ./state { Pattern, State }
+
+// ## Roles
+
+pub fn is_staff(rank: Int) -> Bool { rank >= Role.director.rank() }
+pub fn is_admin(rank: Int) -> Bool { rank >= Role.admin.rank() }
+
+// ## People
+
+// Staff can change the account of someone who has a lower rank, and admins can also change each
+// other's. This is for People to offer its buttons by, since Stet's accounts do the refusing.
+pub fn may_change_account(staff: Staff, member: Member) -> Bool {
+  member.role < staff.role
+    or (member.role == staff.role and is_admin(staff.role) and member.id != staff.id)
+}
+
+pub fn check_may_give_roles(staff: Staff) {
+  claim succeeds == (staff.role >= Role.admin.rank())
+
+  if not is_admin(staff.role) { fail calls.forbidden("You aren't allowed to do that.") }
+}
+
+pub fn check_may_invite(staff: Staff, role: Role) {
+  claim succeeds == (role == :member or staff.role >= Role.admin.rank())
+
+  if role is not :member { check_may_give_roles(staff) }
+}
+
+// Whether this account, as it is now, could invite someone at that rank.
+pub fn could_invite(sender: Member?, rank: Int) -> Bool {
+  // The rule and the code both call this, so only these claims would notice a mistake in it.
+  claim if result { sender?.disabled == false }
+  claim if sender is some(staff) and not staff.disabled {
+    result
+      == (staff.role >= Role.admin.rank() or (staff.role >= Role.director.rank() and rank == 0))
+  }
+
+  least: Role = if rank == Role.member.rank() { :director } else { :admin }
+  sender is some(member) and not member.disabled and member.role >= least.rank()
+}
+
+// Whether this account may have sent invitations. Someone who is only invited herself can't have.
+pub fn could_have_invited(member: Member) -> Bool { not member.invited and is_staff(member.role) }
+
+// For staff who are about to set or remove someone's name. The library refuses to invite or
+// withdraw a member who has joined, but her credit shouldn't rest on that alone.
+pub fn check_may_name(db: State, tx: Tx, member_id: Str) {
+  if not db.is_only_invited(tx.members, member_id) {
+    fail calls.forbidden("Only a member can change her own name.")
+  }
+}
+
+// ## The book
 
 // Everyone who is signed in may read the whole book. The oldest entry is first.
 pub fn entries(db: State, user: User) -> List<Entry> {
@@ -72,15 +126,7 @@ pub fn own_ids_crediting(db: State, user: User, teacher: Str) -> List<Text> {
   ids.filter(id => db.patterns.get(id)?.details.teacher == some(teacher))
 }
 
-// For staff who are about to set or remove someone's name. The library refuses to invite or
-// withdraw a member who has joined, but her credit shouldn't rest on that alone.
-pub fn check_may_name(db: State, tx: Tx, member_id: Str) {
-  if not db.is_only_invited(tx.members, member_id) {
-    fail calls.forbidden("Only a member can change her own name.")
-  }
-}
-
-pub fn may_decide(rank: Int) -> Bool { rank >= Role.director.rank() }
+pub fn may_decide(rank: Int) -> Bool { is_staff(rank) }
 
 // Returns the cycle that a pattern is in, for the director to decide on.
 pub fn cycle_to_decide(db: State, user: User, tx: Tx, id: Str) -> Cycle {

@@ -1,7 +1,7 @@
 // Signing in, and a user's own account.
 import calls { Edit }
 import server/backend { Password, Session, User }
-import ./roles { Role }
+import ./access
 import ./state { database, State }
 import ./visible
 
@@ -19,8 +19,8 @@ export mutation rename(user: User, edit db: State, change: Edit<UserName>) -> Us
   name
 }
 
-export query is_staff(user: User) -> Bool { user.role >= Role.director.rank() }
-export query is_admin(user: User) -> Bool { user.role >= Role.admin.rank() }
+export query is_staff(user: User) -> Bool { access.is_staff(user.role) }
+export query is_admin(user: User) -> Bool { access.is_admin(user.role) }
 
 // People only get in by an invitation. No screen calls this, and it's here to say so.
 export mutation join(

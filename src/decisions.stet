@@ -5,8 +5,8 @@ import server/backend { Tx, User }
 import ../share/cycles { Cycle }
 import ../share/entry { Entry, Reason, Verdict }
 import ../share/matching
+import ../share/roles { Role }
 import ./access
-import ./roles { Role }
 import ./state { Decision, Family, Placing, State }
 
 pub data Matches { cycles: List<Cycle>, may_decide: Bool }

@@ -7,12 +7,10 @@
 import server/backend { After, Staff, Tx }
 import server/members { Member }
 import server/password_reset
+import ../share/roles { Role }
 import ./access
-import ./account
 import ./account { UserName }
 import ./account_mail
-import ./roles
-import ./roles { Role }
 import ./state { database, State }
 import ./visible
 
@@ -46,8 +44,7 @@ export query list(staff: Staff) -> List<Person> {
     role: roles.with_rank(member.role),
     is_invited: member.invited,
     is_disabled: member.disabled,
-    may_change: member.role < staff.role
-      or (member.role == staff.role and staff.role >= Role.admin.rank() and member.id != staff.id),
+    may_change: access.may_change_account(staff, member),
   })
 }
 
@@ -65,7 +62,7 @@ Invitation is backend.Change {
   fn save(self, staff: Staff, edit db: State, edit tx: Tx) {
     claim if succeeds { @role == :member or staff.role >= Role.admin.rank() }
 
-    if @role is not :member { roles.check_at_least(staff.role, :admin) }
+    access.check_may_invite(staff, @role)
     visible.check_member_name(@name)
     member = password_reset.invite(edit tx, @email, members.as_staff(staff), database)
     members.set_role(edit tx, member.id, @role.rank(), members.as_staff(staff), database)
@@ -83,12 +80,14 @@ export mutation set_role(staff: Staff, edit db: State, edit tx: Tx, id: Text, ro
   claim if succeeds { staff.role >= Role.admin.rank() }
   claim has_same_book(db, old db)
 
-  roles.check_at_least(staff.role, :admin)
+  access.check_may_give_roles(staff)
   before = tx.members.get(id)
   members.set_role(edit tx, id, role.rank(), members.as_staff(staff), database)
   was = before else panic("an unknown id is refused")
   if was.invited { db.senders.put(id, tx.user_id) }
-  if role.rank() < was.role { end_lapsed_invitations(staff, edit db, edit tx, was) }
+  if role.is_below(roles.with_rank(was.role)) {
+    end_lapsed_invitations(staff, edit db, edit tx, was)
+  }
 }
 
 // For someone who has left. They're signed out and can't sign in, and their patterns stay.
@@ -114,12 +113,12 @@ export mutation set_disabled(
 // For when someone has just been disabled or demoted. `was` is her account before that. If she
 // could have sent invitations, those with no known sender may be hers, so they end too.
 fn end_lapsed_invitations(staff: Staff, edit db: State, edit tx: Tx, was: Member) {
-  if was.invited or was.role < Role.director.rank() { return }
+  if not access.could_have_invited(was) { return }
 
   lapsed = tx.members.list().items.filter(member => {
     if not member.invited { return false }
     sender_id = db.senders.get(member.id) else return true
-    not roles.could_invite(tx.members.get(sender_id), member.role)
+    not access.could_invite(tx.members.get(sender_id), member.role)
   })
 
   end_invitations(staff, edit db, edit tx, lapsed.map(member => member.id))

@@ -7,7 +7,8 @@ import ../share/cycle { Beats }
 import ../share/details { Details }
 import ../share/entry { Reason, Verdict }
 import ../share/matching { matches }
-import ./roles { Role }
+import ../share/roles { Role }
+import ./access
 import ./visible { is_visible }
 
 // A form shows the message that follows each `where`.
@@ -111,7 +112,7 @@ pub State is saved_state.Stored {
     // This walks the open invitations, since a rule can't see which accounts have changed.
     could_be_sent = senders.all().to_list().all(((invitee_id, sender_id)) => {
       tx.members.get(invitee_id) is some(invitee)
-        and roles.could_invite(tx.members.get(sender_id), invitee.role)
+        and access.could_invite(tx.members.get(sender_id), invitee.role)
     })
 
     tx.guard_rule("an invitation lasts only while its sender could send it", could_be_sent)

@@ -1,6 +1,6 @@
 // What People asks before it changes someone's account.
+import ../../share/roles { Role }
 import ../../src/people { Person }
-import ../../src/roles { Role }
 
 pub type Act = disable | delete | make(Role)
 
@@ -28,7 +28,7 @@ pub fn about(person: Person, act: Act) -> Question {
       is_destructive: true,
     }
     :make(role) => {
-      is_demotion = Int(role) < Int(person.role)
+      is_demotion = role.is_below(person.role)
       Question {
         title: "Make {name} {with_article(role)}?",
         detail: "{email} will go from {person.role.name} to {role.name}, and {powers(role)}.{if is_demotion { warning } else { "" }}",

@@ -3,9 +3,9 @@
 import calls
 import unicode
 import widgets/dialog
+import ../../share/roles { Role }
 import ../../src/account
 import ../../src/people { Person }
-import ../../src/roles { Role }
 import ./layout { Field, Shell }
 import ./people_questions { Act }
 

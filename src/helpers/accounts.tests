@@ -3,10 +3,10 @@ import test_tabs { BrowserTab }
 import server/scenarios {
   Checkpoint, TestClient, anonymous, as_user, becomes_true, checkpoint, last_as_reply,
 }
+import ../../share/roles { Role }
 import ../account
 import ../people
 import ../reset
-import ../roles { Role }
 
 // Returns someone who has accepted the admin's invitation, and has signed in.
 pub fn joined(name: Str, role: Role = :member) -> TestClient {

@@ -1,11 +1,11 @@
 // People asks before anyone is disabled, given another role or uninvited.
 import test_tabs { BrowserTab, css }
 import server/scenarios { TestClient, wait }
+import ../../share/roles { Role }
 import ../account
 import ../helpers/accounts { accepts, id_of, invite, joined, signed_in, still_invited }
 import ../main { play }
 import ../people { Person }
-import ../roles { Role }
 
 with scenarios, test_tabs
 

@@ -2,6 +2,7 @@
 import tasks
 import test_tabs { css }
 import server/scenarios { anonymous, checkpoint, wait }
+import ../../share/roles { Role }
 import ../account
 import ../helpers/accounts { accepts, id_of, invite, joined, mailed_code, signed_in, still_invited }
 import ../helpers/matches { Troupe, link_with, troupe }
@@ -9,7 +10,6 @@ import ../main { play }
 import ../patterns
 import ../people
 import ../reset
-import ../roles { Role }
 
 with scenarios
 

@@ -1,10 +1,10 @@
 // Runs generated steps on the server and on a plain list of people that follows NOTES.md, and
 // compares them after each. The list shares no code with the server.
 import server/scenarios { TestClient, kill, start }
+import ../../share/roles { Role }
 import ../helpers/accounts { accepts, id_of, invite, signed_in }
 import ../main { play }
 import ../people
-import ../roles { Role }
 
 with scenarios
 
