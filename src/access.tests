@@ -76,7 +76,7 @@ fn take_part(admin: TestClient, mailbox: Str, other_id: Str) -> Reply {
   reply
 }
 
-// List what a lower role may use after `except`, so that a route that's added later is refused too.
+// What a lower role may use comes after `except`, so a route that's added later is refused too.
 const only_for_members = """
   /_calls/* except /_calls/account/join /_calls/account/sign_in /_calls/reset/* /_calls/session
   /_calls/sign_out

@@ -48,7 +48,7 @@ pub fn Placing.fits(self, pattern: Pattern?) -> Bool {
 
 // Every member may read the whole book, so none of these rows is private.
 pub type State {
-  // By user id. Show these to others, and not email addresses.
+  // By user id. Other members see these, and never an email address.
   pub names: store.Table<Text, UserName> = store.Table(),
 
   // The id of whoever last sent each open invitation or set its role, by the invitee's id. An
@@ -70,7 +70,7 @@ pub const store_options: saved_state.Options = saved_state.Options {
     token_transport: :cookie,
     names: :confirmed_emails,
     // So that an admin who leaves can be removed by another. Any admin can then demote or disable
-    // the rest, so say that in your README.
+    // the rest.
     top_role: Role.admin.rank(),
   },
 }

@@ -14,7 +14,7 @@ import ./together_screen
 import ./welcome { Welcome }
 import ./writing_screens
 
-// The page's settings, which an ordinary app leaves as they are.
+// The page's settings are all Stet's defaults.
 const config = site.Config {}
 
 // No screen disables someone, changes her role or deletes her invitation without asking first.
