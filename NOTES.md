@@ -7,7 +7,7 @@ None.
 Getting in:
 - Nobody new gets into the book without an invitation, apart from an admin named in the server's settings. A request to join without one is refused, and no code is mailed.
 - An invitation can be accepted only while its sender, who is whoever last sent it or set its role, could still send it. Once she's disabled, or given a role that couldn't, it ends for good, as a deleted one does: its link is refused, it leaves People, and the address can be invited again. That changes no pattern or decision, nor the account or name of anyone who has joined. The one exception is an invitation from before the book recorded senders, which README.md covers under upgrading.
-- Nobody is disabled, given another role or uninvited on People without a confirmation that gives her name, her address and what will happen. That goes for inviting an address again with another role too. Before a director or an admin is disabled or demoted, it also warns that this can end her invitations. Canceling changes nothing, and nor does a yes if her row has changed since it was asked.
+- Nobody is disabled, given another role or uninvited on People without a confirmation that gives her name, her address and what will happen. That goes for inviting an address again with another role too. Before a director or an admin is disabled or demoted, it also warns that this can end her invitations. Canceling changes nothing, and nor does a yes if her row has changed since it was asked. "Enable" doesn't ask.
 
 Who may do what:
 - A visitor can only accept an invitation, sign in or reset a password. She sees nothing of the book, so the brief's "anyone" is anyone who has signed in, whatever her role.
